@@ -1,0 +1,160 @@
+import ./design { Line, Margin }
+import ./solver { Blocked }
+import ./tree { Tree }
+
+fn line(
+  ideal: Length,
+  tolerance: Margin? = none,
+  sew_bottom: Margin = 0,
+  sew_top: Margin = 0,
+) -> Line {
+  Line { name: "line", ideal, sew_bottom, sew_top, tolerance, is_mirrored: true }
+}
+
+fn design_of(rows: [(Size?, Line)]) -> Design {
+  Design { lines: rows.map(row => row.1), tree: Tree { parents: rows.map(row => row.0) } }
+}
+
+fn lengths(plan: Plan) -> List<Mm> { plan.cuts.map(cut => cut.length) }
+
+test "errors along a path make up for each other" {
+  // Rounded one by one, these would all go down, and leave the point 12 short.
+  plan = Plan(design_of([(none, line(4004)), (0, line(2004)), (1, line(1004, 2))]), 10)
+  expect lengths(plan).sum() == 7010
+  expect plan.cuts[2].deviation() == -2
+}
+
+test "allowances are cut once, and are no part of the finished length" {
+  plan = Plan(design_of([(none, line(3000, none, 120, 80)), (0, line(1003, 0, 45, 52))]), 100)
+  expect plan.cuts == [
+    Cut { length: 3200, finished: 3000, ideal_path: 3000, finished_path: 3000 },
+    Cut { length: 1100, finished: 1003, ideal_path: 4003, finished_path: 4003 },
+  ]
+}
+
+test "a point may be off by exactly its tolerance, and no more" {
+  expect lengths(Plan(design_of([(none, line(1002.5, 2.5))]), 10)) == [1000]
+  expect Plan(design_of([(none, line(1002.5, 2.499))]), 10) fails Blocked { nodes: [0] }
+}
+
+test "a line that's shorter than the step isn't rounded down to nothing" {
+  expect lengths(Plan(design_of([(none, line(1, 50, 20, 20))]), 10)) == [50]
+  expect Plan(design_of([(none, line(1, 8, 20, 20))]), 10) fails Blocked { nodes: [0] }
+}
+
+test "two points that need different trunks block the trunk" {
+  // The first needs 1000 + 10. The second needs 1030, and its own line can't be more than 20.
+  expect lengths(Plan(design_of([(none, line(1009)), (0, line(1, 0))]), 10)) == [1000, 10]
+  expect Plan(
+    design_of([(none, line(1009)), (0, line(1, 0)), (0, line(20, 1))]),
+    10,
+  ) fails Blocked { nodes: [0] }
+}
+
+// The model below works in whole millimetres, on designs that are small enough to try every cut.
+type SmallLength = Int where 1 <= it <= 14
+type SmallMargin = Int where 0 <= it <= 5
+type SmallStep = Int where 2 <= it <= 6
+
+data Sketch {
+  parent: u8,
+  ideal: SmallLength,
+  bottom: SmallMargin,
+  top: SmallMargin,
+  tolerance: SmallMargin,
+}
+
+type Sketches = List<Sketch> where it.size <= 5
+
+fn parent_of(sketches: [Sketch], at: Size) -> Size? {
+  parent = Int(sketches[at].parent) % (at + 1)
+  if parent == at { none } else { parent }
+}
+
+fn path_to(sketches: [Sketch], at: Size) -> List<Size> {
+  if parent_of(sketches, at) is some(parent) { path_to(sketches, parent) + [at] } else { [at] }
+}
+
+fn points_carried(sketches: [Sketch], line: Size) -> List<Size> {
+  all: List<Size> = List.filled_by(sketches.size, at => at)
+  all.filter(at => {
+    path_to(sketches, at).has(line) and not all.any(other => parent_of(sketches, other) == at)
+  })
+}
+
+fn sketched_design(sketches: [Sketch]) -> Design {
+  design_of(List.filled_by(sketches.size, at => {
+    sketch = sketches[at]
+    tolerance: Margin? = if points_carried(sketches, at) == [at] {
+      Mm(sketch.tolerance)
+    } else {
+      none
+    }
+
+    (parent_of(sketches, at), line(Mm(sketch.ideal), tolerance, Mm(sketch.bottom), Mm(sketch.top)))
+  }))
+}
+
+// Every list of cuts in which each line, taken alone, is acceptable.
+fn all_cuts(sketches: [Sketch], step: Int) -> List<List<Int>> {
+  var all: List<List<Int>> = [[]]
+  for at, sketch in sketches {
+    var longer = List<List<Int>>()
+    for cut in 0..40 {
+      finished = cut - sketch.bottom - sketch.top
+      moved = (finished - sketch.ideal).abs()
+      is_near = moved < step
+        or points_carried(sketches, at).all(point => moved <= sketches[point].tolerance)
+      if cut % step == 0 and finished > 0 and is_near {
+        longer.extend(all.map(cuts => cuts + [cut]))
+      }
+    }
+
+    all = longer
+  }
+
+  all
+}
+
+fn deviation_at(sketches: [Sketch], cuts: [Int], point: Size) -> Int {
+  path_to(sketches, point).sum(at => {
+    cuts[at] - sketches[at].bottom - sketches[at].top - sketches[at].ideal
+  })
+}
+
+fn suits_branch(sketches: [Sketch], cuts: [Int], line: Size) -> Bool {
+  points_carried(sketches, line).all(point => {
+    deviation_at(sketches, cuts, point).abs() <= sketches[point].tolerance
+  })
+}
+
+fn suits_all(sketches: [Sketch], cuts: [Int]) -> Bool {
+  every at in 0..sketches.size { suits_branch(sketches, cuts, at) }
+}
+
+test "agrees with trying every cut" (sketches: Sketches, step: SmallStep) {
+  candidates = all_cuts(sketches, step)
+  plan = Plan(sketched_design(sketches), Mm(step)) catch blocked {
+    expect not blocked.nodes.is_empty()
+    for line in blocked.nodes {
+      expect not candidates.any(cuts => suits_branch(sketches, cuts, line))
+    }
+
+    return
+  }
+
+  cuts = candidates.first_where(cuts => cuts.map(cut => Mm(cut)) == lengths(plan))
+    else panic("the plan has a cut that isn't acceptable")
+  expect suits_all(sketches, cuts)
+  for at, cut in plan.cuts {
+    expect cut.deviation() == Mm(deviation_at(sketches, cuts, at))
+  }
+}
+
+// The limit on how far one line moves must not be what makes an ordinary design impossible.
+test "half a step of tolerance is always enough" (sketches: Sketches, step: SmallStep) {
+  roomy =
+    sketches.map(sketch => Sketch { ..sketch, ideal: max(sketch.ideal, step), tolerance: step / 2 })
+
+  expect Plan(sketched_design(roomy), Mm(step)).cuts.size == sketches.size
+}
