@@ -1,0 +1,136 @@
+// Reads a design from CSV, as a spreadsheet saves it.
+import csv
+import ./design { Design, Length, Line, Margin }
+import ./tree { Tree }
+
+// What's wrong with a sheet, in words for the designer.
+pub data BadSheet { message: Text }
+
+type Answer = yes | no
+
+data Row {
+  name: Text,
+  parent: Text?,
+  length: Length,
+  sew_bottom: Margin,
+  sew_top: Margin,
+  tolerance: Margin?,
+  mirrored: Answer,
+}
+
+Row is csv.Csv
+
+// A row, and where to find it in the file.
+data Entry { row: Row, line_number: Int }
+
+fn Entry.error(self, problem: Str) -> BadSheet {
+  BadSheet { message: "line {@line_number}: {problem}" }
+}
+
+fn read_entries(text: Str) -> List<Entry> {
+  // Spreadsheets separate cells with semicolons in the countries that write a decimal comma.
+  separator = csv.guess_separator(text)
+  options = csv.RecordOptions {
+    trim_cells: true,
+    decimal_mark: if separator == ';' { :comma } else { :point },
+  }
+
+  var reader = csv.named_reader(text, separator), entries = List<Entry>()
+  reader.rename_columns(name => name.trim().lower_ascii())
+  while reader.next() {
+    if reader.row.all(cell => cell.is_blank()) { continue }
+    entries.push(Entry { row: reader.decode<Row>(options), line_number: reader.line })
+  }
+
+  entries
+}
+
+// For each entry, the position of the one that it hangs on.
+fn find_parents(entries: [Entry]) -> List<Size?> {
+  var positions = Map<Text, Size>()
+  for at, entry in entries {
+    name = entry.row.name
+    if name.is_empty() { fail entry.error("the name is missing") }
+    if positions.get(name) is some(first) {
+      fail entry.error("{name} is already on line {entries[first].line_number}")
+    }
+
+    positions[name] = at
+  }
+
+  var parents = List<Size?>()
+  for entry in entries {
+    if entry.row.parent is some(name) {
+      parents.push(positions.get(name) else fail entry.error("no row is named {name}"))
+    } else {
+      parents.push(none)
+    }
+  }
+
+  parents
+}
+
+// Lists the positions branch by branch, with parents first and otherwise in the file's order.
+fn branch_order(entries: [Entry], parents: [Size?]) -> List<Size> {
+  var children = List.filled(parents.size, List<Size>()), waiting = List<Size>()
+  for at in reverse 0..parents.size {
+    if parents[at] is some(parent) { children[parent].push(at) } else { waiting.push(at) }
+  }
+
+  var order = List<Size>(), is_reached = List.filled(parents.size, false)
+  while waiting.pop() is some(at) {
+    order.push(at)
+    is_reached[at] = true
+    waiting.extend(children[at])
+  }
+
+  if is_reached.find(false) is some(at) {
+    entry = entries[at]
+    fail entry.error("{entry.row.name} doesn't lead to the harness, as its parents form a loop")
+  }
+
+  order
+}
+
+// A tolerance on the wrong kind of row is usually a mistyped parent, so neither mistake is let by.
+fn check_tolerances(entries: [Entry], parents: [Size?]) {
+  carriers = Set.of(parents.filter_map(parent => parent))
+  for at, entry in entries {
+    name = entry.row.name
+    if carriers.has(at) and entry.row.tolerance is not none {
+      fail entry.error("{name} has a tolerance, but it carries other lines and isn't at the wing")
+    }
+
+    if not carriers.has(at) and entry.row.tolerance is none {
+      fail entry.error("{name} carries no other line, so it ends at the wing and needs a tolerance")
+    }
+  }
+}
+
+fn Row.line(self) -> Line {
+  Line {
+    name: @name,
+    ideal: @length,
+    sew_bottom: @sew_bottom,
+    sew_top: @sew_top,
+    tolerance: @tolerance,
+    is_mirrored: @mirrored is :yes,
+  }
+}
+
+pub fn parse(bytes: [u8]) -> Design {
+  text = bytes.utf8() else fail BadSheet { message: "the design isn't UTF-8 text" }
+  entries = read_entries(text) catch e { fail BadSheet { message: "{e}" } }
+  if entries.is_empty() { fail BadSheet { message: "the design has no lines" } }
+
+  parents = find_parents(entries)
+  order = branch_order(entries, parents)
+  check_tolerances(entries, parents)
+
+  var places: List<Size> = List.filled(order.size, 0)
+  for place, at in order { places[at] = place }
+  Design {
+    lines: order.map(at => entries[at].row.line()),
+    tree: Tree { parents: order.map(at => parents[at].map(parent => places[parent])) },
+  }
+}

@@ -1,0 +1,94 @@
+const header = "name,parent,length,sew_bottom,sew_top,tolerance,mirrored\n"
+
+fn complaint(text: Str) -> Text {
+  _ = parse(text) catch e { return e.message }
+  "accepted"
+}
+
+test "each column goes to its own field" {
+  expect parse(header + "A,,4000.125,110,90,,no\na1,A,900,40,55.5,7,yes\n") == Design {
+    lines: [
+      Line {
+        name: "A",
+        ideal: 4000.125,
+        sew_bottom: 110,
+        sew_top: 90,
+        tolerance: none,
+        is_mirrored: false,
+      },
+      Line {
+        name: "a1",
+        ideal: 900,
+        sew_bottom: 40,
+        sew_top: 55.5,
+        tolerance: 7,
+        is_mirrored: true,
+      },
+    ],
+    tree: Tree { parents: [none, 0] },
+  }
+}
+
+test "rows may come in any order" {
+  design = parse(
+    header + "b1,B,1,0,0,5,yes\na2,A,2,0,0,5,yes\na1,A,3,0,0,5,yes\nA,,4,0,0,,yes\nB,,5,0,0,,yes\n"
+  )
+  expect design.lines.map(line => "{line.name}={line.ideal.units}").join(" ")
+    == "A=4000 a2=2000 a1=3000 B=5000 b1=1000"
+  expect design.tree.parents == [none, 0, 0, none, 3]
+}
+
+test "a spreadsheet's habits are accepted" {
+  plain = parse(header + "A,,1000.5,1,2,3,yes\n")
+  heading = "\u{feff}Mirrored; Name ;Notes;Parent;Length;Sew_bottom;Sew_top;Tolerance\r\n"
+  expect parse(heading + ";;;;;;;\r\n\r\n yes ; A ;red; ;1000,5;1;2;3\r\n") == plain
+}
+
+test "a tree that makes no sense is refused" {
+  expect complaint("") == "the design has no lines"
+  expect complaint(header) == "the design has no lines"
+  expect complaint(header + " ,,1,0,0,1,yes") == "line 2: the name is missing"
+  expect complaint(header + "A,,1,0,0,1,yes\n\nA,,1,0,0,1,yes") == "line 4: A is already on line 2"
+  expect complaint(header + "a1,A,1,0,0,1,yes") == "line 2: no row is named A"
+  expect complaint(header + each("A,A,1,0,0,,yes", "A,B,1,0,0,,yes\nB,A,1,0,0,,yes"))
+    == "line 2: A doesn't lead to the harness, as its parents form a loop"
+  expect complaint(header + "A,,1,0,0,,yes")
+    == "line 2: A carries no other line, so it ends at the wing and needs a tolerance"
+  expect complaint(header + "A,,1,0,0,5,yes\na1,A,1,0,0,5,yes")
+    == "line 2: A has a tolerance, but it carries other lines and isn't at the wing"
+}
+
+test "a cell that makes no sense is refused" {
+  expect complaint(header + "A,,0,0,0,1,yes")
+    == "length: has to be above 0, and at most 1000000, on line 2"
+  expect complaint(header + "A,,1000000.001,0,0,1,yes")
+    == "length: has to be above 0, and at most 1000000, on line 2"
+  expect complaint(header + "A,,1.0001,0,0,1,yes")
+    == "length: must be a number with at most 3 decimal places, on line 2"
+  expect complaint(header + "A,,1,-1,0,1,yes")
+    == "sew_bottom: has to be from 0 to 1000000, on line 2"
+  expect complaint(header + "A,,1,0,,1,yes")
+    == "sew_top: is empty, but must be a number with at most 3 decimal places, on line 2"
+  expect complaint(header + "A,,1,0,0,-1,yes")
+    == "tolerance: has to be from 0 to 1000000, on line 2"
+  expect complaint(header + "A,,1,0,0,1,")
+    == "mirrored: is empty, but must be one of the allowed values (yes, no), on line 2"
+  expect complaint(header + "A,,1,0,0,1")
+    == "a row has a different number of cells than the header, on line 2"
+  expect complaint("name,length,sew_bottom,sew_top,tolerance,mirrored\nA,1,0,0,1,yes")
+    == "parent: there's no column with this name, on line 2"
+  expect parse([u8(0xff)]) fails BadSheet { message: "the design isn't UTF-8 text" }
+}
+
+test "between semicolons, a point may mark thousands, so it isn't read as a decimal point" {
+  expect complaint((header + "A,,1.500,0,0,1,yes").replace(",", ";"))
+    == "length: has a point, but its decimal mark should be a comma, on line 2"
+}
+
+test "a damaged sheet is read or refused, and never panics" (position: u16, new_byte: u8?) {
+  var bytes =
+    concat([header, "A,,4000.5,110,90,,no\na1,A,900,40,55,7,yes\n\"a 2\",A,9,0,0,0,yes\n"])
+  at = Int(position) % bytes.size
+  if new_byte is some(byte) { bytes[at] = byte } else { bytes.truncate(at) }
+  _ = parse(bytes) catch _ { return }
+}
