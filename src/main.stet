@@ -1,1 +1,48 @@
-fn main() {}
+import cli
+import io
+import system
+import ./design { Length }
+import ./plan { Plan }
+import ./report
+import ./sheet
+
+// Prints a cutting list for a paraglider's lines, with every attachment point within tolerance.
+//
+// The design is CSV, in millimetres, with a row for each line of half the wing and these columns:
+// name, parent, length, sew_bottom, sew_top, tolerance and mirrored.
+data Options {
+  file: cli.FileOrDash,  // the design, or - for standard input
+  step: Length,          // cut every line to a multiple of this many millimetres
+}
+
+Options is cli.Cli { file as "DESIGN", step as "--step MM" }
+
+table Exit    | code: u8 {
+  impossible  | 1
+  bad_input   | 2
+  output_lost | 3
+}
+
+fn stop(exit: Exit, message: Str) -> u8 {
+  io.report(exit.code, "linecut: {system.unquoted_line(message)}")
+}
+
+fn main() -> u8 {
+  options = cli.read<Options>("linecut") catch e { return cli.report(e) }
+  bytes = io.reader_or_stdin(options.file.path()).read_all() catch e {
+    return stop(:bad_input, "{e}")
+  }
+
+  design = sheet.parse(bytes) catch e { return stop(:bad_input, e.message) }
+  plan = Plan(design, options.step) catch blocked {
+    names = blocked.nodes.map(at => design.lines[at].name).join(", ")
+    return stop(:impossible, "impossible branch: {names}")
+  }
+
+  output = report.cutting_list(design, options.step, plan)
+  io.with_stdout(add => add(output)) catch e {
+    return stop(:output_lost, "the cutting list is incomplete: {e}")
+  }
+
+  0
+}

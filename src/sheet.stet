@@ -24,7 +24,7 @@ Row is csv.Csv
 data Entry { row: Row, line_number: Int }
 
 fn Entry.error(self, problem: Str) -> BadSheet {
-  BadSheet { message: "line {@line_number}: {problem}" }
+  BadSheet { message: "{problem}, on line {@line_number}" }
 }
 
 fn read_entries(text: Str) -> List<Entry> {
@@ -51,9 +51,7 @@ fn find_parents(entries: [Entry]) -> List<Size?> {
   for at, entry in entries {
     name = entry.row.name
     if name.is_empty() { fail entry.error("the name is missing") }
-    if positions.get(name) is some(first) {
-      fail entry.error("{name} is already on line {entries[first].line_number}")
-    }
+    if positions.has(name) { fail entry.error("{name} has a second row") }
 
     positions[name] = at
   }

@@ -47,15 +47,15 @@ test "a spreadsheet's habits are accepted" {
 test "a tree that makes no sense is refused" {
   expect complaint("") == "the design has no lines"
   expect complaint(header) == "the design has no lines"
-  expect complaint(header + " ,,1,0,0,1,yes") == "line 2: the name is missing"
-  expect complaint(header + "A,,1,0,0,1,yes\n\nA,,1,0,0,1,yes") == "line 4: A is already on line 2"
-  expect complaint(header + "a1,A,1,0,0,1,yes") == "line 2: no row is named A"
+  expect complaint(header + " ,,1,0,0,1,yes") == "the name is missing, on line 2"
+  expect complaint(header + "A,,1,0,0,1,yes\n\nA,,1,0,0,1,yes") == "A has a second row, on line 4"
+  expect complaint(header + "a1,A,1,0,0,1,yes") == "no row is named A, on line 2"
   expect complaint(header + each("A,A,1,0,0,,yes", "A,B,1,0,0,,yes\nB,A,1,0,0,,yes"))
-    == "line 2: A doesn't lead to the harness, as its parents form a loop"
+    == "A doesn't lead to the harness, as its parents form a loop, on line 2"
   expect complaint(header + "A,,1,0,0,,yes")
-    == "line 2: A carries no other line, so it ends at the wing and needs a tolerance"
+    == "A carries no other line, so it ends at the wing and needs a tolerance, on line 2"
   expect complaint(header + "A,,1,0,0,5,yes\na1,A,1,0,0,5,yes")
-    == "line 2: A has a tolerance, but it carries other lines and isn't at the wing"
+    == "A has a tolerance, but it carries other lines and isn't at the wing, on line 2"
 }
 
 test "a cell that makes no sense is refused" {

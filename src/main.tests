@@ -1,0 +1,69 @@
+// These run the real main on a simulated machine.
+import server/scenarios { CommandResult, run_command, start_command }
+
+const header = "name,parent,length,sew_bottom,sew_top,tolerance,mirrored\n"
+
+const small_wing: Text = header + """
+  A,,4002,110,90,,yes
+  a1,A,1498,50,50,3,yes
+  a2,A,1204.5,50,50,3.5,yes
+  tow,,1500,50,50,0,no
+  """
+
+fn with_tool(scene: fn()) {
+  scenarios.run(main, autostart: false, files: [("wing.csv", small_wing)], scene)
+}
+
+test "prints the cuts and the deviations" with scenarios {
+  expected = """
+    PROTOTYPE CUTTING LIST (mm, in steps of 10)
+    7 pieces in 3 different lengths
+
+     Cut  Pieces  Line  Sides  Sew bottom  Sew top  Finished   Ideal
+    4200       2  A     both          110       90      4000    4002
+    1600       3  a1    both           50       50      1500    1498
+                  tow   one            50       50      1500    1500
+    1310       2  a2    both           50       50      1210  1204.5
+
+    ATTACHMENT POINTS (mm from the harness)
+
+    Point   Ideal  Finished  Deviation  Tolerance
+    a1       5500      5500          0          3
+    a2     5206.5      5210       +3.5        3.5
+    tow      1500      1500          0          0
+
+    """
+
+  with_tool(() => {
+    expect run_command("wing.csv --step 10") == CommandResult { stdout: expected }
+    expect run_command("- --step 10", input: small_wing) == CommandResult { stdout: expected }
+  })
+}
+
+test "an impossible design gets no list" with scenarios {
+  with_tool(() => {
+    expect run_command("wing.csv --step 20")
+      == CommandResult { exit_code: 1, stderr: "linecut: impossible branch: a2\n" }
+  })
+}
+
+test "bad input exits with 2" with scenarios {
+  with_tool(() => {
+    expect run_command("x --step 5")
+      == CommandResult { exit_code: 2, stderr: "linecut: \"x\": no such file or folder\n" }
+    expect run_command("- --step 5", input: header + "a1,A,1,0,0,1,yes")
+      == CommandResult { exit_code: 2, stderr: "linecut: no row is named A, on line 2\n" }
+    for options in ["", "--step 0", "--step -5", "--step 0.0001", "--step five"] {
+      refusal = run_command("wing.csv {options}")
+      expect refusal.exit_code == 2 and refusal.stdout == "" and refusal.stderr.contains("--step")
+    }
+  })
+}
+
+test "a reader that goes away ends the tool with 141" with scenarios {
+  with_tool(() => {
+    process = start_command("wing.csv --step 10")
+    process.close_output()
+    expect process.wait_for_exit(1m) == 141
+  })
+}
