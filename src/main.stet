@@ -1,6 +1,6 @@
 import cli
 import io
-import system
+import printf
 import ./design { Length }
 import ./plan { Plan }
 import ./report
@@ -23,8 +23,14 @@ table Exit    | code: u8 {
   output_lost | 3
 }
 
+// A name may hold a line break or a terminal's escape code.
+fn complain(message: Str) {
+  io.print_error("linecut: {printf.replace_control_chars(message)}")
+}
+
 fn stop(exit: Exit, message: Str) -> u8 {
-  io.report(exit.code, "linecut: {system.unquoted_line(message)}")
+  complain(message)
+  exit.code
 }
 
 fn main() -> u8 {
@@ -35,8 +41,8 @@ fn main() -> u8 {
 
   design = sheet.parse(bytes) catch e { return stop(:bad_input, e.message) }
   plan = Plan(design, options.step) catch blocked {
-    names = blocked.nodes.map(at => design.lines[at].name).join(", ")
-    return stop(:impossible, "impossible branch: {names}")
+    for message in report.impossible_branches(design, options.step, blocked) { complain(message) }
+    return stop(:impossible, "there's no cutting list; try a finer step or a wider tolerance")
   }
 
   output = report.cutting_list(design, options.step, plan)

@@ -40,10 +40,41 @@ test "prints the cuts and the deviations" with scenarios {
   })
 }
 
-test "an impossible design gets no list" with scenarios {
+fn refusal_of(branches: [Str]) -> CommandResult {
+  CommandResult {
+    exit_code: 1,
+    stderr: branches.map(branch => "linecut: impossible branch {branch}\n").join("")
+      + "linecut: there's no cutting list; try a finer step or a wider tolerance\n",
+  }
+}
+
+test "each impossible point is named, with how close it can get" with scenarios {
   with_tool(() => {
     expect run_command("wing.csv --step 20")
-      == CommandResult { exit_code: 1, stderr: "linecut: impossible branch: a2\n" }
+      == refusal_of(["A > a2: the closest cuts are off by -6.5 mm, and the tolerance is 3.5 mm"])
+    expect run_command("wing.csv --step 30") == refusal_of([
+      "A > a1: the closest cuts are off by -10 mm, and the tolerance is 3 mm",
+      "A > a2: the closest cuts are off by +13.5 mm, and the tolerance is 3.5 mm",
+      "tow: the closest cuts are off by -10 mm, and the tolerance is 0 mm",
+    ])
+    expect run_command("- --step 10", input: header + "link,,1,20,20,8,yes")
+      == refusal_of(["link: the closest cuts are off by +9 mm, and the tolerance is 8 mm"])
+  })
+}
+
+test "points that can't both be met are blamed on the line that they share" with scenarios {
+  rows =
+    "A,,3000,0,0,,yes\nM,A,1009,0,0,,yes\na1,M,1,0,0,0,yes\na2,M,20,0,0,1,yes\na3,A,50,0,0,1,yes"
+  with_tool(() => {
+    expect run_command("- --step 10", input: header + rows)
+      == refusal_of(["A > M: its points need different cuts of the lines that they share"])
+  })
+}
+
+test "a name can't break a message in two, or reach the terminal" with scenarios {
+  with_tool(() => {
+    stderr = run_command("- --step 10", input: header + "a,\"\u{1b}[2J\nb\",1,0,0,1,yes").stderr
+    expect stderr.lines().size == 1 and not stderr.contains("\u{1b}")
   })
 }
 

@@ -1,7 +1,9 @@
-// Writes a plan out for the cutting table.
+// Writes out a plan for the cutting table, or why there is none.
 import unicode
 import ./design { Design, Length, Mm }
 import ./plan { Plan }
+import ./rounding { Rounding }
+import ./solver { Blocked }
 
 fn shown(length: Mm) -> Text { length.text().without_trailing_zeros() }
 
@@ -71,4 +73,19 @@ pub fn cutting_list(design: Design, step: Length, plan: Plan) -> Text {
 
     {point_table(design, plan)}
     """
+}
+
+// A message for each impossible branch.
+pub fn impossible_branches(design: Design, step: Length, blocked: Blocked) -> List<Text> {
+  best = Rounding(design, step).best_deviations()
+  blocked.nodes.map(at => {
+    path = design.tree.path_to(at).map(each => design.lines[each].name).join(" > ")
+    reason = if design.lines[at].tolerance is some(tolerance) {
+      "the closest cuts are off by {signed(best[at])} mm, and the tolerance is {shown(tolerance)} mm"
+    } else {
+      "its points need different cuts of the lines that they share"
+    }
+
+    "impossible branch {path}: {reason}"
+  })
 }

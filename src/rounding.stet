@@ -1,6 +1,6 @@
 // States a design as a problem for the solver, whose picks are cut lengths in whole steps.
 // Lengths that are Ints here are in thousandths of a millimetre, so all of the arithmetic is exact.
-import ./design { Design, Length, Line }
+import ./design { Design, Length, Line, Mm }
 import ./solver { Problem, Span, Turn }
 
 pub data Rounding {
@@ -57,7 +57,16 @@ pub fn Rounding.new(design: Design, step: Length) -> Rounding {
   Rounding { problem, step: step.units, ideal_cuts, ideal_sums }
 }
 
+fn Rounding.closest_sum(self, node: Size) -> Int { (@ideal_sums[node] + @step / 2) / @step }
+
 // The cut that best makes up for the errors of the lines below it. With these, errors don't add up.
-pub fn Rounding.closest_cut(self, turn: Turn) -> Int {
-  (@ideal_sums[turn.node] + @step / 2) / @step - turn.sum_before
+pub fn Rounding.closest_cut(self, turn: Turn) -> Int { @closest_sum(turn.node) - turn.sum_before }
+
+// For each line, the smallest deviation that its top could have if no other point mattered.
+pub fn Rounding.best_deviations(self) -> List<Mm> {
+  reach = @problem.reachable_sums()
+  List.filled_by(reach.size, node => {
+    steps = @closest_sum(node).clamp(reach[node].low, reach[node].high)
+    Mm.units(steps * @step - @ideal_sums[node])
+  })
 }

@@ -22,19 +22,21 @@ pub data Problem {
 // No picks meet all of the targets in the branch that starts at any one of these nodes.
 pub data Blocked { nodes: List<Size> }
 
-// For each node, the path sums that the choices can reach and that meet the node's own target.
-fn Problem.reachable_sums(self) -> List<Span> {
+// For each node, the path sums that the choices can reach, whatever the targets are.
+pub fn Problem.reachable_sums(self) -> List<Span> {
   lows = @tree.path_sums(@choices.map(span => span.low))
   highs = @tree.path_sums(@choices.map(span => span.high))
-  List.filled_by(@targets.size, node => {
-    reach = Span { low: lows[node], high: highs[node] }
-    if @targets[node] is some(target) { reach.overlap(target) } else { reach }
-  })
+  List.filled_by(lows.size, node => Span { low: lows[node], high: highs[node] })
 }
 
 // For each node, the path sums from which every target in its branch can still be met.
 fn Problem.workable_sums(self) -> List<Span> {
-  var sums = @reachable_sums(), blocked = List<Size>()
+  reach = @reachable_sums()
+  var sums = List.filled_by(reach.size, node => {
+    if @targets[node] is some(target) { reach[node].overlap(target) } else { reach[node] }
+  })
+
+  var blocked = List<Size>()
   for node in reverse 0..sums.size {
     own = sums[node]
     if own.is_empty() {

@@ -18,5 +18,14 @@ pub fn Tree.path_sums(self, values: [Int]) -> List<Int> {
   sums
 }
 
+// The nodes from the root to this one.
+pub fn Tree.path_to(self, node: Size) -> List<Size> {
+  var path: List<Size> = [node]
+  while @parents[path[path.size - 1]] is some(parent) { path.push(parent) }
+  path.reversed()
+}
+
+expect Tree { parents: [none, 0, 0, 2] }.path_to(3) == [0, 2, 3]
+
 expect Tree { parents: [none, 0, 1, 0, none] }.path_sums([1, 20, 300, 4000, 5])
   == [1, 21, 321, 4001, 5]
