@@ -17,7 +17,7 @@ fn with_tool(scene: fn()) {
 test "prints the cuts and the deviations" with scenarios {
   expected = """
     PROTOTYPE CUTTING LIST (mm, in steps of 10)
-    7 pieces in 3 different lengths
+    7 pieces in 3 different lengths (3 before sharing)
 
      Cut  Pieces  Line  Sides  Sew bottom  Sew top  Finished   Ideal
     4200       2  A     both          110       90      4000    4002

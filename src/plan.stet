@@ -1,6 +1,7 @@
 // Chooses a cut for every line of a design, and works out what the cuts come to.
 import ./design { Design, Length, Mm }
 import ./rounding { Rounding }
+import ./sharing
 
 pub data Cut {
   length: Mm,    // With both allowances.
@@ -13,8 +14,10 @@ pub data Cut {
 
 pub fn Cut.deviation(self) -> Mm { @finished_path - @ideal_path }
 
-// It has a cut for each of the design's lines, in the same order.
-pub data Plan { cuts: List<Cut> }
+pub data Plan {
+  cuts: List<Cut>,  // One for each of the design's lines, in the same order.
+  lengths_before_sharing: Size,
+}
 
 fn measure(design: Design, step: Length, picks: [Int]) -> List<Cut> {
   lines = design.lines
@@ -35,6 +38,10 @@ fn measure(design: Design, step: Length, picks: [Int]) -> List<Cut> {
 // Fails with solver.Blocked, which has the first line of each impossible branch.
 pub fn Plan.new(design: Design, step: Length) -> Plan {
   rounding = Rounding(design, step)
-  picks = rounding.problem.solve(turn => rounding.closest_cut(turn))
-  Plan { cuts: measure(design, step, picks) }
+  closest = rounding.problem.solve(turn => rounding.closest_cut(turn))
+  picks = sharing.share_lengths(rounding, closest)
+  Plan {
+    cuts: measure(design, step, picks),
+    lengths_before_sharing: sharing.different_lengths(closest).size,
+  }
 }

@@ -51,6 +51,35 @@ test "two points that need different trunks block the trunk" {
   ) fails Blocked { nodes: [0] }
 }
 
+test "lines share a length as far as their tolerances let them" {
+  wide = Plan(design_of([(none, line(1000, 4)), (none, line(1005, 4)), (none, line(1008, 4))]), 1)
+  expect lengths(wide) == [1004, 1004, 1004] and wide.lengths_before_sharing == 3
+
+  tight = Plan(design_of([(none, line(1000, 3)), (none, line(1006, 3)), (none, line(1008, 3))]), 1)
+  expect lengths(tight) == [1000, 1007, 1007]
+}
+
+test "it's the cut lengths that are shared, and not the finished ones" {
+  plan = Plan(design_of([(none, line(1000, 5, 50, 50)), (none, line(1062, 5, 20, 20))]), 1)
+  expect lengths(plan) == [1101, 1101]
+}
+
+test "a line makes up for a trunk that moved to share its length" {
+  design = design_of([(none, line(3000)), (0, line(1000, 5)), (none, line(3004, 0))])
+  expect lengths(Plan(design, 1)) == [3004, 996, 3004]
+}
+
+test "a junction isn't moved far to save a length, though the point would be right" {
+  expect lengths(Plan(design_of([(none, line(1100)), (0, line(900, 5))]), 1)) == [1100, 900]
+  expect lengths(Plan(design_of([(none, line(1005)), (0, line(995, 5))]), 1)) == [1000, 1000]
+}
+
+test "tolerance isn't spent where it saves nothing" {
+  design =
+    design_of([(none, line(4000)), (0, line(1500, 20)), (0, line(1200, 20)), (none, line(700, 20))])
+  expect lengths(Plan(design, 0.5)) == [4000, 1500, 1200, 700]
+}
+
 // The model below works in whole millimetres, on designs that are small enough to try every cut.
 type SmallLength = Int where 1 <= it <= 14
 type SmallMargin = Int where 0 <= it <= 5
@@ -146,6 +175,7 @@ test "agrees with trying every cut" (sketches: Sketches, step: SmallStep) {
   cuts = candidates.first_where(cuts => cuts.map(cut => Mm(cut)) == lengths(plan))
     else panic("the plan has a cut that isn't acceptable")
   expect suits_all(sketches, cuts)
+  expect Set.of(cuts).size <= plan.lengths_before_sharing
   for at, cut in plan.cuts {
     expect cut.deviation() == Mm(deviation_at(sketches, cuts, at))
   }

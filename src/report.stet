@@ -66,7 +66,7 @@ pub fn cutting_list(design: Design, step: Length, plan: Plan) -> Text {
   lengths = batches(plan).size.with_noun("length", "different lengths")
   """
     PROTOTYPE CUTTING LIST (mm, in steps of {shown(step)})
-    {pieces} in {lengths}
+    {pieces} in {lengths} ({plan.lengths_before_sharing} before sharing)
 
     {cutting_table(design, plan)}
     ATTACHMENT POINTS (mm from the harness)
