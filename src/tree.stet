@@ -6,9 +6,33 @@ pub data Tree { parents: List<Size?> }
     if parents[node] is some(parent) { parent < node }
   }
 
-// For each node, adds up the values on the path from its root to it.
+// The values on the path from a node's root to it, added up.
+pub spec fn Tree.path_sum(self, values: [Int], node: Int) -> Int {
+  decreases node
+
+  if not 0 <= node < min(@parents.size, values.size) { return 0 }
+  values[node] + if @parents[node] is some(parent) { @path_sum(values, parent) } else { 0 }
+}
+
+// Whether `node` is in the branch that begins with `start`.
+pub spec fn Tree.carries(self, start: Int, node: Int) -> Bool {
+  decreases node
+
+  if not 0 <= node < @parents.size { return false }
+  node == start or (@parents[node] is some(parent) and @carries(start, parent))
+}
+
+pub proof fn carried_by_parent(tree: Tree, child: Int, node: Int) {
+  require 0 <= child < tree.parents.size
+  claim if tree.parents[child] is some(parent) and tree.carries(child, node) {
+    tree.carries(parent, node)
+  }
+}
+
 pub fn Tree.path_sums(self, values: [Int]) -> List<Int> {
   require values.size == @parents.size
+  claim result.size == values.size
+  claim every node in 0..values.size { result[node] == @path_sum(values, node) }
 
   var sums = List<Int>()
   for node, value in values {
