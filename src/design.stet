@@ -25,3 +25,50 @@ pub fn Line.pieces(self) -> Int {
 }
 
 pub data Design { lines: List<Line>, tree: Tree } where lines.size == tree.parents.size
+
+// The rest says what a design asks of its cuts. Its lengths are in thousandths of a millimetre, and
+// `steps` has each line's cut length as a number of steps.
+
+pub spec fn Line.finished(self, cut: Int) -> Int { cut - @sew_bottom.units - @sew_top.units }
+
+// How far the top of a line ends up from its ideal distance to the harness.
+pub spec fn Design.deviation(self, step: Length, steps: [Int], at: Int) -> Int {
+  decreases at
+
+  if not 0 <= at < min(@lines.size, steps.size) { return 0 }
+  below = if @tree.parents[at] is some(parent) { @deviation(step, steps, parent) } else { 0 }
+  below + @lines[at].finished(steps[at] * step.units) - @lines[at].ideal.units
+}
+
+// Whether this much error is allowed at the top of a line. Only a point has a limit.
+pub spec fn Design.tolerates(self, at: Int, error: Int) -> Bool {
+  if 0 <= at < @lines.size and @lines[at].tolerance is some(tolerance) {
+    -tolerance.units <= error <= tolerance.units
+  } else {
+    true
+  }
+}
+
+// Whether a line carries any point, and this much error would be allowed at all of them.
+pub spec fn Design.branch_tolerates(self, start: Int, error: Int) -> Bool {
+  (any at in 0..@lines.size {
+    @tree.carries(start, at) and @lines[at].tolerance is not none
+  })
+    and every at in 0..@lines.size {
+      if @tree.carries(start, at) { @tolerates(at, error) }
+    }
+}
+
+// Whether a line, taken alone, may have this finished length.
+pub spec fn Design.allows_length(self, step: Length, at: Int, finished: Int) -> Bool {
+  if not 0 <= at < @lines.size { return false }
+  error = finished - @lines[at].ideal.units
+  finished > 0 and (-step.units < error < step.units or @branch_tolerates(at, error))
+}
+
+pub spec fn Design.suits_branch(self, step: Length, steps: [Int], start: Int) -> Bool {
+  steps.size == @lines.size and every at in 0..@lines.size {
+    @allows_length(step, at, @lines[at].finished(steps[at] * step.units))
+      and if @tree.carries(start, at) { @tolerates(at, @deviation(step, steps, at)) } else { true }
+  }
+}

@@ -2,6 +2,7 @@
 import ./design { Design, Length, Mm }
 import ./rounding { Rounding }
 import ./sharing
+import ./solver { Blocked }
 
 pub data Cut {
   length: Mm,    // With both allowances.
@@ -19,7 +20,34 @@ pub data Plan {
   lengths_before_sharing: Size,
 }
 
+// Each cut is its finished length and each allowance once, and paths add up finished lengths alone.
+pub spec fn are_measured(design: Design, cuts: [Cut]) -> Bool {
+  cuts.size == design.lines.size and every at, cut in cuts {
+    line = design.lines[at]
+    (ideal_below, finished_below) = if design.tree.parents[at] is some(parent) {
+      (cuts[parent].ideal_path.units, cuts[parent].finished_path.units)
+    } else {
+      (0, 0)
+    }
+
+    cut.length.units == line.sew_bottom.units + cut.finished.units + line.sew_top.units
+      and cut.ideal_path.units == ideal_below + line.ideal.units
+      and cut.finished_path.units == finished_below + cut.finished.units
+  }
+}
+
+proof fn measured_deviation(design: Design, step: Length, steps: [Int], cuts: [Cut], at: Int) {
+  require are_measured(design, cuts), steps.size == cuts.size, 0 <= at < cuts.size
+  require every each, cut in cuts { cut.length.units == steps[each] * step.units }
+  claim cuts[at].finished_path.units - cuts[at].ideal_path.units
+    == design.deviation(step, steps, at)
+}
+
 fn measure(design: Design, step: Length, picks: [Int]) -> List<Cut> {
+  require picks.size == design.lines.size
+  claim are_measured(design, result)
+  claim every at, cut in result { cut.length.units == picks[at] * step.units }
+
   lines = design.lines
   finished = List.filled_by(lines.size, at => {
     picks[at] * step.units - lines[at].sew_bottom.units - lines[at].sew_top.units
@@ -35,13 +63,32 @@ fn measure(design: Design, step: Length, picks: [Int]) -> List<Cut> {
   })
 }
 
-// Fails with solver.Blocked, which has the first line of each impossible branch.
+// If it fails, Blocked has the first line of each impossible branch.
 pub fn Plan.new(design: Design, step: Length) -> Plan {
+  claim if succeeds { are_measured(design, result.cuts) }
+  claim if succeeds {
+    every at, cut in result.cuts {
+      cut.length % step == 0
+        and design.allows_length(step, at, cut.finished.units)
+        and design.tolerates(at, cut.finished_path.units - cut.ideal_path.units)
+    }
+  }
+
+  claim if fails Blocked { nodes } {
+    not nodes.is_empty() and every start in nodes {
+      every steps: List<Int> { not design.suits_branch(step, steps, start) }
+    }
+  }
+
   rounding = Rounding(design, step)
   closest = rounding.problem.solve(turn => rounding.closest_cut(turn))
   picks = sharing.share_lengths(rounding, closest)
-  Plan {
-    cuts: measure(design, step, picks),
-    lengths_before_sharing: sharing.different_lengths(closest).size,
+  cuts = measure(design, step, picks)
+  prove every at, cut in cuts {
+    cut.finished_path.units - cut.ideal_path.units == design.deviation(step, picks, at)
+  } by {
+    measured_deviation(design, step, picks, cuts, at)
   }
+
+  Plan { cuts, lengths_before_sharing: sharing.different_lengths(closest).size }
 }

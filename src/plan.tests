@@ -1,5 +1,4 @@
 import ./design { Line, Margin }
-import ./solver { Blocked }
 import ./tree { Tree }
 
 fn line(

@@ -2,6 +2,7 @@
 // Lengths that are Ints here are in thousandths of a millimetre, so all of the arithmetic is exact.
 import ./design { Design, Length, Line, Mm }
 import ./solver { Problem, Span, Turn }
+import ./tree
 
 pub data Rounding {
   problem: Problem,
@@ -14,16 +15,65 @@ fn ideal_cut(line: Line) -> Int { (line.ideal + line.sew_bottom + line.sew_top).
 
 // The numbers of steps that come within `margin` of `length`.
 fn steps_near(length: Int, margin: Int, step: Int) -> Span {
+  require step > 0
+  claim every n: Int { result.has(n) == (-margin <= n * step - length <= margin) }
+
   Span { low: (length - margin).ceil_div(step), high: (length + margin).floor_div(step) }
 }
 
 // For each line, the tightest tolerance of the points that it carries, if it carries any.
 fn tightest_tolerances(design: Design) -> List<Int?> {
+  claim result.size == design.lines.size
+  claim every at in 0..result.size {
+    every error: Int {
+      design.branch_tolerates(at, error) == (result[at] is some(limit) and -limit <= error <= limit)
+    }
+  }
+
   var tightest = design.lines.map(line => line.tolerance.map(tolerance => tolerance.units))
   for node in reverse 0..tightest.size {
+    invariant tightest.size == design.lines.size
+    invariant every at in 0..tightest.size {
+      if design.lines[at].tolerance is some(own) {
+        tightest[at] is some(limit) and limit <= own.units
+      }
+    }
+
+    invariant every at in node..tightest.size {
+      if design.tree.parents[at] is some(up) and tightest[at] is some(own) {
+        tightest[up] is some(limit) and limit <= own
+      }
+    }
+
+    invariant every at in 0..tightest.size {
+      if tightest[at] is some(limit) {
+        any point in 0..tightest.size {
+          design.tree.carries(at, point)
+            and design.lines[point].tolerance is some(own)
+            and own.units == limit
+        }
+      }
+    }
+
+    prove every at in 0..tightest.size {
+      if design.tree.parents[node] is some(up) and design.tree.carries(node, at) {
+        design.tree.carries(up, at)
+      }
+    } by {
+      tree.carried_by_parent(design.tree, node, at)
+    }
+
     parent = design.tree.parents[node] else continue
     own = tightest[node] else continue
     tightest[parent] = min(own, tightest[parent] else own)
+  }
+
+  prove every point in 0..tightest.size {
+    every at in 0..tightest.size {
+      if design.tree.carries(at, point) and tightest[point] is some(own) {
+        tightest[at] is some(limit) and limit <= own
+      }
+    }
   }
 
   tightest
@@ -32,19 +82,53 @@ fn tightest_tolerances(design: Design) -> List<Int?> {
 // A line may always be rounded either way, and may move as far as `tolerance`. But it has to be
 // longer than its allowances, or nothing would be left once it's sewn.
 fn allowed_cuts(line: Line, tolerance: Int?, step: Int) -> Span {
+  require step > 0
+  claim every n: Int {
+    finished = line.finished(n * step)
+    error = finished - line.ideal.units
+    result.has(n)
+      == (finished > 0
+        and (-step < error < step or (tolerance is some(limit) and -limit <= error <= limit)))
+  }
+
   rounded = step - 1
   near = steps_near(ideal_cut(line), max(rounded, tolerance else rounded), step)
   shortest = (line.sew_bottom + line.sew_top).units / step + 1
   Span { low: max(near.low, shortest), high: near.high }
 }
 
+// A path's allowances are in both its cuts and its ideal cuts, so they cancel in its deviation.
+proof fn deviation_of_cuts(design: Design, step: Length, ideal_cuts: [Int], steps: [Int], at: Int) {
+  require ideal_cuts.size == design.lines.size, steps.size == design.lines.size
+  require every each, line in design.lines { line.finished(ideal_cuts[each]) == line.ideal.units }
+  claim design.deviation(step, steps, at)
+    == design.tree.path_sum(steps, at) * step.units - design.tree.path_sum(ideal_cuts, at)
+}
+
+// The problem asks for just what the design does, and no more.
+pub spec fn Rounding.states(self, design: Design, step: Length) -> Bool {
+  @problem.tree == design.tree and every at in 0..design.lines.size {
+    (every n: Int {
+      @problem.choices[at].has(n)
+        == design.allows_length(step, at, design.lines[at].finished(n * step.units))
+    })
+      and every steps: List<Int> {
+        if steps.size == design.lines.size {
+          @problem.meets_target(steps, at)
+            == design.tolerates(at, design.deviation(step, steps, at))
+        }
+      }
+  }
+}
+
 pub fn Rounding.new(design: Design, step: Length) -> Rounding {
+  claim result.states(design, step)
+
   lines = design.lines
   ideal_cuts = lines.map(line => ideal_cut(line))
   ideal_sums = design.tree.path_sums(ideal_cuts)
   tightest = tightest_tolerances(design)
 
-  // A path's allowances are in both its cuts and its ideal cuts, so they cancel in its deviation.
   problem = Problem {
     tree: design.tree,
     choices: List.filled_by(lines.size, at => allowed_cuts(lines[at], tightest[at], step.units)),
@@ -52,6 +136,22 @@ pub fn Rounding.new(design: Design, step: Length) -> Rounding {
       tolerance = try lines[at].tolerance
       steps_near(ideal_sums[at], tolerance.units, step.units)
     }),
+  }
+
+  prove every steps: List<Int> {
+    if steps.size == lines.size {
+      every at in 0..lines.size {
+        design.deviation(step, steps, at)
+          == design.tree.path_sum(steps, at) * step.units - ideal_sums[at]
+      }
+    }
+  } by {
+    prove every at in 0..lines.size {
+      design.deviation(step, steps, at)
+        == design.tree.path_sum(steps, at) * step.units - ideal_sums[at]
+    } by {
+      deviation_of_cuts(design, step, ideal_cuts, steps, at)
+    }
   }
 
   Rounding { problem, step: step.units, ideal_cuts, ideal_sums }

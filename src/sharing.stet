@@ -90,6 +90,8 @@ fn Trial.random_move(self, problem: Problem, edit rng: Rng) -> Move? {
 
 // Makes a random move, and has the other lines give way. It's none if they can't.
 fn Trial.vary(self, rounding: Rounding, edit rng: Rng) -> Trial? {
+  claim if result is some(trial) { rounding.problem.is_solved_by(trial.picks) }
+
   problem = rounding.problem
   move = try @random_move(problem, edit rng)
   choices = List.filled_by(@picks.size, at => {
@@ -103,6 +105,8 @@ fn Trial.vary(self, rounding: Rounding, edit rng: Rng) -> Trial? {
 }
 
 pub fn share_lengths(rounding: Rounding, start: [Int]) -> List<Int> {
+  claim if rounding.problem.is_solved_by(start) { rounding.problem.is_solved_by(result) }
+
   if start.is_empty() { return [] }
 
   trials = min(trials_per_line * start.size, max_lines_solved / start.size)
