@@ -36,13 +36,6 @@ pub spec fn are_measured(design: Design, cuts: [Cut]) -> Bool {
   }
 }
 
-proof fn measured_deviation(design: Design, step: Length, steps: [Int], cuts: [Cut], at: Int) {
-  require are_measured(design, cuts), steps.size == cuts.size, 0 <= at < cuts.size
-  require every each, cut in cuts { cut.length.units == steps[each] * step.units }
-  claim cuts[at].finished_path.units - cuts[at].ideal_path.units
-    == design.deviation(step, steps, at)
-}
-
 fn measure(design: Design, step: Length, picks: [Int]) -> List<Cut> {
   require picks.size == design.lines.size
   claim are_measured(design, result)
@@ -86,8 +79,6 @@ pub fn Plan.new(design: Design, step: Length) -> Plan {
   cuts = measure(design, step, picks)
   prove every at, cut in cuts {
     cut.finished_path.units - cut.ideal_path.units == design.deviation(step, picks, at)
-  } by {
-    measured_deviation(design, step, picks, cuts, at)
   }
 
   Plan { cuts, lengths_before_sharing: sharing.different_lengths(closest).size }
