@@ -187,3 +187,24 @@ test "half a step of tolerance is always enough" (sketches: Sketches, step: Smal
 
   expect Plan(sketched_design(roomy), Mm(step)).cuts.size == sketches.size
 }
+
+// Cuts add up to a whole number of steps, so no cuts at all could meet a point that's refused here.
+test "with no line below a step, only a point between two steps is refused" (
+  sketches: Sketches,
+  step: SmallStep,
+) {
+  long = sketches.map(sketch => Sketch { ..sketch, ideal: max(sketch.ideal, step) })
+  all: List<Size> = List.filled_by(long.size, at => at)
+  hopeless = all.filter(at => {
+    over =
+      path_to(long, at).sum(each => long[each].ideal + long[each].bottom + long[each].top) % step
+    points_carried(long, at) == [at] and min(over, step - over) > long[at].tolerance
+  })
+
+  _ = Plan(sketched_design(long), Mm(step)) catch blocked {
+    expect blocked.nodes == hopeless
+    return
+  }
+
+  expect hopeless.is_empty()
+}
