@@ -11,5 +11,16 @@
 3. The left and right lines of a mirrored pair are the same length.
 4. Each sewing allowance is in the cut length exactly once, and never counts toward a finished length or a deviation.
 5. Every length on the list is one that I can cut, and leaves some line once it's sewn.
-6. Sharing lengths never breaks these rules, and never gives me more different lengths than plain rounding would.
+6. Sharing lengths never breaks these rules, and never gives me more different lengths than I had before it.
 7. The deviation that's printed is the one that I'll get from the printed cuts.
+
+## Other rules
+- Lengths, allowances, tolerances and the step have at most three decimal places, and are at most 1,000,000 mm. Anything finer is refused, and not rounded.
+- A point that's off by exactly its tolerance is within it.
+- Fewer different cut lengths come first, then smaller deviations at the points, and then smaller changes to single lines. So a point's whole tolerance may be spent to save one length.
+- The same design and step always give the same list.
+- Every impossible point is named in one run. Where points could each be met but not together, the line where their paths part is named, and a conflict further toward the harness may only show once that one is mended.
+- Rows and columns may come in any order. Headings may be in any case, and other columns and empty rows are ignored. Names are case-sensitive.
+- Cells may be separated by commas, tabs, bars or semicolons. With semicolons, numbers have a decimal comma.
+- A repeated name, an unknown parent, a loop, a point with no tolerance and a tolerance on a line that carries others are all refused.
+- The cutting list runs from the longest cut to the shortest. Points are listed branch by branch, and otherwise in the file's order.

@@ -1,3 +1,74 @@
 # linecut
 
-Rounds the lines of a paraglider to lengths that can be cut, keeping every attachment point within its tolerance.
+Rounds the lines of a paraglider to lengths that can be cut, keeping every attachment point within its tolerance. It chooses the lengths together, so that errors don't add up along a path, and then looks for lines that can share a length. It prints a cutting list for a prototype, and each point's deviation. It knows nothing of stretch, shrinkage or strength.
+
+## Running it
+
+    stet release -o out/linecut
+    out/linecut examples/small.csv --step 5
+
+A design is CSV, in millimetres, with a row for each line of half the wing. This is examples/small.csv, and examples/wing.csv is a made-up wing of full size.
+
+    name,parent,length,sew_bottom,sew_top,tolerance,mirrored
+    A,,4203.4,120,100,,yes
+    a1,A,1512.7,60,50,5,yes
+    a2,A,1506.2,60,50,5,yes
+    B,,4198.1,120,100,,yes
+    b1,B,1511.4,60,50,5,yes
+    b2,B,1431.9,60,50,3,yes
+
+| Column | What it holds |
+|-|-|
+| name | The line's name. An attachment point is named after the line that ends there. |
+| parent | The line that it's joined to on the harness side. Leave it empty for a line that starts at the harness. |
+| length | The ideal finished length. |
+| sew_bottom, sew_top | The sewing allowance at each end. |
+| tolerance | For a line that ends at the wing, how much too long or short its whole path may be. Leave it empty for the others. |
+| mirrored | `yes` if the row stands for a left and a right line, or `no` for a single line. |
+
+Each cut, with its allowances, is a multiple of `--step`. A line is rounded down or up, or moved by at most the tightest tolerance of the points that it carries.
+
+    PROTOTYPE CUTTING LIST (mm, in steps of 5)
+    12 pieces in 4 different lengths (5 before sharing)
+
+     Cut  Pieces  Line  Sides  Sew bottom  Sew top  Finished   Ideal
+    4420       4  A     both          120      100      4200  4203.4
+                  B     both          120      100      4200  4198.1
+    1625       2  a1    both           60       50      1515  1512.7
+    1620       4  a2    both           60       50      1510  1506.2
+                  b1    both           60       50      1510  1511.4
+    1540       2  b2    both           60       50      1430  1431.9
+
+    ATTACHMENT POINTS (mm from the harness)
+
+    Point   Ideal  Finished  Deviation  Tolerance
+    a1     5716.1      5715       -1.1          5
+    a2     5709.6      5710       +0.4          5
+    b1     5709.5      5710       +0.5          5
+    b2       5630      5630          0          3
+
+If a tolerance can't be met, there's no list, and the branch is named:
+
+    $ out/linecut examples/small.csv --step 20
+    linecut: impossible branch A > a1: the closest cuts are off by -6.1 mm, and the tolerance is 5 mm
+    linecut: there's no cutting list; try a finer step or a wider tolerance
+
+It exits with 0 for a list, 1 for an impossible design, 2 for bad input, and 3 if the list couldn't be written. A whole wing takes up to a few seconds, and a million lines about ten.
+
+## What's proved
+
+For every design, once it has been read, and for every run that finishes (see `Plan.new` in src/plan.stet):
+
+- Every attachment point is within its tolerance, including after lengths have been shared.
+- Each cut is a multiple of the step, and is the finished length plus each allowance once. A path adds up finished lengths alone.
+- Each finished length is above zero, and no further from its ideal than is described above.
+- If a design is refused as impossible, at least one branch is blamed, and no cuts within those limits could bring all of a blamed branch's points within tolerance.
+
+A mirrored pair is stored as one line with one cut, so its sides can't differ.
+
+## What's only tested
+
+- Reading the CSV, and printing the list, the piece counts and the messages. test/printed_list.py rebuilds full-size wings from the printed cuts, and checks each printed length, count and deviation.
+- That sharing saves lengths, and never adds any. It's a search, and may miss the very fewest.
+- That the limit on moving one line refuses nothing that could otherwise be cut, as long as no line is shorter than the step. Half a step of tolerance is then always enough.
+- That the program doesn't crash. Overflow and indexes are checked as it runs.
