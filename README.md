@@ -24,7 +24,7 @@ A design is CSV, in millimetres, with a row for each line of half the wing. This
 | length | The ideal finished length. |
 | sew_bottom, sew_top | The sewing allowance at each end. |
 | tolerance | For a line that ends at the wing, how much too long or short its whole path may be. Leave it empty for the others. |
-| mirrored | `yes` if the row stands for a left and a right line, or `no` for a single line. |
+| mirrored | `yes` if the row stands for a left and a right line, or `no` for a single line. A line whose parent is mirrored has to be mirrored too. |
 
 Each cut, with its allowances, is a multiple of `--step`. A line is rounded down or up, or moved by at most the tightest tolerance of the points that it carries.
 

@@ -105,6 +105,17 @@ fn check_tolerances(entries: [Entry], parents: [Size?]) {
   }
 }
 
+// Nothing would say which of the two parents a single line hangs on, and the other would carry less
+// or nothing. If `no` was a slip, one side of the wing would be left without a line.
+fn check_mirrors(entries: [Entry], parents: [Size?]) {
+  for at, entry in entries {
+    parent = entries[parents[at] else continue].row
+    if parent.mirrored is :yes and entry.row.mirrored is :no {
+      fail entry.error("{entry.row.name} has to be mirrored, as it hangs on the pair {parent.name}")
+    }
+  }
+}
+
 fn Row.line(self) -> Line {
   Line {
     name: @name,
@@ -124,6 +135,7 @@ pub fn parse(bytes: [u8]) -> Design {
   parents = find_parents(entries)
   order = branch_order(entries, parents)
   check_tolerances(entries, parents)
+  check_mirrors(entries, parents)
 
   var places: List<Size> = List.filled(order.size, 0)
   for place, at in order { places[at] = place }

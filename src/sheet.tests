@@ -58,6 +58,20 @@ test "a tree that makes no sense is refused" {
     == "A has a tolerance, but it carries other lines and isn't at the wing, on line 2"
 }
 
+test "a single line can't hang on a mirrored pair" {
+  // On one side, A would carry nothing.
+  expect complaint(header + "A,,1,0,0,,yes\na1,A,1,0,0,5,no")
+    == "a1 has to be mirrored, as it hangs on the pair A, on line 3"
+
+  // On one side, M would carry less than on the other.
+  expect complaint(header + "a2,M,1,0,0,5,no\nA,,1,0,0,,no\nM,A,1,0,0,,yes\na1,M,1,0,0,5,yes")
+    == "a2 has to be mirrored, as it hangs on the pair M, on line 2"
+}
+
+test "a single line may carry pairs and single lines" {
+  expect complaint(header + "A,,1,0,0,,no\na1,A,1,0,0,5,yes\na2,A,1,0,0,5,no") == "accepted"
+}
+
 test "a cell that makes no sense is refused" {
   expect complaint(header + "A,,0,0,0,1,yes")
     == "length: has to be above 0, and at most 1000000, on line 2"
