@@ -1,3 +1,6 @@
+import random
+import ./design { Mm }
+
 const header = "name,parent,length,sew_bottom,sew_top,tolerance,mirrored\n"
 
 fn complaint(text: Str) -> Text {
@@ -105,4 +108,111 @@ test "a damaged sheet is read or refused, and never panics" (position: u16, new_
   at = Int(position) % bytes.size
   if new_byte is some(byte) { bytes[at] = byte } else { bytes.truncate(at) }
   _ = parse(bytes) catch _ { return }
+}
+
+// The model below knows rows only by their names, as the designer does.
+
+fn sheet_of(rows: [Row]) -> Text {
+  header
+    + rows
+      .map(row => {
+        tolerance = row.tolerance.map(tolerance => tolerance.text()) else ""
+        numbers = "{row.length},{row.sew_bottom},{row.sew_top},{tolerance}"
+        "{row.name},{row.parent else ""},{numbers},{row.mirrored.name}\n"
+      })
+      .join("")
+}
+
+fn rows_of(design: Design) -> List<Row> {
+  List.filled_by(design.lines.size, at => {
+    line = design.lines[at]
+    Row {
+      name: line.name,
+      parent: design.tree.parents[at].map(parent => design.lines[parent].name),
+      length: line.ideal,
+      sew_bottom: line.sew_bottom,
+      sew_top: line.sew_top,
+      tolerance: line.tolerance,
+      mirrored: if line.is_mirrored { :yes } else { :no },
+    }
+  })
+}
+
+// The rows that hang on `parent`, each followed by all that it carries.
+fn branches_on(rows: [Row], parent: Text?) -> List<Row> {
+  rows.filter(row => row.parent == parent).flat_map(row => [row] + branches_on(rows, row.name))
+}
+
+fn makes_sense(rows: [Row]) -> Bool {
+  if rows.is_empty() or Set.of(rows.map(row => row.name)).size < rows.size { return false }
+
+  branches_on(rows, none).size == rows.size and rows.all(row => {
+    carried = rows.filter(other => other.parent == row.name)
+    carried.is_empty() == (row.tolerance is not none)
+      and (row.mirrored is :no or carried.all(other => other.mirrored is :yes))
+  })
+}
+
+fn expect_agreement(rows: [Row]) {
+  if makes_sense(rows) {
+    expect rows_of(parse(sheet_of(rows))) == branches_on(rows, none)
+  } else {
+    expect parse(sheet_of(rows)) fails BadSheet { .. }
+  }
+}
+
+// A design that makes sense, in a random order. No two of its cells have the same number.
+fn shuffled_rows(size: Size, seed: u32) -> List<Row> {
+  var rng = random.new(seed), rows = List<Row>()
+  for at in 0..size {
+    var row = Row {
+      name: "L{at}",
+      parent: none,
+      length: Mm.units(1001 * (4 * at + 1)),
+      sew_bottom: Mm.units(1001 * (4 * at + 2)),
+      sew_top: Mm.units(1001 * (4 * at + 3)),
+      tolerance: Mm.units(1001 * (4 * at + 4)),
+      mirrored: if rng.chance(0.3) { :yes } else { :no },
+    }
+
+    if edit rows.get(rng.below(at + 1)) is some(parent) {
+      row.parent = parent.name
+      parent.tolerance = none
+      if parent.mirrored is :yes { row.mirrored = :yes }
+    }
+
+    rows.push(row)
+  }
+
+  rng.shuffle(edit rows)
+  rows
+}
+
+type RowCount = Int where 1 <= it <= 40
+
+test "in any order, each row is read once and hangs on the parent that it names" (
+  size: RowCount,
+  seed: u32,
+) {
+  rows = shuffled_rows(size, seed)
+  expect rows_of(parse(sheet_of(rows))) == branches_on(rows, none)
+}
+
+test "a row with one slip is refused just if the design no longer makes sense" (seed: u32) {
+  rows = shuffled_rows(5, seed)
+  for at, row in rows {
+    var slips: List<Row> = [
+      Row { ..row, parent: none },
+      Row { ..row, parent: "l0" },
+      Row { ..row, tolerance: if row.tolerance is none { Mm(1) } else { none } },
+      Row { ..row, mirrored: if row.mirrored is :yes { :no } else { :yes } },
+    ]
+
+    for other in rows {
+      slips.push(Row { ..row, parent: other.name })
+      slips.push(Row { ..row, name: other.name })
+    }
+
+    for slip in slips { expect_agreement(rows[..at] + [slip] + rows[at + 1..]) }
+  }
 }
