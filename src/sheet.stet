@@ -47,8 +47,22 @@ fn read_entries(text: Str) -> List<Entry> {
 
 // For each entry, the position of the one that it hangs on.
 fn find_parents(entries: [Entry]) -> List<Size?> {
+  claim if succeeds { entries.all_distinct(entry => entry.row.name) }
+  claim if succeeds {
+    result.size == entries.size and every at, entry in entries {
+      if result[at] is some(parent) {
+        parent < entries.size and entry.row.parent == entries[parent].row.name
+      } else {
+        entry.row.parent is none
+      }
+    }
+  }
+
   var positions = Map<Text, Size>()
   for at, entry in entries {
+    invariant every before in 0..at { positions.get(entries[before].row.name) == before }
+    invariant every name, before in positions { before < at and entries[before].row.name == name }
+
     name = entry.row.name
     if name.is_empty() { fail entry.error("the name is missing") }
     if positions.has(name) { fail entry.error("{name} has a second row") }
@@ -68,15 +82,44 @@ fn find_parents(entries: [Entry]) -> List<Size?> {
   parents
 }
 
+// These positions all have this parent, and fall without repeats to no less than `lowest`.
+spec fn are_hanging_on(parents: [Size?], parent: Int?, positions: [Size], lowest: Int) -> Bool {
+  (every at in positions { 0 <= lowest <= at < parents.size and parents[at] == parent })
+    and positions.all_distinct(at => at)
+}
+
 // Lists the positions branch by branch, with parents first and otherwise in the file's order.
 fn branch_order(entries: [Entry], parents: [Size?]) -> List<Size> {
+  claim if succeeds {
+    result.all_distinct(at => at)
+      and (every at in result { at < parents.size })
+      and every at in 0..parents.size { result.has(at) }
+  }
+
   var children = List.filled(parents.size, List<Size>()), waiting = List<Size>()
   for at in reverse 0..parents.size {
+    invariant children.size == parents.size
+    invariant are_hanging_on(parents, none, waiting, at)
+    invariant every up in 0..children.size { are_hanging_on(parents, up, children[up], at) }
+
     if parents[at] is some(parent) { children[parent].push(at) } else { waiting.push(at) }
   }
 
   var order = List<Size>(), is_reached = List.filled(parents.size, false)
   while waiting.pop() is some(at) {
+    invariant is_reached.size == parents.size
+    invariant order.all_distinct(each => each) and waiting.all_distinct(each => each)
+    invariant every each in 0..parents.size { is_reached[each] == order.has(each) }
+    invariant every each in order {
+      each < parents.size and (parents[each] is not some(up) or order.has(up))
+    }
+
+    invariant every each in waiting {
+      each < parents.size
+        and not is_reached[each]
+        and (parents[each] is not some(up) or order.has(up))
+    }
+
     order.push(at)
     is_reached[at] = true
     waiting.extend(children[at])
@@ -127,10 +170,37 @@ fn Row.line(self) -> Line {
   }
 }
 
-pub fn parse(bytes: [u8]) -> Design {
-  text = bytes.utf8() else fail BadSheet { message: "the design isn't UTF-8 text" }
-  entries = read_entries(text) catch e { fail BadSheet { message: "{e}" } }
-  if entries.is_empty() { fail BadSheet { message: "the design has no lines" } }
+// The line at this place has the row's name and numbers, and hangs on the line that the row names.
+spec fn Row.is_read_as(self, design: Design, place: Int) -> Bool {
+  if not 0 <= place < design.lines.size { return false }
+  line = design.lines[place]
+  line.name == @name
+    and line.ideal == @length
+    and line.sew_bottom == @sew_bottom
+    and line.sew_top == @sew_top
+    and line.tolerance == @tolerance
+    and line.is_mirrored == (@mirrored is :yes)
+    and if design.tree.parents[place] is some(parent) {
+      @parent == design.lines[parent].name
+    } else {
+      @parent is none
+    }
+}
+
+// Each row is one line, and each line is one row.
+spec fn are_read_as(entries: [Entry], design: Design) -> Bool {
+  entries.all_distinct(entry => entry.row.name)
+    and design.lines.all_distinct(line => line.name)
+    and (every entry in entries {
+      any place in 0..design.lines.size { entry.row.is_read_as(design, place) }
+    })
+    and every place in 0..design.lines.size {
+      any entry in entries { entry.row.is_read_as(design, place) }
+    }
+}
+
+fn assemble(entries: [Entry]) -> Design {
+  claim if succeeds { are_read_as(entries, result) }
 
   parents = find_parents(entries)
   order = branch_order(entries, parents)
@@ -138,9 +208,36 @@ pub fn parse(bytes: [u8]) -> Design {
   check_mirrors(entries, parents)
 
   var places: List<Size> = List.filled(order.size, 0)
-  for place, at in order { places[at] = place }
-  Design {
+  for place, at in order {
+    invariant places.size == order.size
+    invariant every done in 0..place { order[done] < places.size and places[order[done]] == done }
+
+    places[at] = place
+  }
+
+  design = Design {
     lines: order.map(at => entries[at].row.line()),
     tree: Tree { parents: order.map(at => parents[at].map(parent => places[parent])) },
   }
+
+  prove every at in 0..entries.size {
+    at < places.size and places[at] < order.size and order[places[at]] == at
+  }
+
+  prove every place in 0..order.size { entries[order[place]].row.is_read_as(design, place) }
+  prove every at in 0..entries.size { entries[at].row.is_read_as(design, places[at]) }
+
+  design
+}
+
+pub fn parse(bytes: [u8]) -> Design {
+  claim if succeeds {
+    bytes.utf8() is some(text) and are_read_as(read_entries(text), result)
+  }
+
+  text = bytes.utf8() else fail BadSheet { message: "the design isn't UTF-8 text" }
+  entries = read_entries(text) catch e { fail BadSheet { message: "{e}" } }
+  if entries.is_empty() { fail BadSheet { message: "the design has no lines" } }
+
+  assemble(entries)
 }
