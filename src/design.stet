@@ -26,6 +26,20 @@ pub fn Line.pieces(self) -> Int {
 
 pub data Design { lines: List<Line>, tree: Tree } where lines.size == tree.parents.size
 
+// Every path ends at an attachment point, and none goes on past one.
+pub spec fn Design.ends_at_points(self) -> Bool {
+  every at, line in @lines {
+    (line.tolerance is none) == any parent in @tree.parents { parent == at }
+  }
+}
+
+// Whatever hangs on one line of a pair hangs on the other too.
+pub spec fn Design.has_matching_sides(self) -> Bool {
+  every at, line in @lines {
+    if @tree.parents[at] is some(parent) and @lines[parent].is_mirrored { line.is_mirrored }
+  }
+}
+
 // The rest says what a design asks of its cuts. Its lengths are in thousandths of a millimetre, and
 // `steps` has each line's cut length as a number of steps.
 

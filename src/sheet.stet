@@ -135,6 +135,10 @@ fn branch_order(entries: [Entry], parents: [Size?]) -> List<Size> {
 
 // A tolerance on the wrong kind of row is usually a mistyped parent, so neither mistake is let by.
 fn check_tolerances(entries: [Entry], parents: [Size?]) {
+  claim succeeds == every at, entry in entries {
+    (entry.row.tolerance is none) == any parent in parents { parent == at }
+  }
+
   carriers = Set.of(parents.filter_map(parent => parent))
   for at, entry in entries {
     name = entry.row.name
@@ -151,6 +155,14 @@ fn check_tolerances(entries: [Entry], parents: [Size?]) {
 // Nothing would say which of the two parents a single line hangs on, and the other would carry less
 // or nothing. If `no` was a slip, one side of the wing would be left without a line.
 fn check_mirrors(entries: [Entry], parents: [Size?]) {
+  claim succeeds == every at, entry in entries {
+    if parents.get(at) is some(some(parent))
+        and parent < entries.size
+        and entries[parent].row.mirrored is :yes {
+      entry.row.mirrored is :yes
+    }
+  }
+
   for at, entry in entries {
     parent = entries[parents[at] else continue].row
     if parent.mirrored is :yes and entry.row.mirrored is :no {
@@ -201,6 +213,7 @@ spec fn are_read_as(entries: [Entry], design: Design) -> Bool {
 
 fn assemble(entries: [Entry]) -> Design {
   claim if succeeds { are_read_as(entries, result) }
+  claim if succeeds { result.ends_at_points() and result.has_matching_sides() }
 
   parents = find_parents(entries)
   order = branch_order(entries, parents)
@@ -234,6 +247,8 @@ pub fn parse(bytes: [u8]) -> Design {
   claim if succeeds {
     bytes.utf8() is some(text) and are_read_as(read_entries(text), result)
   }
+
+  claim if succeeds { result.ends_at_points() and result.has_matching_sides() }
 
   text = bytes.utf8() else fail BadSheet { message: "the design isn't UTF-8 text" }
   entries = read_entries(text) catch e { fail BadSheet { message: "{e}" } }
