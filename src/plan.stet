@@ -1,7 +1,7 @@
 // Chooses a cut for every line of a design, and works out what the cuts come to.
 import ./design { Design, Length, Mm }
 import ./rounding { Rounding }
-import ./sharing
+import ./sharing { distinct }
 import ./solver { Blocked }
 
 pub data Cut {
@@ -56,6 +56,19 @@ fn measure(design: Design, step: Length, picks: [Int]) -> List<Cut> {
   })
 }
 
+proof fn no_more_when_scaled(picks: [Int], lengths: [Int], step: Int) {
+  require step > 0, lengths.size == picks.size
+  require every at, length in lengths { length == picks[at] * step }
+  claim distinct(lengths).size <= distinct(picks).size
+
+  pigeonhole(distinct(lengths), length => length, distinct(picks).map(pick => pick * step))
+}
+
+// The cuts before any sharing, which bring the top of each line as near to its ideal as they can.
+fn closest_cuts(rounding: Rounding) -> List<Int> {
+  rounding.problem.solve(turn => rounding.closest_cut(turn))
+}
+
 // If it fails, Blocked has the first line of each impossible branch.
 pub fn Plan.new(design: Design, step: Length) -> Plan {
   claim if succeeds { are_measured(design, result.cuts) }
@@ -67,6 +80,14 @@ pub fn Plan.new(design: Design, step: Length) -> Plan {
     }
   }
 
+  claim if succeeds {
+    any closest_cuts(_) returned closest { result.lengths_before_sharing == distinct(closest).size }
+  }
+
+  claim if succeeds {
+    distinct(result.cuts.map(cut => cut.length.units)).size <= result.lengths_before_sharing
+  }
+
   claim if fails Blocked { nodes } {
     not nodes.is_empty() and every start in nodes {
       every steps: List<Int> { not design.suits_branch(step, steps, start) }
@@ -74,12 +95,14 @@ pub fn Plan.new(design: Design, step: Length) -> Plan {
   }
 
   rounding = Rounding(design, step)
-  closest = rounding.problem.solve(turn => rounding.closest_cut(turn))
+  closest = closest_cuts(rounding)
   picks = sharing.share_lengths(rounding, closest)
   cuts = measure(design, step, picks)
   prove every at, cut in cuts {
     cut.finished_path.units - cut.ideal_path.units == design.deviation(step, picks, at)
   }
+
+  proof no_more_when_scaled(picks, cuts.map(cut => cut.length.units), step.units)
 
   Plan { cuts, lengths_before_sharing: sharing.different_lengths(closest).size }
 }

@@ -208,3 +208,20 @@ test "with no line below a step, only a point between two steps is refused" (
 
   expect hopeless.is_empty()
 }
+
+test "before sharing, the top of each line is on its nearest step" (
+  sketches: Sketches,
+  step: SmallStep,
+) {
+  roomy = sketches.map(sketch => Sketch { ..sketch, ideal: max(sketch.ideal, step), tolerance: 3 })
+  tops = List.filled_by(roomy.size, at => {
+    ideal = path_to(roomy, at).sum(each => roomy[each].ideal + roomy[each].bottom + roomy[each].top)
+    (2 * ideal + step) / (2 * step)
+  })
+
+  cuts = List.filled_by(roomy.size, at => {
+    tops[at] - if parent_of(roomy, at) is some(parent) { tops[parent] } else { 0 }
+  })
+
+  expect Plan(sketched_design(roomy), Mm(step)).lengths_before_sharing == Set.of(cuts).size
+}

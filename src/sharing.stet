@@ -10,9 +10,25 @@ const seed = 1
 const trials_per_line = 1000
 const max_lines_solved = 100_000_000
 
+// Each of these lengths once.
+pub spec fn distinct(lengths: [Int]) -> [Int] {
+  claim result.all_distinct(length => length)
+  claim every length in lengths { result.has(length) }
+  claim every length in result { lengths.has(length) }
+
+  last = lengths.last() else return []
+  before = distinct(lengths[..lengths.size - 1])
+  if before.has(last) { before } else { before + [last] }
+}
+
 pub fn different_lengths(picks: [Int]) -> List<Int> {
+  claim result.size == distinct(picks).size
+
   var lengths = picks.sorted()
   lengths.dedup()
+  proof pigeonhole(lengths, length => length, distinct(picks))
+  proof pigeonhole(distinct(picks), length => length, lengths)
+
   lengths
 }
 
@@ -21,7 +37,8 @@ data Score { lengths: Size, point_error: i128, line_error: i128 }
 
 Score is Ordered
 
-data Trial { picks: List<Int>, lengths: List<Int>, score: Score }
+type Trial { picks: List<Int>, lengths: List<Int>, score: Score }
+  claim @score.lengths == distinct(@picks).size
 
 fn squared(n: Int) -> i128 { i128(n) * n }
 
@@ -106,6 +123,7 @@ fn Trial.vary(self, rounding: Rounding, edit rng: Rng) -> Trial? {
 
 pub fn share_lengths(rounding: Rounding, start: [Int]) -> List<Int> {
   claim if rounding.problem.is_solved_by(start) { rounding.problem.is_solved_by(result) }
+  claim distinct(result).size <= distinct(start).size
 
   if start.is_empty() { return [] }
 
