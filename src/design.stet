@@ -80,9 +80,34 @@ pub spec fn Design.allows_length(self, step: Length, at: Int, finished: Int) -> 
   finished > 0 and (-step.units < error < step.units or @branch_tolerates(at, error))
 }
 
-pub spec fn Design.suits_branch(self, step: Length, steps: [Int], start: Int) -> Bool {
+pub spec fn Design.allows_cuts(self, step: Length, steps: [Int]) -> Bool {
   steps.size == @lines.size and every at in 0..@lines.size {
     @allows_length(step, at, @lines[at].finished(steps[at] * step.units))
-      and if @tree.carries(start, at) { @tolerates(at, @deviation(step, steps, at)) } else { true }
+  }
+}
+
+// Whether these cuts meet the points in a branch, but for the smaller branches that are `skipped`.
+pub spec fn Design.suits_branch(
+  self,
+  step: Length,
+  steps: [Int],
+  start: Int,
+  skipped: [Size],
+) -> Bool {
+  @allows_cuts(step, steps) and every at in 0..@lines.size {
+    if @tree.carries_outside(start, at, skipped) { @tolerates(at, @deviation(step, steps, at)) }
+  }
+}
+
+pub proof fn skipping_asks_less(
+  design: Design,
+  step: Length,
+  steps: [Int],
+  start: Int,
+  skipped: [Size],
+) {
+  about design.suits_branch(step, steps, start, skipped)
+  claim if design.suits_branch(step, steps, start, []) {
+    design.suits_branch(step, steps, start, skipped)
   }
 }

@@ -88,9 +88,33 @@ pub fn Plan.new(design: Design, step: Length) -> Plan {
     distinct(result.cuts.map(cut => cut.length.units)).size <= result.lengths_before_sharing
   }
 
+  // A line is blamed just if it would still be impossible without the blamed branches above it.
   claim if fails Blocked { nodes } {
-    not nodes.is_empty() and every start in nodes {
-      every steps: List<Int> { not design.suits_branch(step, steps, start) }
+    every start in 0..design.lines.size {
+      nodes.has(start)
+        == every steps: List<Int> { not design.suits_branch(step, steps, start, nodes) }
+    }
+  }
+
+  claim if fails Blocked { nodes } {
+    not nodes.is_empty()
+      and nodes.all_distinct(start => start)
+      and every start in nodes { start < design.lines.size }
+  }
+
+  // No branch that could be cut is blamed.
+  claim if fails Blocked { nodes } {
+    every start in nodes {
+      every steps: List<Int> { not design.suits_branch(step, steps, start, []) }
+    }
+  }
+
+  // No point that's impossible by itself goes unnamed.
+  claim if fails Blocked { nodes } {
+    every at in 0..design.lines.size {
+      nodes.has(at) or any steps: List<Int> {
+        design.allows_cuts(step, steps) and design.tolerates(at, design.deviation(step, steps, at))
+      }
     }
   }
 

@@ -50,6 +50,17 @@ test "two points that need different trunks block the trunk" {
   ) fails Blocked { nodes: [0] }
 }
 
+test "an impossible point neither hides a conflict beside it, nor gets its trunk blamed" {
+  conflict: List<(Size?, Line)> = [
+    (none, line(1009)),
+    (0, line(1, 0)),
+    (0, line(20, 1)),
+    (0, line(505, 0)),
+  ]
+  expect Plan(design_of(conflict), 10) fails Blocked { nodes: [0, 3] }
+  expect Plan(design_of(conflict[..2] + conflict[3..]), 10) fails Blocked { nodes: [2] }
+}
+
 test "lines share a length as far as their tolerances let them" {
   wide = Plan(design_of([(none, line(1000, 4)), (none, line(1005, 4)), (none, line(1008, 4))]), 1)
   expect lengths(wide) == [1004, 1004, 1004] and wide.lengths_before_sharing == 3
@@ -160,10 +171,26 @@ fn suits_all(sketches: [Sketch], cuts: [Int]) -> Bool {
   every at in 0..sketches.size { suits_branch(sketches, cuts, at) }
 }
 
+// From the wing down, each line whose points can't all be met, apart from those already blamed.
+fn lines_to_blame(sketches: [Sketch], candidates: [List<Int>]) -> List<Size> {
+  var blamed = List<Size>()
+  for line in reverse 0..sketches.size {
+    points = points_carried(sketches, line)
+      .filter(point => { not path_to(sketches, point).any(at => blamed.has(at)) })
+
+    if not candidates.any(cuts => points.all(point => suits_branch(sketches, cuts, point))) {
+      blamed.push(line)
+    }
+  }
+
+  blamed.reversed()
+}
+
 test "agrees with trying every cut" (sketches: Sketches, step: SmallStep) {
   candidates = all_cuts(sketches, step)
   plan = Plan(sketched_design(sketches), Mm(step)) catch blocked {
     expect not blocked.nodes.is_empty()
+    expect blocked.nodes == lines_to_blame(sketches, candidates)
     for line in blocked.nodes {
       expect not candidates.any(cuts => suits_branch(sketches, cuts, line))
     }

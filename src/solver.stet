@@ -2,6 +2,8 @@
 // It knows nothing of lines or millimetres.
 import ./tree { Tree }
 
+part proofs/solver
+
 // The whole numbers from low to high. It's empty if low is above high.
 pub data Span { low: Int, high: Int }
 
@@ -36,26 +38,38 @@ pub spec fn Problem.is_solved_by(self, picks: [Int]) -> Bool {
   @allows(picks) and every node in 0..@targets.size { @meets_target(picks, node) }
 }
 
-pub spec fn Problem.is_branch_solved_by(self, picks: [Int], start: Int) -> Bool {
+pub spec fn Problem.is_rest_solved_by(self, picks: [Int], start: Int, skipped: [Size]) -> Bool {
   @allows(picks) and every node in 0..@targets.size {
-    if @tree.carries(start, node) { @meets_target(picks, node) }
+    if @tree.carries_outside(start, node, skipped) { @meets_target(picks, node) }
   }
 }
 
-// No picks meet all of the targets in the branch that starts at any one of these nodes.
 pub data Blocked { nodes: List<Size> }
+
+// A node is blocked just if no picks meet the targets in its branch, even leaving out the smaller
+// branches that are blocked themselves.
+pub spec fn Problem.is_blocked_at(self, nodes: [Size]) -> Bool {
+  nodes.all_distinct(node => node)
+    and (every node in nodes { node < @choices.size })
+    and every start in 0..@choices.size {
+      nodes.has(start) == every picks: List<Int> { not @is_rest_solved_by(picks, start, nodes) }
+    }
+}
+
+pub spec fn Problem.is_reach(self, reach: [Span]) -> Bool {
+  reach.size == @choices.size and every node in 0..reach.size {
+    if @tree.parents[node] is some(parent) {
+      reach[node].low == reach[parent].low + @choices[node].low
+        and reach[node].high == reach[parent].high + @choices[node].high
+    } else {
+      reach[node] == @choices[node]
+    }
+  }
+}
 
 // For each node, the path sums that the choices can reach, whatever the targets are.
 pub fn Problem.reachable_sums(self) -> List<Span> {
-  claim result.size == @choices.size
-  claim every node in 0..result.size {
-    if @tree.parents[node] is some(parent) {
-      result[node].low == result[parent].low + @choices[node].low
-        and result[node].high == result[parent].high + @choices[node].high
-    } else {
-      result[node] == @choices[node]
-    }
-  }
+  claim @is_reach(result)
 
   lows = @tree.path_sums(@choices.map(span => span.low))
   highs = @tree.path_sums(@choices.map(span => span.high))
@@ -80,15 +94,12 @@ spec fn Problem.is_workable(self, sums: [Span], node: Int) -> Bool {
 
 // For each node, the path sums from which every target in its branch can still be met.
 fn Problem.workable_sums(self) -> List<Span> {
+  proved require every choice in @choices { choice.low <= choice.high }
   claim if succeeds {
     result.size == @choices.size and every node in 0..result.size { @is_workable(result, node) }
   }
 
-  claim if fails Blocked { nodes } {
-    not nodes.is_empty() and every node in nodes {
-      node < @choices.size and every picks: List<Int> { not @is_branch_solved_by(picks, node) }
-    }
-  }
+  claim if fails Blocked { nodes } { not nodes.is_empty() and @is_blocked_at(nodes) }
 
   reach = @reachable_sums()
   var sums = List.filled_by(reach.size, node => {
@@ -96,43 +107,15 @@ fn Problem.workable_sums(self) -> List<Span> {
   })
 
   var blocked = List<Size>()
-  prove every picks: List<Int> {
-    if @allows(picks) {
-      every at in 0..reach.size { reach[at].low <= @tree.path_sum(picks, at) <= reach[at].high }
-    }
-  }
-
   for node in reverse 0..sums.size {
     invariant sums.size == @choices.size
-    invariant every at in 0..sums.size {
-      reach[at].low <= sums[at].low
-        and sums[at].high <= reach[at].high
-        and if @targets[at] is some(target) {
-          target.low <= sums[at].low and sums[at].high <= target.high
-        } else {
-          true
-        }
-    }
-
-    invariant if blocked.is_empty() {
-      every at in node..sums.size { @is_workable(sums, at) }
-    }
-
-    invariant every picks: List<Int> {
-      every at in 0..sums.size {
-        if @is_branch_solved_by(picks, at) {
-          sums[at].low <= @tree.path_sum(picks, at) <= sums[at].high
-        }
-      }
-    }
-
-    invariant every at in blocked { node <= at < sums.size and sums[at].low > sums[at].high }
-
-    prove every at in 0..sums.size {
-      if @tree.parents[node] is some(up) and @tree.carries(node, at) { @tree.carries(up, at) }
-    } by {
-      tree.carried_by_parent(@tree, node, at)
-    }
+    invariant every at in 0..sums.size { @is_within_bounds(reach, sums, at) }
+    invariant every at in node..sums.size { @has_narrowed_parent(sums, at) }
+    invariant every at in 0..sums.size { @has_reason_for_low(reach, sums, at, node) }
+    invariant every at in 0..sums.size { @has_reason_for_high(reach, sums, at, node) }
+    invariant blocked.all_distinct(at => at)
+    invariant every at in blocked { node <= at < sums.size }
+    invariant every at in node..sums.size { blocked.has(at) == (sums[at].low > sums[at].high) }
 
     own = sums[node]
     if own.is_empty() {
@@ -145,7 +128,9 @@ fn Problem.workable_sums(self) -> List<Span> {
     }
   }
 
-  if not blocked.is_empty() { fail Blocked { nodes: blocked.reversed() } }
+  blocked.reverse()
+  proof empty_sums_are_blocked(self, reach, sums, blocked)
+  if not blocked.is_empty() { fail Blocked { nodes: blocked } }
   sums
 }
 
@@ -156,11 +141,7 @@ pub data Turn { node: Size, options: Span, sum_before: Int }
 pub fn Problem.solve(self, prefer: fn(Turn) -> Int) -> List<Int> {
   require every choice in @choices { not choice.is_empty() }
   claim if succeeds { @is_solved_by(result) }
-  claim if fails Blocked { nodes } {
-    not nodes.is_empty() and every node in nodes {
-      node < @choices.size and every picks: List<Int> { not @is_branch_solved_by(picks, node) }
-    }
-  }
+  claim if fails Blocked { nodes } { not nodes.is_empty() and @is_blocked_at(nodes) }
 
   workable = @workable_sums()
   var picks = List<Int>(), sums = List<Int>()

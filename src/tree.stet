@@ -22,6 +22,19 @@ pub spec fn Tree.carries(self, start: Int, node: Int) -> Bool {
   node == start or (@parents[node] is some(parent) and @carries(start, parent))
 }
 
+// The same, but without the smaller branches that begin with any of `skipped`.
+pub spec fn Tree.carries_outside(self, start: Int, node: Int, skipped: [Size]) -> Bool {
+  decreases node
+  claim if result { start <= node and @carries(start, node) }
+  claim if skipped.is_empty() { result == @carries(start, node) }
+
+  if not 0 <= node < @parents.size { return false }
+  if node == start { return true }
+  not skipped.has(node)
+    and @parents[node] is some(parent)
+    and @carries_outside(start, parent, skipped)
+}
+
 pub proof fn carried_by_parent(tree: Tree, child: Int, node: Int) {
   require 0 <= child < tree.parents.size
   claim if tree.parents[child] is some(parent) and tree.carries(child, node) {
