@@ -99,6 +99,16 @@ pub spec fn Design.suits_branch(
   }
 }
 
+// Some cuts leave the top of this line off by `error`, and none leave it off by less.
+pub spec fn Design.is_best_deviation(self, step: Length, at: Int, error: Int) -> Bool {
+  (any steps: List<Int> {
+    @allows_cuts(step, steps) and @deviation(step, steps, at) == error
+  })
+    and every steps: List<Int> {
+      if @allows_cuts(step, steps) { error.abs() <= @deviation(step, steps, at).abs() }
+    }
+}
+
 pub proof fn skipping_asks_less(
   design: Design,
   step: Length,
@@ -109,5 +119,19 @@ pub proof fn skipping_asks_less(
   about design.suits_branch(step, steps, start, skipped)
   claim if design.suits_branch(step, steps, start, []) {
     design.suits_branch(step, steps, start, skipped)
+  }
+}
+
+// A refusal never says that a point is impossible and then gives a figure that's within tolerance.
+pub proof fn impossible_point_is_off_by_too_much(design: Design, step: Length, at: Int, best: Int) {
+  require design.ends_at_points(),
+    0 <= at < design.lines.size,
+    design.lines[at].tolerance is not none
+  require every steps: List<Int> { not design.suits_branch(step, steps, at, []) }
+  require design.is_best_deviation(step, at, best)
+  claim not design.tolerates(at, best)
+
+  prove every other in 0..design.lines.size {
+    if design.tree.carries(at, other) { other == at }
   }
 }

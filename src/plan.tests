@@ -207,6 +207,14 @@ test "agrees with trying every cut" (sketches: Sketches, step: SmallStep) {
   }
 }
 
+test "the closest cuts are the best of all cuts" (sketches: Sketches, step: SmallStep) {
+  candidates = all_cuts(sketches, step)
+  for at, best in rounding.best_deviations(sketched_design(sketches), Mm(step)) {
+    deviations = candidates.map(cuts => Mm(deviation_at(sketches, cuts, at)))
+    expect deviations.has(best) and deviations.all(other => best.abs() <= other.abs())
+  }
+}
+
 // The limit on how far one line moves must not be what makes an ordinary design impossible.
 test "half a step of tolerance is always enough" (sketches: Sketches, step: SmallStep) {
   roomy =

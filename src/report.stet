@@ -2,7 +2,7 @@
 import unicode
 import ./design { Design, Length, Mm }
 import ./plan { Plan }
-import ./rounding { Rounding }
+import ./rounding
 import ./solver { Blocked }
 
 fn shown(length: Mm) -> Text { length.text().without_trailing_zeros() }
@@ -77,7 +77,7 @@ pub fn cutting_list(design: Design, step: Length, plan: Plan) -> Text {
 
 // A message for each impossible branch.
 pub fn impossible_branches(design: Design, step: Length, blocked: Blocked) -> List<Text> {
-  best = Rounding(design, step).best_deviations()
+  best = rounding.best_deviations(design, step)
   blocked.nodes.map(at => {
     path = design.tree.path_to(at).map(each => design.lines[each].name).join(" > ")
     reason = if design.lines[at].tolerance is some(tolerance) {

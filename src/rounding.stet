@@ -83,6 +83,7 @@ fn tightest_tolerances(design: Design) -> List<Int?> {
 // longer than its allowances, or nothing would be left once it's sewn.
 fn allowed_cuts(line: Line, tolerance: Int?, step: Int) -> Span {
   require step > 0
+  claim result.low <= result.high
   claim every n: Int {
     finished = line.finished(n * step)
     error = finished - line.ideal.units
@@ -121,8 +122,23 @@ pub spec fn Rounding.states(self, design: Design, step: Length) -> Bool {
   }
 }
 
+// Its step and ideal sums give the design's own deviations.
+pub spec fn Rounding.measures(self, design: Design, step: Length) -> Bool {
+  @step == step.units and @ideal_sums.size == design.lines.size and every steps: List<Int> {
+    if steps.size == design.lines.size {
+      every at in 0..design.lines.size {
+        design.deviation(step, steps, at)
+          == design.tree.path_sum(steps, at) * step.units - @ideal_sums[at]
+      }
+    }
+  }
+}
+
 pub fn Rounding.new(design: Design, step: Length) -> Rounding {
   claim result.states(design, step)
+  claim result.measures(design, step)
+  claim every sum in result.ideal_sums { sum >= 0 }
+  claim every choice in result.problem.choices { choice.low <= choice.high }
 
   lines = design.lines
   ideal_cuts = lines.map(line => ideal_cut(line))
@@ -162,11 +178,42 @@ fn Rounding.closest_sum(self, node: Size) -> Int { (@ideal_sums[node] + @step / 
 // The cut that best makes up for the errors of the lines below it. With these, errors don't add up.
 pub fn Rounding.closest_cut(self, turn: Turn) -> Int { @closest_sum(turn.node) - turn.sum_before }
 
+// Of the numbers of steps in `reach`, the one that's nearest to a line's ideal sum.
+fn Rounding.closest_sum_in(self, reach: Span, node: Size) -> Int {
+  proved require @step > 0 and node < @ideal_sums.size and @ideal_sums[node] >= 0
+  claim reach.low <= result <= reach.high
+  claim every n: Int {
+    if reach.low <= n <= reach.high {
+      (result * @step - @ideal_sums[node]).abs() <= (n * @step - @ideal_sums[node]).abs()
+    }
+  }
+
+  @closest_sum(node).clamp(reach.low, reach.high)
+}
+
 // For each line, the smallest deviation that its top could have if no other point mattered.
-pub fn Rounding.best_deviations(self) -> List<Mm> {
-  reach = @problem.reachable_sums()
-  List.filled_by(reach.size, node => {
-    steps = @closest_sum(node).clamp(reach[node].low, reach[node].high)
-    Mm.units(steps * @step - @ideal_sums[node])
+pub fn best_deviations(design: Design, step: Length) -> List<Mm> {
+  claim result.size == design.lines.size
+  claim every at, best in result { design.is_best_deviation(step, at, best.units) }
+
+  rounding = Rounding(design, step)
+  reach = rounding.problem.reachable_sums()
+  prove every steps: List<Int> {
+    rounding.problem.allows(steps) == design.allows_cuts(step, steps)
+  }
+
+  List.filled_by(reach.size, at => {
+    sum = rounding.closest_sum_in(reach[at], at)
+    best = sum * step.units - rounding.ideal_sums[at]
+    proof solver.reach_has_no_gaps(rounding.problem, reach, at, sum)
+    prove every steps: List<Int> {
+      if design.allows_cuts(step, steps) { best.abs() <= design.deviation(step, steps, at).abs() }
+    } by {
+      solver.stays_in_reach(rounding.problem, reach, steps, at)
+    }
+
+    prove design.is_best_deviation(step, at, best)
+
+    Mm.units(best)
   })
 }

@@ -152,6 +152,27 @@ proof fn gains_early(problem: Problem, reach: [Span], goals: [Int], gain: Int, a
   if problem.tree.parents[at] is some(parent) { gains_early(problem, reach, goals, gain, parent) }
 }
 
+proof fn is_example_of_sum(problem: Problem, picks: [Int], at: Int, sum: Int) {
+  require problem.allows(picks), problem.tree.path_sum(picks, at) == sum
+  claim any example: List<Int> {
+    problem.allows(example) and problem.tree.path_sum(example, at) == sum
+  }
+}
+
+pub proof fn reach_has_no_gaps(problem: Problem, reach: [Span], at: Int, sum: Int) {
+  require problem.is_reach(reach), 0 <= at < reach.size, reach[at].low <= sum <= reach[at].high
+  require every choice in problem.choices { choice.low <= choice.high }
+  claim any picks: List<Int> {
+    problem.allows(picks) and problem.tree.path_sum(picks, at) == sum
+  }
+
+  gain = sum - reach[at].low
+  goals = range_list(0, reach.size).map(each => reach[each].low + gain)
+  gains_early(problem, reach, goals, gain, at)
+  picks_add_up(problem, goals)
+  is_example_of_sum(problem, problem.picks_toward(goals), at, sum)
+}
+
 proof fn follows_sums(
   problem: Problem,
   reach: [Span],
