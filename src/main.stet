@@ -34,6 +34,20 @@ fn stop(exit: Exit, message: Str) -> u8 {
 }
 
 fn main() -> u8 {
+  // A design that's refused or impossible gets no list.
+  claim before io.with_stdout { Plan.new returned _ }
+  claim every Plan.new(_, _) failed _ { result == 1 and io.printed() == [] }
+
+  // The list is of the plan for the design that was read, in the steps that were asked for.
+  claim before Plan.new(planned, step) {
+    (any sheet.parse(_) returned design { planned == design })
+      and any cli.read<Options>(_, _, _, _, _) returned options { step == options.step }
+  }
+
+  claim every Plan.new(design, step) returned plan {
+    result == 3 or (result == 0 and io.printed() == report.cutting_list(design, step, plan).bytes)
+  }
+
   options = cli.read<Options>("linecut") catch e { return cli.report(e) }
   bytes = io.reader_or_stdin(options.file.path()).read_all() catch e {
     return stop(:bad_input, "{e}")
