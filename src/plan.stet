@@ -13,7 +13,11 @@ pub data Cut {
   finished_path: Mm,
 }
 
-pub fn Cut.deviation(self) -> Mm { @finished_path - @ideal_path }
+pub fn Cut.deviation(self) -> Mm {
+  claim result.units == @finished_path.units - @ideal_path.units
+
+  @finished_path - @ideal_path
+}
 
 pub data Plan {
   cuts: List<Cut>,  // One for each of the design's lines, in the same order.

@@ -1,7 +1,7 @@
 // Writes out a plan for the cutting table, or why there is none.
 import unicode
 import ./design { Design, Length, Mm }
-import ./plan { Plan }
+import ./plan { Cut, Plan }
 import ./rounding
 import ./solver { Blocked }
 
@@ -13,9 +13,61 @@ fn signed(length: Mm) -> Text {
 
 // The lines that are cut to each length, longest first.
 fn batches(plan: Plan) -> List<List<Size>> {
+  claim every at in 0..plan.cuts.size { result.flat_map(batch => batch).count_of(at) == 1 }
+  claim every batch in result {
+    batch.size > 0 and every at in batch { at < plan.cuts.size }
+  }
+
+  claim every batch in result {
+    every at in batch { plan.cuts[at].length == plan.cuts[batch[0]].length }
+  }
+
+  claim every next in 1..result.size {
+    plan.cuts[result[next][0]].length < plan.cuts[result[next - 1][0]].length
+  }
+
   var lines: List<Size> = List.filled_by(plan.cuts.size, at => at)
+  prove lines.all_distinct(at => at)
+  prove every at in 0..plan.cuts.size { lines[at] == at and lines.count_of(at) == 1 }
   lines.sort_by(at => -plan.cuts[at].length)
-  lines.chunks_by(at => plan.cuts[at].length).map(batch => copy batch)
+  prove every at in 0..plan.cuts.size { lines.count_of(at) == 1 }
+  prove every at in lines { at < plan.cuts.size }
+  prove every i in 1..lines.size { plan.cuts[lines[i]].length <= plan.cuts[lines[i - 1]].length }
+  runs = lines.chunks_by(at => plan.cuts[at].length)
+  prove runs.flat_map(run => run) == lines
+  prove every run in runs {
+    run.size > 0 and every at in run { at < plan.cuts.size }
+  }
+
+  prove every run in runs {
+    every at in run { plan.cuts[at].length == plan.cuts[run[0]].length }
+  }
+
+  proof runs_fall(plan.cuts, lines)
+  copies = runs.map(batch => copy batch)
+  prove identical(copies, runs)
+  prove copies.flat_map(batch => batch) == lines
+  copies
+}
+
+proof fn runs_fall(cuts: [Cut], lines: [Size]) {
+  require every at in lines { at < cuts.size }
+  require every next in 1..lines.size { cuts[lines[next]].length <= cuts[lines[next - 1]].length }
+  decreases lines.size
+
+  spec runs = lines.chunks_by(at => cuts[at].length)
+  claim if lines.size > 0 { runs[0][0] == lines[0] }
+  claim every run in runs { run[0] < cuts.size }
+  claim every next in 1..runs.size { cuts[runs[next][0]].length < cuts[runs[next - 1][0]].length }
+
+  if lines.size > 0 {
+    end = runs[0].size
+    prove runs[0] == lines[..end]
+    prove identical(runs[1..], lines[end..].chunks_by(at => cuts[at].length))
+    prove cuts[lines[end - 1]].length == cuts[lines[0]].length
+    prove end == lines.size or cuts[lines[end]].length < cuts[lines[0]].length
+    runs_fall(cuts, lines[end..])
+  }
 }
 
 fn cutting_table(design: Design, plan: Plan) -> Text {
