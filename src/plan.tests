@@ -90,6 +90,12 @@ test "tolerance isn't spent where it saves nothing" {
   expect lengths(Plan(design, 0.5)) == [4000, 1500, 1200, 700]
 }
 
+test "a small error at the point comes before small changes to its lines" {
+  // Rounding each line to its nearest would be within tolerance too, at 12 short.
+  plan = Plan(design_of([(none, line(4004)), (0, line(2004)), (1, line(1004, 20))]), 10)
+  expect plan.cuts[2].deviation() == -2
+}
+
 // The model below works in whole millimetres, on designs that are small enough to try every cut.
 type SmallLength = Int where 1 <= it <= 14
 type SmallMargin = Int where 0 <= it <= 5

@@ -1,10 +1,11 @@
 #!/usr/bin/env python3
-"""Runs the built program on full-size designs, and sews each wing again from the printed cuts."""
+"""Runs the built program on designs of all sizes, and sews each wing again from the printed cuts."""
 import csv
 import io
 import os
 import pathlib
 import random
+import re
 import subprocess
 from collections import Counter
 from decimal import Decimal
@@ -17,10 +18,19 @@ def run(design, step, stdout=subprocess.PIPE):
     return subprocess.run(command, input=design, stdout=stdout, stderr=subprocess.PIPE, text=True)
 
 
-def check(design, step):
-    """Returns how many different lengths the list has. Parents have to come first in the design."""
-    result = run(design, step)
-    assert result.returncode == 0, result.stderr
+def shuffled(design, rng):
+    rows = design.splitlines(keepends=True)[1:]
+    rng.shuffle(rows)
+    return HEADER + "".join(rows)
+
+
+def check(design, step, sheet=None):
+    """Returns the number of different lengths, and the points' squared deviations added up.
+
+    Parents have to come first in the design. The program is given `sheet`, if that's another order.
+    """
+    result = run(sheet or design, step)
+    assert (result.returncode, result.stderr) == (0, ""), result.stderr
     heading, cut_table, _, point_table = result.stdout.split("\n\n")
 
     cuts, pieces, shown = {}, {}, {}
@@ -54,8 +64,63 @@ def check(design, step):
     point_rows = [row.split() for row in point_table.splitlines()[1:]]
     assert {cells[0]: list(map(Decimal, cells[1:])) for cells in point_rows} == points
     assert pieces == needed
-    assert f"\n{sum(pieces.values()):,} pieces in {len(pieces):,} " in heading
-    return len(pieces)
+    assert len(point_rows) == len(points) and len(cuts) == len(paths) - 1
+    assert list(pieces) == sorted(pieces, reverse=True)
+    assert f"(mm, in steps of {step})\n" in heading
+
+    counts = [int(count) for count in re.findall(r"\d+", heading.splitlines()[1].replace(",", ""))]
+    assert counts[:2] == [sum(pieces.values()), len(pieces)] and counts[1] <= counts[2], heading
+    return len(pieces), sum(point[2] ** 2 for point in points.values())
+
+
+def hopeless_points(design, step):
+    """A message for each point that's too far from a whole number of steps.
+
+    If no line is shorter than the step, these are all that can make a design impossible.
+    """
+    paths, messages = {"": ([], 0)}, []
+    for row in csv.DictReader(io.StringIO(design)):
+        names, ideal = paths[row["parent"]]
+        names = names + [row["name"]]
+        ideal += sum(Decimal(row[key]) for key in ("length", "sew_bottom", "sew_top"))
+        paths[row["name"]] = (names, ideal)
+
+        over = ideal % step
+        closest = min(step - over, -over, key=abs)
+        if row["tolerance"] and abs(closest) > Decimal(row["tolerance"]):
+            messages.append(
+                f"linecut: impossible branch {' > '.join(names)}: the closest cuts are off by "
+                f"{closest.normalize():+f} mm, and the tolerance is {row['tolerance']} mm"
+            )
+    return messages
+
+
+def check_shuffled(design, step, rng):
+    """Returns whether the design could be cut."""
+    sheet, messages = shuffled(design, rng), hopeless_points(design, Decimal(step))
+    if not messages:
+        check(design, step, sheet)
+        return True
+
+    result = run(sheet, step)
+    assert (result.returncode, result.stdout) == (1, ""), sheet
+    assert sorted(result.stderr.splitlines()[:-1]) == sorted(messages), sheet
+    return False
+
+
+def small_design(rng):
+    """Its lines are close in length, so that pairs and single lines end up in the same batch."""
+    parents = [rng.choice([None, *range(at)]) for at in range(rng.randint(1, 10))]
+    is_mirrored, rows = [], []
+    for at, parent in enumerate(parents):
+        is_mirrored.append((parent is not None and is_mirrored[parent]) or rng.random() < 0.4)
+        tolerance = "" if at in parents else rng.choice(["0", "0.05", "1.5", "4", "10"])
+        rows.append(
+            f"L{at},{'' if parent is None else f'L{parent}'},{rng.uniform(990, 1010):.3f},"
+            f"{rng.choice(['0', '50', '52.25'])},{rng.choice(['40', '45.5'])},{tolerance},"
+            f"{'yes' if is_mirrored[at] else 'no'}\n"
+        )
+    return HEADER + "".join(rows)
 
 
 def bushy_design(size):
@@ -80,13 +145,27 @@ def longest_chain(size):
 wing = (pathlib.Path(__file__).parent.parent / "examples" / "wing.csv").read_text()
 
 # A search that was twenty times as long found no fewer lengths than these.
-assert check(wing, "10") <= 33
-assert check(wing, "5") <= 38
+assert check(wing, "10")[0] <= 33
+assert check(wing, "5")[0] <= 38
 check(wing, "0.1")
 assert run(wing, "5").stdout == run(wing, "5").stdout
 
+# Tolerance that saves no length is given back. If it weren't, these errors would be over 700.
+lengths, squared_errors = check(bushy_design(60), "1")
+assert lengths <= 54 and squared_errors <= 60
+
 check(bushy_design(100_000), "5")
 check(longest_chain(100_000), "0.001")
+
+rng = random.Random(2)
+assert check_shuffled(wing, "5", rng)
+assert not check_shuffled(wing, "50", rng)
+assert not check_shuffled(bushy_design(100_000), "20", rng)
+outcomes = Counter(
+    check_shuffled(small_design(rng), rng.choice(["0.001", "0.1", "2.5", "5", "10"]), rng)
+    for _ in range(200)
+)
+assert min(outcomes[True], outcomes[False]) >= 50, outcomes
 
 with open("/dev/full", "w") as full_disk:
     assert run(wing, "5", stdout=full_disk).returncode == 3
