@@ -27,26 +27,16 @@ fn batches(plan: Plan) -> List<List<Size>> {
   }
 
   var lines: List<Size> = List.filled_by(plan.cuts.size, at => at)
-  prove lines.all_distinct(at => at)
   prove every at in 0..plan.cuts.size { lines[at] == at and lines.count_of(at) == 1 }
   lines.sort_by(at => -plan.cuts[at].length)
-  prove every at in 0..plan.cuts.size { lines.count_of(at) == 1 }
-  prove every at in lines { at < plan.cuts.size }
-  prove every i in 1..lines.size { plan.cuts[lines[i]].length <= plan.cuts[lines[i - 1]].length }
   runs = lines.chunks_by(at => plan.cuts[at].length)
-  prove runs.flat_map(run => run) == lines
   prove every run in runs {
     run.size > 0 and every at in run { at < plan.cuts.size }
-  }
-
-  prove every run in runs {
-    every at in run { plan.cuts[at].length == plan.cuts[run[0]].length }
   }
 
   proof runs_fall(plan.cuts, lines)
   copies = runs.map(batch => copy batch)
   prove identical(copies, runs)
-  prove copies.flat_map(batch => batch) == lines
   copies
 }
 
@@ -62,10 +52,8 @@ proof fn runs_fall(cuts: [Cut], lines: [Size]) {
 
   if lines.size > 0 {
     end = runs[0].size
-    prove runs[0] == lines[..end]
     prove identical(runs[1..], lines[end..].chunks_by(at => cuts[at].length))
     prove cuts[lines[end - 1]].length == cuts[lines[0]].length
-    prove end == lines.size or cuts[lines[end]].length < cuts[lines[0]].length
     runs_fall(cuts, lines[end..])
   }
 }

@@ -212,8 +212,6 @@ pub fn best_deviations(design: Design, step: Length) -> List<Mm> {
       solver.stays_in_reach(rounding.problem, reach, steps, at)
     }
 
-    prove design.is_best_deviation(step, at, best)
-
     Mm.units(best)
   })
 }

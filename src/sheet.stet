@@ -98,7 +98,6 @@ fn branch_order(entries: [Entry], parents: [Size?]) -> List<Size> {
 
   var children = List.filled(parents.size, List<Size>()), waiting = List<Size>()
   for at in reverse 0..parents.size {
-    invariant children.size == parents.size
     invariant are_hanging_on(parents, none, waiting, at)
     invariant every up in 0..children.size { are_hanging_on(parents, up, children[up], at) }
 
@@ -107,7 +106,6 @@ fn branch_order(entries: [Entry], parents: [Size?]) -> List<Size> {
 
   var order = List<Size>(), is_reached = List.filled(parents.size, false)
   while waiting.pop() is some(at) {
-    invariant is_reached.size == parents.size
     invariant order.all_distinct(each => each) and waiting.all_distinct(each => each)
     invariant every each in 0..parents.size { is_reached[each] == order.has(each) }
     invariant every each in order {
@@ -222,7 +220,6 @@ fn assemble(entries: [Entry]) -> Design {
 
   var places: List<Size> = List.filled(order.size, 0)
   for place, at in order {
-    invariant places.size == order.size
     invariant every done in 0..place { order[done] < places.size and places[order[done]] == done }
 
     places[at] = place
@@ -236,9 +233,6 @@ fn assemble(entries: [Entry]) -> Design {
   prove every at in 0..entries.size {
     at < places.size and places[at] < order.size and order[places[at]] == at
   }
-
-  prove every place in 0..order.size { entries[order[place]].row.is_read_as(design, place) }
-  prove every at in 0..entries.size { entries[at].row.is_read_as(design, places[at]) }
 
   design
 }

@@ -98,7 +98,6 @@ proof fn stays_in_sums(
   claim sums[at].low <= problem.tree.path_sum(picks, at) <= sums[at].high
 
   stays_in_reach(problem, reach, picks, at)
-  prove problem.meets_target(picks, at)
   prove every child in 0..sums.size {
     if problem.tree.parents[child] == at and sums[child].low <= sums[child].high {
       sums[child].low - problem.choices[child].high
@@ -108,9 +107,6 @@ proof fn stays_in_sums(
   } by {
     stays_in_sums(problem, reach, sums, blocked, picks, start, child)
   }
-
-  prove problem.has_reason_for_low(reach, sums, at, 0)
-    and problem.has_reason_for_high(reach, sums, at, 0)
 }
 
 // The path sum at each node, if each pick brings it as near to its goal as it can.
@@ -152,13 +148,6 @@ proof fn gains_early(problem: Problem, reach: [Span], goals: [Int], gain: Int, a
   if problem.tree.parents[at] is some(parent) { gains_early(problem, reach, goals, gain, parent) }
 }
 
-proof fn is_example_of_sum(problem: Problem, picks: [Int], at: Int, sum: Int) {
-  require problem.allows(picks), problem.tree.path_sum(picks, at) == sum
-  claim any example: List<Int> {
-    problem.allows(example) and problem.tree.path_sum(example, at) == sum
-  }
-}
-
 pub proof fn reach_has_no_gaps(problem: Problem, reach: [Span], at: Int, sum: Int) {
   require problem.is_reach(reach), 0 <= at < reach.size, reach[at].low <= sum <= reach[at].high
   require every choice in problem.choices { choice.low <= choice.high }
@@ -170,7 +159,6 @@ pub proof fn reach_has_no_gaps(problem: Problem, reach: [Span], at: Int, sum: In
   goals = range_list(0, reach.size).map(each => reach[each].low + gain)
   gains_early(problem, reach, goals, gain, at)
   picks_add_up(problem, goals)
-  is_example_of_sum(problem, problem.picks_toward(goals), at, sum)
 }
 
 proof fn follows_sums(
@@ -191,13 +179,7 @@ proof fn follows_sums(
 
   if at != start and problem.tree.parents[at] is some(parent) {
     follows_sums(problem, reach, sums, blocked, goals, start, parent)
-    prove problem.has_narrowed_parent(sums, at)
   }
-}
-
-proof fn is_example(problem: Problem, picks: [Int], start: Int, blocked: [Size]) {
-  require problem.is_rest_solved_by(picks, start, blocked)
-  claim any example: List<Int> { problem.is_rest_solved_by(example, start, blocked) }
 }
 
 proof fn unblocked_is_solvable(
@@ -213,7 +195,6 @@ proof fn unblocked_is_solvable(
   gain = sums[start].low - reach[start].low
   goals = range_list(0, sums.size)
     .map(at => if at <= start { reach[at].low + gain } else { sums[at].low })
-  prove problem.is_within_bounds(reach, sums, start)
   gains_early(problem, reach, goals, gain, start)
   picks_add_up(problem, goals)
   picks = problem.picks_toward(goals)
@@ -221,10 +202,7 @@ proof fn unblocked_is_solvable(
     if problem.tree.carries_outside(start, at, blocked) { problem.meets_target(picks, at) }
   } by {
     follows_sums(problem, reach, sums, blocked, goals, start, at)
-    prove problem.is_within_bounds(reach, sums, at)
   }
-
-  is_example(problem, picks, start, blocked)
 }
 
 proof fn empty_sums_are_blocked(problem: Problem, reach: [Span], sums: [Span], blocked: [Size]) {
