@@ -21,6 +21,7 @@
 - Fewer different cut lengths come first, then smaller deviations at the points, and then smaller changes to single lines. So a point's whole tolerance may be spent to save one length.
 - The same design and step always give the same list.
 - Every impossible point is named in one run. Where points could each be met but not together, the line where their paths part is named, and a conflict further toward the harness may only show once that one is mended.
+- An impossible point's "closest cuts" are the best for that point alone, whatever they would do to the others. If too long and too short tie, the longer is given.
 - Rows and columns may come in any order. Headings may be in any case, and other columns and empty rows are ignored. Names are case-sensitive.
 - Cells may be separated by commas, tabs, bars or semicolons. With semicolons, numbers have a decimal comma.
 - A repeated name, an unknown parent, a loop, a point with no tolerance and a tolerance on a line that carries others are all refused.

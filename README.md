@@ -57,18 +57,44 @@ It exits with 0 for a list, 1 for an impossible design, 2 for bad input, and 3 i
 
 ## What's proved
 
-For every design, once it has been read, and for every run that finishes (see `Plan.new` in src/plan.stet):
+These hold for every design, in every run that finishes.
+
+**Reading** (`parse` in src/sheet.stet). The proof starts once the text has been split into rows and its cells read as names and numbers.
+
+- In whatever order the rows come, each becomes exactly one line, with its own numbers, on the parent that it names.
+- In a design that's accepted, no name is repeated, just the lines that carry no other have a tolerance, and whatever hangs on a mirrored pair is mirrored too.
+
+**Cuts** (`Plan.new` in src/plan.stet).
 
 - Every attachment point is within its tolerance, including after lengths have been shared.
 - Each cut is a multiple of the step, and is the finished length plus each allowance once. A path adds up finished lengths alone.
 - Each finished length is above zero, and no further from its ideal than is described above.
-- If a design is refused as impossible, at least one branch is blamed, and no cuts within those limits could bring all of a blamed branch's points within tolerance.
+- Sharing never leaves more different lengths than it started with.
 
 A mirrored pair is stored as one line with one cut, so its sides can't differ.
 
+**Refusals** (`Plan.new`, and `best_deviations` in src/rounding.stet). "Impossible" means with any cuts that keep to those limits on each line.
+
+- If a design is refused as impossible, at least one branch is blamed, and no branch that could be cut ever is.
+- Every point that's impossible by itself is blamed, once.
+- A line is blamed just if its branch would still be impossible without the blamed branches above it. So a main line is never blamed for one impossible point.
+- The figure for a point's closest cuts is one that some cuts give, and no cuts come closer. For a blamed point, it's beyond the tolerance.
+
+**Output** (`main` in src/main.stet, and `batches` in src/report.stet). The proof stops where lengths and names are written into tables and messages.
+
+- An impossible design exits with 1, and prints no list. A list is made from the cuts above, for the design that was read and the step that was asked for.
+- Each line is in exactly one batch, whose lines all have the same cut. The batches run from the longest to the shortest, and no two have the same length.
+
 ## What's only tested
 
-- Reading the CSV, and printing the list, the piece counts and the messages. test/printed_list.py rebuilds full-size wings from the printed cuts, and checks each printed length, count and deviation.
-- That sharing saves lengths, and never adds any. It's a search, and may miss the very fewest.
+- Reading the file, and turning its text into rows of names and numbers.
+- That a sheet which makes sense is accepted, and the order of the points. src/sheet.tests compares the reader with a plain model, on shuffled designs with and without a slip.
+- Writing out the tables, the piece counts and the messages, so also that a printed deviation is the one that the printed cuts give. test/printed_list.py rebuilds small and full-size wings from the printed cuts, and checks each printed length, count and deviation, and each message about an impossible point.
+- That the cuts which sharing starts with put the top of each line on its nearest step.
+- That sharing saves lengths, and gives back tolerance that it didn't need. It's a search, and may miss the very fewest lengths.
 - That the limit on moving one line refuses nothing that could otherwise be cut, as long as no line is shorter than the step. Half a step of tolerance is then always enough.
-- That the program doesn't crash. Overflow and indexes are checked as it runs.
+- That the program finishes, and doesn't crash.
+
+## What's checked as it runs
+
+Overflow, indexes, and that the reader has put each parent before the lines on it, which rules out a loop. If one of these checks failed, the program would stop with no list.
