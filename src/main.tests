@@ -40,6 +40,17 @@ test "prints the cuts and the deviations" with scenarios {
   })
 }
 
+test "swapping two rows doesn't change their cut" with scenarios {
+  // 1002 and 1003 are equally good for both.
+  (a, b) = ("a,,1002,0,0,4,yes\n", "b,,1003,0,0,5,yes\n")
+  with_tool(() => {
+    first = run_command("- --step 1", input: header + a + b).stdout.lines()
+    second = run_command("- --step 1", input: header + b + a).stdout.lines()
+    expect first[1] == "4 pieces in 1 length (2 before sharing)" and second[1] == first[1]
+    expect first[4].words().first() == second[4].words().first()
+  })
+}
+
 fn refusal_of(branches: [Str]) -> CommandResult {
   CommandResult {
     exit_code: 1,
