@@ -1,4 +1,6 @@
+import random
 import ./design { Line, Margin }
+import ./sheet
 import ./tree { Tree }
 
 fn line(
@@ -265,4 +267,49 @@ test "before sharing, the top of each line is on its nearest step" (
   })
 
   expect Plan(sketched_design(roomy), Mm(step)).lengths_before_sharing == Set.of(cuts).size
+}
+
+fn sheet_rows(design: Design) -> List<Text> {
+  List.filled_by(design.lines.size, at => {
+    row = design.lines[at]
+    parent = design.tree.parents[at].map(parent => "L{parent}") else ""
+    tolerance = row.tolerance.map(tolerance => tolerance.text()) else ""
+    "L{at},{parent},{row.ideal},{row.sew_bottom},{row.sew_top},{tolerance},yes\n"
+  })
+}
+
+// What the designer is told of each line, by its name.
+type Verdict = cut(Cut) | blamed
+
+fn verdicts(rows: [Text], step: Length) -> Map<Text, Verdict> {
+  design = sheet.parse("name,parent,length,sew_bottom,sew_top,tolerance,mirrored\n" + rows.join(""))
+  plan = Plan(design, step) catch blocked {
+    return Map.of(blocked.nodes, at => (design.lines[at].name, Verdict.blamed))
+  }
+
+  Map.of_pairs(List.filled_by(plan.cuts.size, at => {
+    (design.lines[at].name, Verdict.cut(plan.cuts[at]))
+  }))
+}
+
+// Enough lines, and near enough in length, that there are many ways to share them.
+fn random_sketches(edit rng: random.Rng) -> List<Sketch> {
+  List.filled_by(rng.between(1, 12), _ => Sketch {
+    parent: u8(rng.below(256)),
+    ideal: rng.between(1, 14),
+    bottom: rng.between(0, 5),
+    top: rng.between(0, 5),
+    tolerance: rng.between(0, 5),
+  })
+}
+
+test "the order of the rows changes no cut and no blame" (seed: u32, step: SmallStep) {
+  var rng = random.new(seed)
+  rows = sheet_rows(sketched_design(random_sketches(edit rng)))
+  var shuffled = copy rows
+  rng.shuffle(edit shuffled)
+  expect verdicts(shuffled, Mm(step)) == verdicts(rows, Mm(step))
+
+  // In steps of a millimetre, none of these designs is refused.
+  expect verdicts(shuffled, 1) == verdicts(rows, 1)
 }

@@ -25,7 +25,7 @@ def shuffled(design, rng):
 
 
 def check(design, step, sheet=None):
-    """Returns the number of different lengths, and the points' squared deviations added up.
+    """Returns how many lengths there are, the points' squared deviations added up, and the cuts.
 
     Parents have to come first in the design. The program is given `sheet`, if that's another order.
     """
@@ -70,7 +70,7 @@ def check(design, step, sheet=None):
 
     counts = [int(count) for count in re.findall(r"\d+", heading.splitlines()[1].replace(",", ""))]
     assert counts[:2] == [sum(pieces.values()), len(pieces)] and counts[1] <= counts[2], heading
-    return len(pieces), sum(point[2] ** 2 for point in points.values())
+    return len(pieces), sum(point[2] ** 2 for point in points.values()), cuts
 
 
 def hopeless_points(design, step):
@@ -99,7 +99,7 @@ def check_shuffled(design, step, rng):
     """Returns whether the design could be cut."""
     sheet, messages = shuffled(design, rng), hopeless_points(design, Decimal(step))
     if not messages:
-        check(design, step, sheet)
+        assert check(design, step, sheet) == check(design, step), sheet
         return True
 
     result = run(sheet, step)
@@ -151,7 +151,7 @@ check(wing, "0.1")
 assert run(wing, "5").stdout == run(wing, "5").stdout
 
 # Tolerance that saves no length is given back. If it weren't, these errors would be over 700.
-lengths, squared_errors = check(bushy_design(60), "1")
+lengths, squared_errors, _ = check(bushy_design(60), "1")
 assert lengths <= 54 and squared_errors <= 60
 
 check(bushy_design(100_000), "5")
