@@ -9,6 +9,7 @@ pub data Rounding {
   step: Int,
   ideal_cuts: List<Int>,  // What each line would be cut to if there were no step.
   ideal_sums: List<Int>,  // Those, added up along the path to each line.
+  by_name: List<Size>,    // The lines, in an order that doesn't depend on the order of the rows.
 }
 
 fn ideal_cut(line: Line) -> Int { (line.ideal + line.sew_bottom + line.sew_top).units }
@@ -170,7 +171,10 @@ pub fn Rounding.new(design: Design, step: Length) -> Rounding {
     }
   }
 
-  Rounding { problem, step: step.units, ideal_cuts, ideal_sums }
+  var by_name: List<Size> = List.filled_by(lines.size, at => at)
+  by_name.sort_by(at => lines[at].name[..])
+
+  Rounding { problem, step: step.units, ideal_cuts, ideal_sums, by_name }
 }
 
 fn Rounding.closest_sum(self, node: Size) -> Int { (@ideal_sums[node] + @step / 2) / @step }

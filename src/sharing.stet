@@ -82,10 +82,11 @@ fn Trial.preference(self, turn: Turn) -> Int {
 // Gives a line a new length, along with any line that can take it and has one of the `joining`.
 data Move { line: Size, length: Int, joining: List<Int> }
 
-fn Trial.random_move(self, problem: Problem, edit rng: Rng) -> Move? {
-  line = rng.below(@picks.size)
+fn Trial.random_move(self, rounding: Rounding, edit rng: Rng) -> Move? {
+  // If lines were drawn by their positions, sorting the sheet would change the cuts.
+  line = rounding.by_name[rng.below(@picks.size)]
   had = @picks[line]
-  choice = problem.choices[line]
+  choice = rounding.problem.choices[line]
   direction = if rng.chance(0.5) { 1 } else { -1 }
   length = match rng.below(3) {
     0 => try @next_length(had, direction)
@@ -110,7 +111,7 @@ fn Trial.vary(self, rounding: Rounding, edit rng: Rng) -> Trial? {
   claim if result is some(trial) { rounding.problem.is_solved_by(trial.picks) }
 
   problem = rounding.problem
-  move = try @random_move(problem, edit rng)
+  move = try @random_move(rounding, edit rng)
   choices = List.filled_by(@picks.size, at => {
     choice = problem.choices[at]
     is_moved = at == move.line or move.joining.has(@picks[at])
