@@ -47,6 +47,29 @@ test "a spreadsheet's habits are accepted" {
   expect parse(heading + ";;;;;;;\r\n\r\n yes ; A ;red; ;1000,5;1;2;3\r\n") == plain
 }
 
+const one_row = "A,,1000,1,2,3,yes\n"
+
+test "an empty row is ignored above the headings" {
+  expect complaint(",,,,,,\n" + header + one_row) == "accepted"
+}
+
+test "an empty row is ignored, whatever its spaces and its number of cells" {
+  expect complaint(header + one_row + each(" \n", "\t", ",,\n", ",,,,,,,,\n")) == "accepted"
+}
+
+test "other columns may share a heading" {
+  expect complaint("Note,note," + header + "red,thin," + one_row) == "accepted"
+}
+
+test "a row is empty if only other columns are filled in" {
+  expect complaint("note," + header + "," + one_row + "checked in May,,,,,,,\n") == "accepted"
+}
+
+test "another column's heading doesn't change the separator" {
+  rows = (header + one_row).replace(",", ";").lines()
+  expect complaint("{rows[0]};a,b,c,d,e,f,g,h,i\n{rows[1]};red, thin\n") == "accepted"
+}
+
 test "a tree that makes no sense is refused" {
   expect complaint("") == "the design has no lines"
   expect complaint(header) == "the design has no lines"
