@@ -239,3 +239,80 @@ test "a row with one slip is refused just if the design no longer makes sense" (
     for slip in slips { expect_agreement(rows[..at] + [slip] + rows[at + 1..]) }
   }
 }
+
+const remarks: List<Text> = ["", " ", "note", "Note", "7", "a,b,c,d,e,f,g,h,i,j,k", ";|\t", "\"\n"]
+
+fn remark(edit rng: random.Rng) -> Text { remarks[rng.below(remarks.size)] }
+
+// The same table with any separator and order of columns, among other columns and empty rows.
+// Each item is the text of one row, after any that are ignored.
+fn cluttered(
+  cells: [List<Text>],
+  separator: csv.Separator,
+  edit rng: random.Rng,
+) -> List<(Text, Text)> {
+  width = cells[0].size
+  var columns = List.filled_by(width + rng.below(4), at => at)
+  rng.shuffle(edit columns)
+
+  List.filled_by(cells.size, at => {
+    var ignored = "", row = ""
+    while rng.chance(0.3) {
+      filler: List<Text> = if at > 0 and rng.chance(0.5) {
+        columns.map(column => if column < width { "" } else { remark(edit rng) })
+      } else {
+        List.filled_by(rng.below(12), _ => " ".repeat(rng.below(2)))
+      }
+
+      csv.add_exact_row(edit ignored, filler, separator)
+    }
+
+    filled = columns.map(column => cells[at].get(column) else remark(edit rng))
+    csv.add_exact_row(edit row, filled, separator, :lf)
+    (ignored, row)
+  })
+}
+
+fn cells_of(rows: [Row], separator: csv.Separator) -> List<List<Text>> {
+  decimal_mark = if separator == ';' { "," } else { "." }
+  csv.rows(sheet_of(rows), ',').map(row => row.map(cell => cell.replace(".", decimal_mark)))
+}
+
+fn text_of(parts: [(Text, Text)]) -> Text { parts.map(((ignored, row)) => ignored + row).join("") }
+
+test "other columns and empty rows change nothing" (size: RowCount, seed: u32) {
+  var rng = random.new(seed)
+  rows = shuffled_rows(size, seed)
+  separator: csv.Separator = each(',', ';', '\t', '|')
+  text = text_of(cluttered(cells_of(rows, separator), separator, edit rng))
+  expect rows_of(parse(text)) == branches_on(rows, none)
+}
+
+test "among other columns and empty rows, a bad row is still refused, on its own line" (
+  size: RowCount,
+  seed: u32,
+) {
+  var rng = random.new(seed)
+  separator: csv.Separator = each(',', ';', '\t', '|')
+  cells = cells_of(shuffled_rows(size, seed), separator)
+  at = rng.between(1, size)
+
+  // The row has just one of its cells left.
+  var emptied = copy cells
+  kept = each(0, 2, 3, 4, 6)
+  emptied[at] = List.filled_by(7, column => if column == kept { cells[at][column] } else { "" })
+  var parts = cluttered(emptied, separator, edit rng)
+  line_number = (text_of(parts[..at]) + parts[at].0).count("\n") + 1
+  expect complaint(text_of(parts)).ends_with(", on line {line_number}")
+
+  // It was typed with the wrong separator, so all of it is in the first column.
+  parts[at].1 = cells[at].join(":") + "\n"
+  expect complaint(text_of(parts))
+    == "a row has a different number of cells than the header, on line {line_number}"
+}
+
+test "one of the design's own columns can't be given twice" {
+  name = each("name", "Parent", " length", "sew_bottom", "sew_top", "TOLERANCE", "mirrored")
+  expect complaint("{name}," + header + "1," + one_row)
+    == "two columns have the same name, on line 1"
+}
