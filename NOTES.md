@@ -22,7 +22,7 @@
 - The same design and step always give the same cuts, whatever the order of the rows. Any other edit, even to a name, may change the cuts of other lines, so lines from two lists mustn't be mixed.
 - Every impossible point is named in one run. Where points could each be met but not together, the line where their paths part is named, and a conflict further toward the harness may only show once that one is mended.
 - An impossible point's "closest cuts" are the best for that point alone, whatever they would do to the others. If too long and too short tie, the longer is given.
-- Rows and columns may come in any order. Headings may be in any case, and other columns and empty rows are ignored. Names are case-sensitive.
-- Cells may be separated by commas, tabs, bars or semicolons. With semicolons, numbers have a decimal comma.
+- Rows and columns may come in any order. Headings may be in any case, and other columns and empty rows are ignored, as is a row that only has something in other columns. The first row that isn't empty has the headings, so there can be no title. Names are case-sensitive.
+- The file has to be UTF-8. Cells may be separated by commas, tabs, bars or semicolons. With semicolons, numbers have a decimal comma.
 - A repeated name, an unknown parent, a loop, a point with no tolerance and a tolerance on a line that carries others are all refused.
 - The cutting list runs from the longest cut to the shortest. Points are listed branch by branch, and otherwise in the file's order.

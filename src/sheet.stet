@@ -20,6 +20,9 @@ data Row {
 
 Row is csv.Csv
 
+const columns: List<Text> = csv.column_names<Row>()
+const separators: List<csv.Separator> = [',', ';', '\t', '|']
+
 // A row, and where to find it in the file.
 data Entry { row: Row, line_number: Int }
 
@@ -27,18 +30,77 @@ fn Entry.error(self, problem: Str) -> BadSheet {
   BadSheet { message: "{problem}, on line {@line_number}" }
 }
 
+fn column_name(heading: Str) -> Text { heading.trim().lower_ascii() }
+
+fn is_empty_row(cells: [Text]) -> Bool { cells.all(cell => cell.is_blank()) }
+
+// How many of the design's columns the headings name, if they're split at this separator.
+fn columns_found(text: Str, separator: csv.Separator) -> Size {
+  var reader = csv.reader(text, separator)
+  while reader.next() catch _ { false } {
+    if is_empty_row(reader.row) { continue }
+    return reader.row.count(heading => columns.has(column_name(heading)))
+  }
+
+  0
+}
+
+// The library's guess can be swayed by other columns and empty rows, so it only settles a tie.
+fn find_separator(text: Str) -> csv.Separator {
+  var best = csv.guess_separator(text)
+  for other in separators {
+    if columns_found(text, other) > columns_found(text, best) { best = other }
+  }
+
+  best
+}
+
+// Leaves out empty rows and the repeated headings of other columns, as `csv.named_reader` may
+// refuse either. Each row stays on its line, so that messages point to the right place.
+fn tidied(text: Str, separator: csv.Separator) -> Text {
+  var reader = csv.reader(text, separator), tidy = "", line = 1
+  while reader.next() {
+    if is_empty_row(reader.row) { continue }
+
+    start = tidy.size
+    tidy.add("\n".repeat(reader.line - line))
+    if start == 0 {
+      csv.add_exact_row(edit tidy, heading_names(reader.row), separator)
+    } else {
+      csv.add_exact_row(edit tidy, reader.row, separator)
+    }
+
+    line += tidy[start..].count("\n")
+  }
+
+  tidy
+}
+
+// A repeated heading is left empty, unless it's one of the design's own, which has to be refused.
+fn heading_names(headings: [Text]) -> List<Text> {
+  var seen = Set<Text>(), names = List<Text>()
+  for heading in headings {
+    name = column_name(heading)
+    names.push(if seen.has(name) and not columns.has(name) { "" } else { name })
+    seen.add(name)
+  }
+
+  names
+}
+
 fn read_entries(text: Str) -> List<Entry> {
   // Spreadsheets separate cells with semicolons in the countries that write a decimal comma.
-  separator = csv.guess_separator(text)
+  separator = find_separator(text)
   options = csv.RecordOptions {
     trim_cells: true,
     decimal_mark: if separator == ';' { :comma } else { :point },
   }
 
-  var reader = csv.named_reader(text, separator), entries = List<Entry>()
-  reader.rename_columns(name => name.trim().lower_ascii())
+  tidy = tidied(text, separator)
+  var reader = csv.named_reader(tidy, separator), entries = List<Entry>()
   while reader.next() {
-    if reader.row.all(cell => cell.is_blank()) { continue }
+    // A row that only has something in other columns is empty too.
+    if columns.all(name => reader.get(name) is some(cell) and cell.is_blank()) { continue }
     entries.push(Entry { row: reader.decode<Row>(options), line_number: reader.line })
   }
 
