@@ -2,9 +2,15 @@
 
 ## Open questions for the owner
 - **Is it the cut length that falls on the step?** I took it so: the length on the cutting table, with both allowances in it, is a multiple of the step. The finished length is whatever that leaves.
-- **How far may one line move from its ideal length?** The spec only limits whole paths. With no other limit, a main line could gain a metre and the lines above it lose one. So a line may be rounded down or up, or moved further, but then by no more than the tightest tolerance of the points that it carries.
-- **Is one row enough for a mirrored pair?** I took it so. A design lists half of the wing, and a mirrored row stands for the left line and the right one. The two sides can't be given different tolerances.
+- **How far may one line move from its ideal length?** The spec only limits whole paths. With no other limit, a main line could gain a metre and the lines above it lose one. So a line may be rounded down or up, or moved further, but then by no more than the tightest tolerance of the points that it carries. That goes wrong in two ways for very short lines:
+  - It can refuse a design that could be cut, against rule 2. Take a 4 mm link on a 4000 mm line, with allowances of 100 mm in all on each, a step of 10 and a tolerance of 5. It's called impossible, though 10 on 3990 would be just 4 short. This needs a line that's shorter than the step. Should the line below be allowed to move further then?
+  - A line that's shorter than its tolerance can all but vanish to share a length. A 12 mm link with a tolerance of 15 came out at 0.1 mm. Is there a shortest line that you can sew?
+- **Is one row enough for a mirrored pair?** I took it so. A design lists half of the wing, and a mirrored row stands for the left line and the right one. The two sides can't be given different tolerances. If you list both sides as rows of their own, nothing ties their lengths together.
 - **May a single line hang on a mirrored pair?** I took it that it may not, and the design is refused. The sheet can't say which side it's on, and a `no` typed by mistake would leave one side of the wing without a line. This also refuses a centre line that's joined to both of a pair. If your wings have those, the sheet needs a way to say so.
+- **Should a sheet that's valid, but probably not what you meant, be refused?** It isn't today, and each of these gets a list with no warning:
+  - A `"` typed by hand as a ditto mark in a column of notes opens a quoted cell, which swallows the rows up to the next one. Their lines are missing from the list. Refusing cells with line breaks would stop that, but would refuse notes of several lines too.
+  - `4.203` between commas, tabs or bars, and `4,203` between semicolons, are about 4 mm and not 4203. A shortest line would catch that too.
+  - Two names that differ only by an invisible character, such as a no-break space, count as different, but look the same on the list.
 
 ## Rules that must always hold
 1. Every attachment point ends up within its tolerance of where I designed it.

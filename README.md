@@ -53,7 +53,7 @@ If a tolerance can't be met, there's no list, and the branch is named:
     linecut: impossible branch A > a1: the closest cuts are off by -6.1 mm, and the tolerance is 5 mm
     linecut: there's no cutting list; try a finer step or a wider tolerance
 
-It exits with 0 for a list, 1 for an impossible design, 2 for bad input, and 3 if the list couldn't be written. A whole wing takes up to a few seconds, and a million lines about ten.
+It exits with 0 for a list, 1 for an impossible design, 2 for bad input, and 3 if the list couldn't be written, or 141 if that's because a pipe was closed. A whole wing takes up to a few seconds, and a million lines about ten.
 
 ## What's proved
 
@@ -71,9 +71,9 @@ These hold for every design, in every run that finishes.
 - Each finished length is above zero, and no further from its ideal than is described above.
 - Sharing never leaves more different lengths than it started with.
 
-A mirrored pair is stored as one line with one cut, so its sides can't differ.
+A mirrored pair is stored as one line with one cut, so its sides can't differ. That doesn't cover a left and a right line that have a row each.
 
-**Refusals** (`Plan.new`, and `best_deviations` in src/rounding.stet). "Impossible" means with any cuts that keep to those limits on each line.
+**Refusals** (`Plan.new`, and `best_deviations` in src/rounding.stet). "Impossible" means with any cuts that keep to those limits on each line. If a line is shorter than the step, cuts beyond those limits might still meet every point (see NOTES.md).
 
 - If a design is refused as impossible, at least one branch is blamed, and no branch that could be cut ever is.
 - Every point that's impossible by itself is blamed, once.
@@ -87,11 +87,12 @@ A mirrored pair is stored as one line with one cut, so its sides can't differ.
 
 ## What's only tested
 
-- Reading the file, and turning its text into rows of names and numbers.
+- Reading the file, and turning its text into rows of names and numbers. src/sheet.tests does that with each separator, and among other columns and empty rows.
 - That a sheet which makes sense is accepted, and the order of the points. src/sheet.tests compares the reader with a plain model, on shuffled designs with and without a slip.
 - Writing out the tables, the piece counts and the messages, so also that a printed deviation is the one that the printed cuts give. test/printed_list.py rebuilds small and full-size wings from the printed cuts, and checks each printed length, count and deviation, and each message about an impossible point.
+- That the order of the rows changes no cut, and no line that's blamed.
 - That the cuts which sharing starts with put the top of each line on its nearest step.
-- That sharing saves lengths, and gives back tolerance that it didn't need. It's a search, and may miss the very fewest lengths.
+- That sharing saves lengths, and gives back tolerance that it didn't need. It's a search, and may miss the very fewest lengths. With thousands of lines it runs out of trials, and does both jobs only in part.
 - That the limit on moving one line refuses nothing that could otherwise be cut, as long as no line is shorter than the step. Half a step of tolerance is then always enough.
 - That the program finishes, and doesn't crash.
 

@@ -144,7 +144,7 @@ def longest_chain(size):
 
 wing = (pathlib.Path(__file__).parent.parent / "examples" / "wing.csv").read_text()
 
-# A search that was twenty times as long found no fewer lengths than these.
+# These are what the search finds today, and not the very fewest: 37 is possible in steps of 5.
 assert check(wing, "10")[0] <= 33
 assert check(wing, "5")[0] <= 38
 check(wing, "0.1")
