@@ -1,16 +1,12 @@
 # Notes
 
 ## Open questions for the owner
-- **Is it the cut length that falls on the step?** I took it so: the length on the cutting table, with both allowances in it, is a multiple of the step. The finished length is whatever that leaves.
 - **How far may one line move from its ideal length?** The spec only limits whole paths. With no other limit, a main line could gain a metre and the lines above it lose one. So a line may be rounded down or up, or moved further, but then by no more than the tightest tolerance of the points that it carries. That goes wrong in two ways for very short lines:
   - It can refuse a design that could be cut, against rule 2. Take a 4 mm link on a 4000 mm line, with allowances of 100 mm in all on each, a step of 10 and a tolerance of 5. It's called impossible, though 10 on 3990 would be just 4 short. This needs a line that's shorter than the step. Should the line below be allowed to move further then?
   - A line that's shorter than its tolerance can all but vanish to share a length. A 12 mm link with a tolerance of 15 came out at 0.1 mm. Is there a shortest line that you can sew?
-- **Is one row enough for a mirrored pair?** I took it so. A design lists half of the wing, and a mirrored row stands for the left line and the right one. The two sides can't be given different tolerances. If you list both sides as rows of their own, nothing ties their lengths together.
-- **May a single line hang on a mirrored pair?** I took it that it may not, and the design is refused. The sheet can't say which side it's on, and a `no` typed by mistake would leave one side of the wing without a line. This also refuses a centre line that's joined to both of a pair. If your wings have those, the sheet needs a way to say so.
 - **Should a sheet that's valid, but probably not what you meant, be refused?** It isn't today, and each of these gets a list with no warning:
   - A `"` typed by hand as a ditto mark in a column of notes opens a quoted cell, which swallows the rows up to the next one. Their lines are missing from the list. Refusing cells with line breaks would stop that, but would refuse notes of several lines too.
   - `4.203` between commas, tabs or bars, and `4,203` between semicolons, are about 4 mm and not 4203. A shortest line would catch that too.
-  - Two names that differ only by an invisible character, such as a no-break space, count as different, but look the same on the list.
 
 ## Rules that must always hold
 1. Every attachment point ends up within its tolerance of where I designed it.
@@ -22,13 +18,17 @@
 7. The deviation that's printed is the one that I'll get from the printed cuts.
 
 ## Other rules
+- It's the cut length, with both allowances in it, that falls on the step. The finished length is whatever that leaves.
+- One row stands for a mirrored pair, so its two sides can't be given different tolerances. Left and right lines that are given as rows of their own aren't tied together.
+- A single line may not hang on a mirrored pair. That also refuses a centre line that's joined to both of a pair.
+- Names are compared exactly, with their case and any invisible characters, such as a no-break space. So two different names may look the same on the list. Only plain spaces and tabs around a cell are dropped.
 - Lengths, allowances, tolerances and the step have at most three decimal places, and are at most 1,000,000 mm. Anything finer is refused, and not rounded.
 - A point that's off by exactly its tolerance is within it.
 - Fewer different cut lengths come first, then smaller deviations at the points, and then smaller changes to single lines. So a point's whole tolerance may be spent to save one length.
 - The same design and step always give the same cuts, whatever the order of the rows. Any other edit, even to a name, may change the cuts of other lines, so lines from two lists mustn't be mixed.
 - Every impossible point is named in one run. Where points could each be met but not together, the line where their paths part is named, and a conflict further toward the harness may only show once that one is mended.
 - An impossible point's "closest cuts" are the best for that point alone, whatever they would do to the others. If too long and too short tie, the longer is given.
-- Rows and columns may come in any order. Headings may be in any case, and other columns and empty rows are ignored, as is a row that only has something in other columns. The first row that isn't empty has the headings, so there can be no title. Names are case-sensitive.
+- Rows and columns may come in any order. Headings may be in any case, and other columns and empty rows are ignored, as is a row that only has something in other columns. The first row that isn't empty has the headings, so there can be no title.
 - The file has to be UTF-8. Cells may be separated by commas, tabs, bars or semicolons. With semicolons, numbers have a decimal comma.
 - A repeated name, an unknown parent, a loop, a point with no tolerance and a tolerance on a line that carries others are all refused.
 - The cutting list runs from the longest cut to the shortest. Points are listed branch by branch, and otherwise in the file's order.
