@@ -89,6 +89,28 @@ test "a name can't break a message in two, or reach the terminal" with scenarios
   })
 }
 
+fn bad_input(messages: [Str]) -> CommandResult {
+  CommandResult { exit_code: 2, stderr: messages.map(message => "linecut: {message}\n").join("") }
+}
+
+const noted_header = "name,parent,length,sew_bottom,sew_top,tolerance,mirrored,note\n"
+const line_break = "a cell holds a line break, and a stray quote may be the cause"
+
+test "ditto marks don't swallow a row" with scenarios {
+  sheet = noted_header + """
+    A,,4000,50,50,,yes,main
+    a1,A,1000,50,50,5,yes,red
+    a2,A,1100,50,50,5,yes,"
+    a3,A,1200,50,50,5,yes,"
+    a4,A,1300,50,50,5,yes,blue
+
+    """
+
+  with_tool(() => {
+    expect run_command("- --step 5", input: sheet) == bad_input(["{line_break}, on line 4"])
+  })
+}
+
 test "bad input exits with 2" with scenarios {
   with_tool(() => {
     expect run_command("x --step 5")
