@@ -240,7 +240,7 @@ test "a row with one slip is refused just if the design no longer makes sense" (
   }
 }
 
-const remarks: List<Text> = ["", " ", "note", "Note", "7", "a,b,c,d,e,f,g,h,i,j,k", ";|\t", "\"\n"]
+const remarks: List<Text> = ["", " ", "note", "Note", "7", "a,b,c,d,e,f,g,h,i,j,k", ";|\t", "\""]
 
 fn remark(edit rng: random.Rng) -> Text { remarks[rng.below(remarks.size)] }
 
@@ -309,6 +309,82 @@ test "among other columns and empty rows, a bad row is still refused, on its own
   parts[at].1 = cells[at].join(":") + "\n"
   expect complaint(text_of(parts))
     == "a row has a different number of cells than the header, on line {line_number}"
+}
+
+// These are typed straight into the file, so nothing quotes them.
+const whole_notes: List<Text> = ["", "red", `""`, `""""`, `"a, b; ""c"" | d"`]
+const stray_quotes: List<Text> = [`"`, `"`, `"`, `"red`, `5"`, `"""`]
+
+// The text of each row, with a note typed in as an extra cell before `column`.
+fn with_notes(
+  cells: [List<Text>],
+  notes: [Text],
+  column: Size,
+  separator: csv.Separator,
+) -> List<Text> {
+  List.filled_by(cells.size, at => {
+    (cells[at][..column] + [notes[at]] + cells[at][column..]).join("{Char(separator)}")
+  })
+}
+
+test "whatever is typed as a note, every row is read or the sheet is refused" (
+  size: RowCount,
+  seed: u32,
+) {
+  var rng = random.new(seed)
+  rows = shuffled_rows(size, seed)
+  separator: csv.Separator = each(',', ';', '\t', '|')
+  ending = each("\n", "\r\n")
+  cells = cells_of(rows, separator)
+  column = rng.between(0, 7)
+  var notes = cells.map(_ => whole_notes[rng.below(whole_notes.size)])
+  expect rows_of(parse(with_notes(cells, notes, column, separator).join(ending)))
+    == branches_on(rows, none)
+
+  for _ in 0..4 {
+    notes[rng.below(notes.size)] = stray_quotes[rng.below(stray_quotes.size)]
+    design = parse(with_notes(cells, notes, column, separator).join(ending)) catch _ { continue }
+    expect rows_of(design) == branches_on(rows, none)
+  }
+}
+
+fn line_break_on(line_number: Int) -> Text {
+  "a cell holds a line break, and a stray quote may be the cause, on line {line_number}"
+}
+
+test "a ditto mark is refused on its own line, whatever quotes come after it" (
+  size: RowCount,
+  seed: u32,
+) {
+  var rng = random.new(seed)
+  separator: csv.Separator = each(',', ';', '\t', '|')
+  ending = each("\n", "\r\n")
+  cells = cells_of(shuffled_rows(size, seed), separator)
+  first = rng.below(cells.size)
+  notes = List.filled_by(cells.size, at => {
+    choices = if at < first { whole_notes } else { whole_notes + stray_quotes }
+    if at == first { `"` } else { choices[rng.below(choices.size)] }
+  })
+
+  text = with_notes(cells, notes, rng.between(0, 7), separator).join(ending) + ending
+  expect complaint(text) == line_break_on(first + 1)
+}
+
+test "the first cell with a line break is refused, in any row and column" (
+  size: RowCount,
+  seed: u32,
+) {
+  var rng = random.new(seed)
+  separator: csv.Separator = each(',', ';', '\t', '|')
+  line_break = each("\n", "\r\n", "\r")
+  var cells = cells_of(shuffled_rows(size, seed), separator).map(row => row + [""])
+  cells.insert(rng.below(cells.size), List.filled(8, ""))
+  first = rng.below(cells.size)
+  for at in [first, rng.between(first, cells.size - 1)] { cells[at][rng.below(8)].add(line_break) }
+
+  parts = cluttered(cells, separator, edit rng)
+  line_number = (text_of(parts[..first]) + parts[first].0).count("\n") + 1
+  expect complaint(text_of(parts)) == line_break_on(line_number)
 }
 
 test "one of the design's own columns can't be given twice" {
