@@ -5,7 +5,6 @@
   - It can refuse a design that could be cut, against rule 2. Take a 4 mm link on a 4000 mm line, with allowances of 100 mm in all on each, a step of 10 and a tolerance of 5. It's called impossible, though 10 on 3990 would be just 4 short. This needs a line that's shorter than the step. Should the line below be allowed to move further then?
   - A line that's shorter than its tolerance can all but vanish to share a length. A 12 mm link with a tolerance of 15 came out at 0.1 mm. Is there a shortest line that you can sew?
 - **Should a sheet that's valid, but probably not what you meant, be refused?** It isn't today, and each of these gets a list with no warning:
-  - A `"` typed by hand as a ditto mark in a column of notes opens a quoted cell, which swallows the rows up to the next one. Their lines are missing from the list. Refusing cells with line breaks would stop that, but would refuse notes of several lines too.
   - `4.203` between commas, tabs or bars, and `4,203` between semicolons, are about 4 mm and not 4203. A shortest line would catch that too.
 
 ## Rules that must always hold
@@ -16,6 +15,7 @@
 5. Every length on the list is one that I can cut, and leaves some line once it's sewn.
 6. Sharing lengths never breaks these rules, and never gives me more different lengths than I had before it.
 7. The deviation that's printed is the one that I'll get from the printed cuts.
+8. Every row that I wrote for a line is on the cutting list, or I get no list.
 
 ## Other rules
 - It's the cut length, with both allowances in it, that falls on the step. The finished length is whatever that leaves.
@@ -29,6 +29,7 @@
 - Every impossible point is named in one run. Where points could each be met but not together, the line where their paths part is named, and a conflict further toward the harness may only show once that one is mended.
 - An impossible point's "closest cuts" are the best for that point alone, whatever they would do to the others. If too long and too short tie, the longer is given.
 - Rows and columns may come in any order. Headings may be in any case, and other columns and empty rows are ignored, as is a row that only has something in other columns. The first row that isn't empty has the headings, so there can be no title.
+- A line break is an LF or a CR, so a CR by itself in a quoted cell is refused too. A quote that's never closed gets the same message. Unicode's other line separators end no line of the file, and are ordinary characters.
 - The file has to be UTF-8. Cells may be separated by commas, tabs, bars or semicolons. With semicolons, numbers have a decimal comma.
 - A repeated name, an unknown parent, a loop, a point with no tolerance and a tolerance on a line that carries others are all refused.
 - The cutting list runs from the longest cut to the shortest. Points are listed branch by branch, and otherwise in the file's order.

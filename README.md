@@ -26,6 +26,8 @@ A design is CSV, in millimetres, with a row for each line of half the wing. This
 | tolerance | For a line that ends at the wing, how much too long or short its whole path may be. Leave it empty for the others. |
 | mirrored | `yes` if the row stands for a left and a right line, or `no` for a single line. A line whose parent is mirrored has to be mirrored too. |
 
+A row is one line of the file. A sheet is refused if any cell holds a line break, even in a heading or a column of notes, since a stray quote could otherwise swallow rows. The message gives the line where the first such cell begins.
+
 Each cut, with its allowances, is a multiple of `--step`. A line is rounded down or up, or moved by at most the tightest tolerance of the points that it carries.
 
     PROTOTYPE CUTTING LIST (mm, in steps of 5)
@@ -87,7 +89,7 @@ A mirrored pair is stored as one line with one cut, so its sides can't differ. T
 
 ## What's only tested
 
-- Reading the file, and turning its text into rows of names and numbers. src/sheet.tests does that with each separator, and among other columns and empty rows.
+- Reading the file, and turning its text into rows of names and numbers, so also that no row is lost on the way. src/sheet.tests does that with each separator, among other columns and empty rows, and with stray quotes and line breaks in any cell.
 - That a sheet which makes sense is accepted, and the order of the points. src/sheet.tests compares the reader with a plain model, on shuffled designs with and without a slip.
 - Writing out the tables, the piece counts and the messages, so also that a printed deviation is the one that the printed cuts give. test/printed_list.py rebuilds small and full-size wings from the printed cuts, and checks each printed length, count and deviation, and each message about an impossible point.
 - That the order of the rows changes no cut, and no line that's blamed.

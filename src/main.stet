@@ -23,7 +23,7 @@ table Exit    | code: u8 {
   output_lost | 3
 }
 
-// A name may hold a line break or a terminal's escape code.
+// A name may hold a terminal's escape code.
 fn complain(message: Str) {
   io.print_error("linecut: {printf.replace_control_chars(message)}")
 }

@@ -84,7 +84,8 @@ test "points that can't both be met are blamed on the line that they share" with
 
 test "a name can't break a message in two, or reach the terminal" with scenarios {
   with_tool(() => {
-    stderr = run_command("- --step 10", input: header + "a,\"\u{1b}[2J\nb\",1,0,0,1,yes").stderr
+    parent = each("\u{1b}[2J\nb", "\u{1b}[2Jb")
+    stderr = run_command("- --step 10", input: header + "a,\"{parent}\",1,0,0,1,yes").stderr
     expect stderr.lines().size == 1 and not stderr.contains("\u{1b}")
   })
 }
@@ -108,6 +109,55 @@ test "ditto marks don't swallow a row" with scenarios {
 
   with_tool(() => {
     expect run_command("- --step 5", input: sheet) == bad_input(["{line_break}, on line 4"])
+  })
+}
+
+test "a note of several lines is refused where it begins" with scenarios {
+  sheet = noted_header + """
+
+    A,,4000,50,50,,yes,main
+    a1,A,1000,50,50,5,yes,
+    a2,A,1100,50,50,5,yes,"red,
+    sheathed"
+
+    """
+
+  with_tool(() => {
+    expect run_command("- --step 5", input: sheet) == bad_input(["{line_break}, on line 5"])
+  })
+}
+
+test "quoted cells that stay on one line are read, with Windows line endings too" with scenarios {
+  sheet = noted_header + """
+    A,,4000,50,50,,yes,main
+    a1,A,1000,50,50,5,yes,"red, sheathed"
+    a2,A,1100,50,50,5,yes,"\"\""
+    a3,A,1200,50,50,5,yes,"\"\""
+
+    """
+
+  expected = """
+    PROTOTYPE CUTTING LIST (mm, in steps of 5)
+    8 pieces in 4 different lengths (4 before sharing)
+
+     Cut  Pieces  Line  Sides  Sew bottom  Sew top  Finished  Ideal
+    4100       2  A     both           50       50      4000   4000
+    1300       2  a3    both           50       50      1200   1200
+    1200       2  a2    both           50       50      1100   1100
+    1100       2  a1    both           50       50      1000   1000
+
+    ATTACHMENT POINTS (mm from the harness)
+
+    Point  Ideal  Finished  Deviation  Tolerance
+    a1      5000      5000          0          5
+    a2      5100      5100          0          5
+    a3      5200      5200          0          5
+
+    """
+
+  with_tool(() => {
+    expect run_command("- --step 5", input: sheet.replace("\n", each("\n", "\r\n")))
+      == CommandResult { stdout: expected }
   })
 }
 

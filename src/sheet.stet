@@ -34,12 +34,35 @@ fn column_name(heading: Str) -> Text { heading.trim().lower_ascii() }
 
 fn is_empty_row(cells: [Text]) -> Bool { cells.all(cell => cell.is_blank()) }
 
-// How many of the design's columns the headings name, if they're split at this separator.
-fn columns_found(text: Str, separator: csv.Separator) -> Size {
-  var reader = csv.reader(text, separator)
-  while reader.next() catch _ { false } {
-    if is_empty_row(reader.row) { continue }
-    return reader.row.count(heading => columns.has(column_name(heading)))
+type BrokenCell { line_number: Int }
+
+BrokenCell is Shown {
+  fn text(self) -> LogLine {
+    "a cell holds a line break, and a stray quote may be the cause, on line {@line_number}"
+  }
+}
+
+// Each line of the file is read by itself. Otherwise a stray quote, such as a ditto mark, would
+// open a cell that swallows the rows up to the next one.
+fn split_row(line: Str, line_number: Size, separator: csv.Separator) -> List<Text> {
+  var reader = csv.reader_with_blank_lines(line, separator)
+  _ = reader.next() catch e {
+    if e.kind is :unclosed_quote { fail BrokenCell { line_number } }
+    fail csv.ParseError { ..e, line: line_number }
+  }
+
+  if line.has('\r') { fail BrokenCell { line_number } }
+  reader.row
+}
+
+// How many of the design's columns the headings name, if they're split at this separator. A broken
+// heading is refused here, since no other separator could read it either.
+fn columns_found(lines: [Str], separator: csv.Separator) -> Size {
+  for at, line in lines {
+    cells = split_row(line, at + 1, separator) catch csv.ParseError(_) { return 0 }
+    if not is_empty_row(cells) {
+      return cells.count(heading => columns.has(column_name(heading)))
+    }
   }
 
   0
@@ -47,9 +70,10 @@ fn columns_found(text: Str, separator: csv.Separator) -> Size {
 
 // The library's guess can be swayed by other columns and empty rows, so it only settles a tie.
 fn find_separator(text: Str) -> csv.Separator {
+  lines = text.lines()
   var best = csv.guess_separator(text)
   for other in separators {
-    if columns_found(text, other) > columns_found(text, best) { best = other }
+    if columns_found(lines, other) > columns_found(lines, best) { best = other }
   }
 
   best
@@ -58,19 +82,17 @@ fn find_separator(text: Str) -> csv.Separator {
 // Leaves out empty rows and the repeated headings of other columns, as `csv.named_reader` may
 // refuse either. Each row stays on its line, so that messages point to the right place.
 fn tidied(text: Str, separator: csv.Separator) -> Text {
-  var reader = csv.reader(text, separator), tidy = "", line = 1
-  while reader.next() {
-    if is_empty_row(reader.row) { continue }
-
-    start = tidy.size
-    tidy.add("\n".repeat(reader.line - line))
-    if start == 0 {
-      csv.add_exact_row(edit tidy, heading_names(reader.row), separator)
+  var tidy = "", has_headings = false
+  for at, line in text.lines() {
+    cells = split_row(line, at + 1, separator)
+    if is_empty_row(cells) {
+      tidy.add("\n")
+    } else if has_headings {
+      csv.add_exact_row(edit tidy, cells, separator)
     } else {
-      csv.add_exact_row(edit tidy, reader.row, separator)
+      csv.add_exact_row(edit tidy, heading_names(cells), separator)
+      has_headings = true
     }
-
-    line += tidy[start..].count("\n")
   }
 
   tidy

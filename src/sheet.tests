@@ -370,6 +370,11 @@ test "a ditto mark is refused on its own line, whatever quotes come after it" (
   expect complaint(text) == line_break_on(first + 1)
 }
 
+test "a quote that's misplaced within its line is refused as such" {
+  expect complaint("note," + header + "\n" + `5" a,"b` + one_row)
+    .starts_with("an unquoted cell contains a quote, on line 3")
+}
+
 test "the first cell with a line break is refused, in any row and column" (
   size: RowCount,
   seed: u32,
