@@ -161,6 +161,22 @@ test "quoted cells that stay on one line are read, with Windows line endings too
   })
 }
 
+fn too_short(step: Str, least: Str, lines: [(Str, Str)]) -> CommandResult {
+  messages = lines.map(((name, length)) => {
+    "{name} is too short: it's {length} mm, and the least that a step of {step} mm allows is {least} mm"
+  })
+
+  bad_input(messages.map(message => message[..]))
+}
+
+test "a link that's shorter than the step is bad input, and isn't called impossible"
+    with scenarios {
+  with_tool(() => {
+    expect run_command("- --step 10", input: header + "A,,4000,50,50,,yes\nlink1,A,4,50,50,5,yes\n")
+      == too_short("10", "20", [("link1", "4")])
+  })
+}
+
 test "bad input exits with 2" with scenarios {
   with_tool(() => {
     expect run_command("x --step 5")
