@@ -99,6 +99,13 @@ pub spec fn Design.suits_branch(
   }
 }
 
+// No cuts on the step meet this point, however far they move its lines.
+pub spec fn Design.is_out_of_reach(self, step: Length, at: Int) -> Bool {
+  every steps: List<Int> {
+    if steps.size == @lines.size { not @tolerates(at, @deviation(step, steps, at)) }
+  }
+}
+
 // Some cuts leave the top of this line off by `error`, and none leave it off by less.
 pub spec fn Design.is_best_deviation(self, step: Length, at: Int, error: Int) -> Bool {
   (any steps: List<Int> {

@@ -113,6 +113,11 @@ pub fn Plan.new(design: Design, step: Length) -> Plan {
     }
   }
 
+  // The limits on each line are never what makes a branch impossible.
+  claim if fails Blocked { nodes } {
+    every at in nodes { design.is_out_of_reach(step, at) }
+  }
+
   // No point that's impossible by itself goes unnamed.
   claim if fails Blocked { nodes } {
     every at in 0..design.lines.size {
