@@ -177,6 +177,14 @@ test "a link that's shorter than the step is bad input, and isn't called impossi
   })
 }
 
+test "a wing of a few millimetres gets no list" with scenarios {
+  rows = "AR1,,4.203,120,100,,yes\nupper1,AR1,1.512,60,50,5,yes\n"
+  with_tool(() => {
+    expect run_command("- --step 1", input: header + rows)
+      == too_short("1", "11", [("AR1", "4.203"), ("upper1", "1.512")])
+  })
+}
+
 test "bad input exits with 2" with scenarios {
   with_tool(() => {
     expect run_command("x --step 5")
