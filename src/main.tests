@@ -1,5 +1,7 @@
 // These run the real main on a simulated machine.
+import random
 import server/scenarios { CommandResult, run_command, start_command }
+import ./design { Mm }
 
 const header = "name,parent,length,sew_bottom,sew_top,tolerance,mirrored\n"
 
@@ -161,7 +163,7 @@ test "quoted cells that stay on one line are read, with Windows line endings too
   })
 }
 
-fn too_short(step: Str, least: Str, lines: [(Str, Str)]) -> CommandResult {
+fn too_short(step: Str, least: Str, lines: [(Text, Text)]) -> CommandResult {
   messages = lines.map(((name, length)) => {
     "{name} is too short: it's {length} mm, and the least that a step of {step} mm allows is {least} mm"
   })
@@ -182,6 +184,34 @@ test "a wing of a few millimetres gets no list" with scenarios {
   with_tool(() => {
     expect run_command("- --step 1", input: header + rows)
       == too_short("1", "11", [("AR1", "4.203"), ("upper1", "1.512")])
+  })
+}
+
+fn typed(length: Mm) -> Text { length.text().without_trailing_zeros() }
+
+// Each line carries the next. If the point's tolerance is 0, it's nearly always impossible as well.
+test "just the lines that are under 10 mm and a step are refused, all in one run" (seed: u32)
+    with scenarios {
+  var rng = random.new(seed), sheet: Text = header, short = List<(Text, Text)>()
+  step = Mm.units(rng.between(1, 20_000))
+  least = step + 10
+  size = rng.between(1, 4)
+  for at in 0..size {
+    lengths: List<Mm> = [least - 0.001, least, Mm.units(rng.between(1, 2 * least.units)), 4000]
+    length = lengths[rng.below(4)]
+    parent = if at == 0 { "" } else { "L{at - 1}" }
+    tolerance = if at < size - 1 { "" } else { "{rng.below(2) * 50}" }
+    sheet.add("L{at},{parent},{length},{rng.below(60)},{rng.below(60)},{tolerance},yes\n")
+    if length < least { short.push(("L{at}", typed(length))) }
+  }
+
+  with_tool(() => {
+    result = run_command("- --step {step}", input: sheet)
+    if short.is_empty() {
+      expect result.exit_code is 0 | 1
+    } else {
+      expect result == too_short(typed(step), typed(least), short)
+    }
   })
 }
 
