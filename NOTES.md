@@ -1,15 +1,11 @@
 # Notes
 
 ## Open questions for the owner
-- **How far may one line move from its ideal length?** The spec only limits whole paths. With no other limit, a main line could gain a metre and the lines above it lose one. So a line may be rounded down or up, or moved further, but then by no more than the tightest tolerance of the points that it carries. That goes wrong in two ways for very short lines:
-  - It can refuse a design that could be cut, against rule 2. Take a 4 mm link on a 4000 mm line, with allowances of 100 mm in all on each, a step of 10 and a tolerance of 5. It's called impossible, though 10 on 3990 would be just 4 short. This needs a line that's shorter than the step. Should the line below be allowed to move further then?
-  - A line that's shorter than its tolerance can all but vanish to share a length. A 12 mm link with a tolerance of 15 came out at 0.1 mm. Is there a shortest line that you can sew?
-- **Should a sheet that's valid, but probably not what you meant, be refused?** It isn't today, and each of these gets a list with no warning:
-  - `4.203` between commas, tabs or bars, and `4,203` between semicolons, are about 4 mm and not 4203. A shortest line would catch that too.
+- **Is there a shortest finished length?** A line that's shorter than its tolerance can all but vanish to share a length. The ticket settles this at 10 mm, which isn't built yet.
 
 ## Rules that must always hold
 1. Every attachment point ends up within its tolerance of where I designed it.
-2. If that can't be done, I get no cutting list, and I'm told which branch is impossible. I'm never told so about a branch that could be cut.
+2. If that can't be done, I get no cutting list, and I'm told which branch is impossible. I'm told that a branch is impossible only if no cuts on the step could meet it, however far its lines were moved.
 3. The left and right lines of a mirrored pair are the same length, and carry the same lines.
 4. Each sewing allowance is in the cut length exactly once, and never counts toward a finished length or a deviation.
 5. Every length on the list is one that I can cut, and leaves some line once it's sewn.
@@ -26,7 +22,8 @@
 - A point that's off by exactly its tolerance is within it.
 - Fewer different cut lengths come first, then smaller deviations at the points, and then smaller changes to single lines. So a point's whole tolerance may be spent to save one length.
 - The same design and step always give the same cuts, whatever the order of the rows. Any other edit, even to a name, may change the cuts of other lines, so lines from two lists mustn't be mixed.
-- Every impossible point is named in one run. Where points could each be met but not together, the line where their paths part is named, and a conflict further toward the harness may only show once that one is mended.
+- Every impossible point is named in one run. Points that could each be met can always be met together, so a line that carries others is never blamed.
+- Lines are only checked against the least length once the whole sheet has been read. So any other mistake in it is reported first, and by itself. That includes a length of 0 or less, which is refused as a bad cell.
 - An impossible point's "closest cuts" are the best for that point alone, whatever they would do to the others. If too long and too short tie, the longer is given.
 - Rows and columns may come in any order. Headings may be in any case, and other columns and empty rows are ignored, as is a row that only has something in other columns. The first row that isn't empty has the headings, so there can be no title.
 - A line break is an LF or a CR, so a CR by itself in a quoted cell is refused too. A quote that's never closed gets the same message. Unicode's other line separators end no line of the file, and are ordinary characters.

@@ -55,6 +55,10 @@ If a tolerance can't be met, there's no list, and the branch is named:
     linecut: impossible branch A > a1: the closest cuts are off by -6.1 mm, and the tolerance is 5 mm
     linecut: there's no cutting list; try a finer step or a wider tolerance
 
+So that it can be rounded either way, a line's ideal length has to be at least 10 mm plus one step, without its allowances. A design with shorter lines is bad input, and each of them is named:
+
+    linecut: link1 is too short: it's 4 mm, and the least that a step of 10 mm allows is 20 mm
+
 It exits with 0 for a list, 1 for an impossible design, 2 for bad input, and 3 if the list couldn't be written, or 141 if that's because a pipe was closed. A whole wing takes up to a few seconds, and a million lines about ten.
 
 ## What's proved
@@ -75,16 +79,15 @@ These hold for every design, in every run that finishes.
 
 A mirrored pair is stored as one line with one cut, so its sides can't differ. That doesn't cover a left and a right line that have a row each.
 
-**Refusals** (`Plan.new`, and `best_deviations` in src/rounding.stet). "Impossible" means with any cuts that keep to those limits on each line. If a line is shorter than the step, cuts beyond those limits might still meet every point (see NOTES.md).
+**Refusals** (`Plan.new`, and `best_deviations` in src/rounding.stet).
 
-- If a design is refused as impossible, at least one branch is blamed, and no branch that could be cut ever is.
-- Every point that's impossible by itself is blamed, once.
-- A line is blamed just if its branch would still be impossible without the blamed branches above it. So a main line is never blamed for one impossible point.
-- The figure for a point's closest cuts is one that some cuts give, and no cuts come closer. For a blamed point, it's beyond the tolerance.
+- A design is refused for short lines just if it has a line under 10 mm plus one step. All such lines are picked out, and no others, and no branch is blamed.
+- Any other design is refused just if it has a point that no cuts on the step could meet, however far its lines were moved. Each such point is blamed once, and nothing else is.
+- The figure for a point's closest cuts is one that some cuts give, and no cuts within the limits on each line come closer. For a blamed point, it's beyond the tolerance.
 
 **Output** (`main` in src/main.stet, and `batches` in src/report.stet). The proof stops where lengths and names are written into tables and messages.
 
-- An impossible design exits with 1, and prints no list. A list is made from the cuts above, for the design that was read and the step that was asked for.
+- A design with a short line exits with 2, an impossible one exits with 1, and neither prints a list. A list is made from the cuts above, for the design that was read and the step that was asked for.
 - Each line is in exactly one batch, whose lines all have the same cut. The batches run from the longest to the shortest, and no two have the same length.
 
 ## What's only tested
@@ -95,7 +98,7 @@ A mirrored pair is stored as one line with one cut, so its sides can't differ. T
 - That the order of the rows changes no cut, and no line that's blamed.
 - That the cuts which sharing starts with put the top of each line on its nearest step.
 - That sharing saves lengths, and gives back tolerance that it didn't need. It's a search, and may miss the very fewest lengths. With thousands of lines it runs out of trials, and does both jobs only in part.
-- That the limit on moving one line refuses nothing that could otherwise be cut, as long as no line is shorter than the step. Half a step of tolerance is then always enough.
+- That half a step of tolerance is always enough.
 - That the program finishes, and doesn't crash.
 
 ## What's checked as it runs

@@ -8,6 +8,12 @@ pub type Mm = Decimal(3)
 pub type Length = Mm where 0 < it <= 1_000_000, "has to be above 0, and at most 1000000"
 pub type Margin = Mm where 0 <= it <= 1_000_000, "has to be from 0 to 1000000"
 
+// Nothing shorter can be sewn.
+pub const shortest_finished: Mm = 10
+
+// From this length on, a line can be rounded either way and still be sewn.
+pub fn shortest_ideal(step: Length) -> Mm { shortest_finished + step }
+
 // One segment, from the harness or a junction to the next junction or the wing.
 pub data Line {
   name: Text,
@@ -44,6 +50,14 @@ pub spec fn Design.has_matching_sides(self) -> Bool {
 // `steps` has each line's cut length as a number of steps.
 
 pub spec fn Line.finished(self, cut: Int) -> Int { cut - @sew_bottom.units - @sew_top.units }
+
+pub spec fn Line.is_too_short(self, step: Length) -> Bool { @ideal.units < 10_000 + step.units }
+
+// These are all of the lines that are too short, and no others.
+pub spec fn Design.has_short_lines(self, step: Length, short: [Size]) -> Bool {
+  (every at in short { at < @lines.size })
+    and every at, line in @lines { short.has(at) == line.is_too_short(step) }
+}
 
 // How far the top of a line ends up from its ideal distance to the harness.
 pub spec fn Design.deviation(self, step: Length, steps: [Int], at: Int) -> Int {

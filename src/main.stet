@@ -2,9 +2,10 @@ import cli
 import io
 import printf
 import ./design { Length }
-import ./plan { Plan }
+import ./plan { Plan, TooShort }
 import ./report
 import ./sheet
+import ./solver { Blocked }
 
 // Prints a cutting list for a paraglider's lines, with every attachment point within tolerance.
 //
@@ -36,7 +37,9 @@ fn stop(exit: Exit, message: Str) -> u8 {
 fn main() -> u8 {
   // A design that's refused or impossible gets no list.
   claim before io.with_stdout { Plan.new returned _ }
-  claim every Plan.new(_, _) failed _ { result == 1 and io.printed() == [] }
+  claim every Plan.new(_, _) failed refusal {
+    io.printed() == [] and result == if refusal is TooShort(_) { 2 } else { 1 }
+  }
 
   // The list is of the plan for the design that was read, in the steps that were asked for.
   claim before Plan.new(planned, step) {
@@ -54,9 +57,20 @@ fn main() -> u8 {
   }
 
   design = sheet.parse(bytes) catch e { return stop(:bad_input, e.message) }
-  plan = Plan(design, options.step) catch blocked {
-    for message in report.impossible_branches(design, options.step, blocked) { complain(message) }
-    return stop(:impossible, "there's no cutting list; try a finer step or a wider tolerance")
+  plan = Plan(design, options.step) catch e {
+    match e {
+      TooShort(short) => {
+        for message in report.short_lines(design, options.step, short) { complain(message) }
+        return Exit.bad_input.code
+      }
+      Blocked(blocked) => {
+        for message in report.impossible_branches(design, options.step, blocked) {
+          complain(message)
+        }
+
+        return stop(:impossible, "there's no cutting list; try a finer step or a wider tolerance")
+      }
+    }
   }
 
   output = report.cutting_list(design, options.step, plan)

@@ -70,17 +70,8 @@ test "each impossible point is named, with how close it can get" with scenarios 
       "A > a2: the closest cuts are off by +13.5 mm, and the tolerance is 3.5 mm",
       "tow: the closest cuts are off by -10 mm, and the tolerance is 0 mm",
     ])
-    expect run_command("- --step 10", input: header + "link,,1,20,20,8,yes")
-      == refusal_of(["link: the closest cuts are off by +9 mm, and the tolerance is 8 mm"])
-  })
-}
-
-test "points that can't both be met are blamed on the line that they share" with scenarios {
-  rows =
-    "A,,3000,0,0,,yes\nM,A,1009,0,0,,yes\na1,M,1,0,0,0,yes\na2,M,20,0,0,1,yes\na3,A,50,0,0,1,yes"
-  with_tool(() => {
-    expect run_command("- --step 10", input: header + rows)
-      == refusal_of(["A > M: its points need different cuts of the lines that they share"])
+    expect run_command("- --step 10", input: header + "link,,26,20,20,3,yes")
+      == refusal_of(["link: the closest cuts are off by +4 mm, and the tolerance is 3 mm"])
   })
 }
 
@@ -184,6 +175,46 @@ test "a wing of a few millimetres gets no list" with scenarios {
   with_tool(() => {
     expect run_command("- --step 1", input: header + rows)
       == too_short("1", "11", [("AR1", "4.203"), ("upper1", "1.512")])
+  })
+}
+
+test "only a line that's too short could set two points against each other" with scenarios {
+  rows =
+    "A,,3000,0,0,,yes\nM,A,1009,0,0,,yes\na1,M,1,0,0,0,yes\na2,M,20,0,0,1,yes\na3,A,50,0,0,1,yes"
+  with_tool(() => {
+    expect run_command("- --step 10", input: header + rows) == too_short("10", "20", [("a1", "1")])
+  })
+}
+
+test "a line that's just too short is named, and an impossible point isn't" with scenarios {
+  rows = "A,,4000,50,50,,yes\nlink1,A,19.999,50,50,5,yes\nb1,,1003,50,50,1,yes\n"
+  with_tool(() => {
+    expect run_command("- --step 10", input: header + rows)
+      == too_short("10", "20", [("link1", "19.999")])
+  })
+}
+
+test "a line of just 10 mm and a step is cut" with scenarios {
+  expected = """
+    PROTOTYPE CUTTING LIST (mm, in steps of 10)
+    4 pieces in 2 different lengths (2 before sharing)
+
+     Cut  Pieces  Line   Sides  Sew bottom  Sew top  Finished  Ideal
+    4100       2  A      both           50       50      4000   4000
+     120       2  link1  both           50       50        20     20
+
+    ATTACHMENT POINTS (mm from the harness)
+
+    Point  Ideal  Finished  Deviation  Tolerance
+    link1   4020      4020          0          5
+
+    """
+
+  with_tool(() => {
+    expect run_command(
+      "- --step 10",
+      input: header + "A,,4000,50,50,,yes\nlink1,A,20,50,50,5,yes\n",
+    ) == CommandResult { stdout: expected }
   })
 }
 

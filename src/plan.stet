@@ -1,6 +1,6 @@
 // Chooses a cut for every line of a design, and works out what the cuts come to.
-import ./design { Design, Length, Mm }
-import ./rounding { Rounding }
+import ./design { Design, Length, Mm, shortest_ideal }
+import ./rounding { Rounding, blocked_is_out_of_reach }
 import ./sharing { distinct }
 import ./solver { Blocked }
 
@@ -73,8 +73,29 @@ fn closest_cuts(rounding: Rounding) -> List<Int> {
   rounding.problem.solve(turn => rounding.closest_cut(turn))
 }
 
-// If it fails, Blocked has the first line of each impossible branch.
+pub data TooShort { lines: List<Size> }
+
+fn check_lengths(design: Design, step: Length) {
+  claim succeeds == every line in design.lines { not line.is_too_short(step) }
+  claim if fails TooShort { lines } { design.has_short_lines(step, lines) }
+
+  var lines = List<Size>()
+  for at, line in design.lines {
+    invariant every each in lines { each < at }
+    invariant every each in 0..at { lines.has(each) == design.lines[each].is_too_short(step) }
+
+    if line.ideal < shortest_ideal(step) { lines.push(at) }
+  }
+
+  if not lines.is_empty() { fail TooShort { lines } }
+}
+
+// It fails with the lines that are TooShort, or if there are none, with the points that are
+// Blocked.
 pub fn Plan.new(design: Design, step: Length) -> Plan {
+  claim (fails TooShort) == any line in design.lines { line.is_too_short(step) }
+  claim if fails TooShort { lines } { design.has_short_lines(step, lines) }
+
   claim if succeeds { are_measured(design, result.cuts) }
   claim if succeeds {
     every at, cut in result.cuts {
@@ -115,7 +136,7 @@ pub fn Plan.new(design: Design, step: Length) -> Plan {
 
   // The limits on each line are never what makes a branch impossible.
   claim if fails Blocked { nodes } {
-    every at in nodes { design.is_out_of_reach(step, at) }
+    every at in 0..design.lines.size { nodes.has(at) == design.is_out_of_reach(step, at) }
   }
 
   // No point that's impossible by itself goes unnamed.
@@ -127,8 +148,13 @@ pub fn Plan.new(design: Design, step: Length) -> Plan {
     }
   }
 
+  check_lengths(design, step)
   rounding = Rounding(design, step)
-  closest = closest_cuts(rounding)
+  closest = closest_cuts(rounding) catch blocked {
+    proof blocked_is_out_of_reach(design, step, blocked.nodes)
+    fail blocked
+  }
+
   picks = sharing.share_lengths(rounding, closest)
   cuts = measure(design, step, picks)
   prove every at, cut in cuts {

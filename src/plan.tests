@@ -38,29 +38,24 @@ test "a point may be off by exactly its tolerance, and no more" {
   expect Plan(design_of([(none, line(1002.5, 2.499))]), 10) fails Blocked { nodes: [0] }
 }
 
-test "a line that's shorter than the step isn't rounded down to nothing" {
-  expect lengths(Plan(design_of([(none, line(1, 50, 20, 20))]), 10)) == [50]
-  expect Plan(design_of([(none, line(1, 8, 20, 20))]), 10) fails Blocked { nodes: [0] }
+test "a line that's too short is refused, whatever its tolerance and its allowances" {
+  expect Plan(design_of([(none, line(1, each(50, 8), 20, 20))]), 10) fails TooShort { lines: [0] }
 }
 
-test "two points that need different trunks block the trunk" {
-  // The first needs 1000 + 10. The second needs 1030, and its own line can't be more than 20.
-  expect lengths(Plan(design_of([(none, line(1009)), (0, line(1, 0))]), 10)) == [1000, 10]
+test "two points can share a trunk once their lines are long enough" {
+  // At 1, the first could only be rounded up, so it would need a trunk that the second can't use.
   expect Plan(
     design_of([(none, line(1009)), (0, line(1, 0)), (0, line(20, 1))]),
     10,
-  ) fails Blocked { nodes: [0] }
+  ) fails TooShort { lines: [1] }
+
+  expect lengths(Plan(design_of([(none, line(1009)), (0, line(21, 0)), (0, line(20, 1))]), 10))
+    == [1010, 20, 20]
 }
 
-test "an impossible point neither hides a conflict beside it, nor gets its trunk blamed" {
-  conflict: List<(Size?, Line)> = [
-    (none, line(1009)),
-    (0, line(1, 0)),
-    (0, line(20, 1)),
-    (0, line(505, 0)),
-  ]
-  expect Plan(design_of(conflict), 10) fails Blocked { nodes: [0, 3] }
-  expect Plan(design_of(conflict[..2] + conflict[3..]), 10) fails Blocked { nodes: [2] }
+test "an impossible point doesn't get its trunk blamed" {
+  design = design_of([(none, line(1009)), (0, line(21, 0)), (0, line(20, 1)), (0, line(505, 0))])
+  expect Plan(design, 10) fails Blocked { nodes: [3] }
 }
 
 test "lines share a length as far as their tolerances let them" {
@@ -99,7 +94,7 @@ test "a small error at the point comes before small changes to its lines" {
 }
 
 // The model below works in whole millimetres, on designs that are small enough to try every cut.
-type SmallLength = Int where 1 <= it <= 14
+type SmallLength = Int where 11 <= it <= 24
 type SmallMargin = Int where 0 <= it <= 5
 type SmallStep = Int where 2 <= it <= 6
 
@@ -112,6 +107,10 @@ data Sketch {
 }
 
 type Sketches = List<Sketch> where it.size <= 5
+
+fn long_enough(sketches: [Sketch], step: SmallStep) -> List<Sketch> {
+  sketches.map(sketch => Sketch { ..sketch, ideal: max(sketch.ideal, 10 + step) })
+}
 
 fn parent_of(sketches: [Sketch], at: Size) -> Size? {
   parent = Int(sketches[at].parent) % (at + 1)
@@ -147,7 +146,7 @@ fn all_cuts(sketches: [Sketch], step: Int) -> List<List<Int>> {
   var all: List<List<Int>> = [[]]
   for at, sketch in sketches {
     var longer = List<List<Int>>()
-    for cut in 0..40 {
+    for cut in 0..50 {
       finished = cut - sketch.bottom - sketch.top
       moved = (finished - sketch.ideal).abs()
       is_near = moved < step
@@ -194,9 +193,16 @@ fn lines_to_blame(sketches: [Sketch], candidates: [List<Int>]) -> List<Size> {
   blamed.reversed()
 }
 
-test "agrees with trying every cut" (sketches: Sketches, step: SmallStep) {
+test "agrees with trying every cut" (drawn: Sketches, step: SmallStep) {
+  all: List<Size> = List.filled_by(drawn.size, at => at)
+  short = all.filter(at => drawn[at].ideal < 10 + step)
+  if not short.is_empty() {
+    expect Plan(sketched_design(drawn), Mm(step)) fails TooShort { lines: short }
+  }
+
+  sketches = long_enough(drawn, step)
   candidates = all_cuts(sketches, step)
-  plan = Plan(sketched_design(sketches), Mm(step)) catch blocked {
+  plan = Plan(sketched_design(sketches), Mm(step)) catch Blocked(blocked) {
     expect not blocked.nodes.is_empty()
     expect blocked.nodes == lines_to_blame(sketches, candidates)
     for line in blocked.nodes {
@@ -225,18 +231,14 @@ test "the closest cuts are the best of all cuts" (sketches: Sketches, step: Smal
 
 // The limit on how far one line moves must not be what makes an ordinary design impossible.
 test "half a step of tolerance is always enough" (sketches: Sketches, step: SmallStep) {
-  roomy =
-    sketches.map(sketch => Sketch { ..sketch, ideal: max(sketch.ideal, step), tolerance: step / 2 })
+  roomy = long_enough(sketches, step).map(sketch => Sketch { ..sketch, tolerance: step / 2 })
 
   expect Plan(sketched_design(roomy), Mm(step)).cuts.size == sketches.size
 }
 
 // Cuts add up to a whole number of steps, so no cuts at all could meet a point that's refused here.
-test "with no line below a step, only a point between two steps is refused" (
-  sketches: Sketches,
-  step: SmallStep,
-) {
-  long = sketches.map(sketch => Sketch { ..sketch, ideal: max(sketch.ideal, step) })
+test "only a point between two steps is refused" (sketches: Sketches, step: SmallStep) {
+  long = long_enough(sketches, step)
   all: List<Size> = List.filled_by(long.size, at => at)
   hopeless = all.filter(at => {
     over =
@@ -244,7 +246,7 @@ test "with no line below a step, only a point between two steps is refused" (
     points_carried(long, at) == [at] and min(over, step - over) > long[at].tolerance
   })
 
-  _ = Plan(sketched_design(long), Mm(step)) catch blocked {
+  _ = Plan(sketched_design(long), Mm(step)) catch Blocked(blocked) {
     expect blocked.nodes == hopeless
     return
   }
@@ -256,7 +258,7 @@ test "before sharing, the top of each line is on its nearest step" (
   sketches: Sketches,
   step: SmallStep,
 ) {
-  roomy = sketches.map(sketch => Sketch { ..sketch, ideal: max(sketch.ideal, step), tolerance: 3 })
+  roomy = long_enough(sketches, step).map(sketch => Sketch { ..sketch, tolerance: 3 })
   tops = List.filled_by(roomy.size, at => {
     ideal = path_to(roomy, at).sum(each => roomy[each].ideal + roomy[each].bottom + roomy[each].top)
     (2 * ideal + step) / (2 * step)
@@ -279,12 +281,15 @@ fn sheet_rows(design: Design) -> List<Text> {
 }
 
 // What the designer is told of each line, by its name.
-type Verdict = cut(Cut) | blamed
+type Verdict = cut(Cut) | blamed | too_short
 
 fn verdicts(rows: [Text], step: Length) -> Map<Text, Verdict> {
   design = sheet.parse("name,parent,length,sew_bottom,sew_top,tolerance,mirrored\n" + rows.join(""))
-  plan = Plan(design, step) catch blocked {
-    return Map.of(blocked.nodes, at => (design.lines[at].name, Verdict.blamed))
+  plan = Plan(design, step) catch e {
+    return match e {
+      TooShort(short) => Map.of(short.lines, at => (design.lines[at].name, Verdict.too_short))
+      Blocked(blocked) => Map.of(blocked.nodes, at => (design.lines[at].name, Verdict.blamed))
+    }
   }
 
   Map.of_pairs(List.filled_by(plan.cuts.size, at => {
@@ -296,7 +301,7 @@ fn verdicts(rows: [Text], step: Length) -> Map<Text, Verdict> {
 fn random_sketches(edit rng: random.Rng) -> List<Sketch> {
   List.filled_by(rng.between(1, 12), _ => Sketch {
     parent: u8(rng.below(256)),
-    ideal: rng.between(1, 14),
+    ideal: rng.between(11, 24),
     bottom: rng.between(0, 5),
     top: rng.between(0, 5),
     tolerance: rng.between(0, 5),
@@ -305,7 +310,9 @@ fn random_sketches(edit rng: random.Rng) -> List<Sketch> {
 
 test "the order of the rows changes no cut and no blame" (seed: u32, step: SmallStep) {
   var rng = random.new(seed)
-  rows = sheet_rows(sketched_design(random_sketches(edit rng)))
+  drawn = random_sketches(edit rng)
+  rows =
+    sheet_rows(sketched_design(if each(true, false) { long_enough(drawn, step) } else { drawn }))
   var shuffled = copy rows
   rng.shuffle(edit shuffled)
   expect verdicts(shuffled, Mm(step)) == verdicts(rows, Mm(step))

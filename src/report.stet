@@ -1,7 +1,7 @@
 // Writes out a plan for the cutting table, or why there is none.
 import unicode
-import ./design { Design, Length, Mm }
-import ./plan { Cut, Plan }
+import ./design { Design, Length, Mm, shortest_ideal }
+import ./plan { Cut, Plan, TooShort }
 import ./rounding
 import ./solver { Blocked }
 
@@ -115,17 +115,22 @@ pub fn cutting_list(design: Design, step: Length, plan: Plan) -> Text {
     """
 }
 
+// A message for each line that's too short.
+pub fn short_lines(design: Design, step: Length, short: TooShort) -> List<Text> {
+  least = "the least that a step of {shown(step)} mm allows is {shown(shortest_ideal(step))} mm"
+  short.lines.map(at => {
+    line = design.lines[at]
+    "{line.name} is too short: it's {shown(line.ideal)} mm, and {least}"
+  })
+}
+
 // A message for each impossible branch.
 pub fn impossible_branches(design: Design, step: Length, blocked: Blocked) -> List<Text> {
   best = rounding.best_deviations(design, step)
   blocked.nodes.map(at => {
     path = design.tree.path_to(at).map(each => design.lines[each].name).join(" > ")
-    reason = if design.lines[at].tolerance is some(tolerance) {
-      "the closest cuts are off by {signed(best[at])} mm, and the tolerance is {shown(tolerance)} mm"
-    } else {
-      "its points need different cuts of the lines that they share"
-    }
-
-    "impossible branch {path}: {reason}"
+    tolerance = design.lines[at].tolerance else panic("only a point can be impossible")
+    "impossible branch {path}: the closest cuts are off by {signed(best[at])} mm, "
+      + "and the tolerance is {shown(tolerance)} mm"
   })
 }

@@ -4,6 +4,8 @@ import ./design { Design, Length, Line, Mm }
 import ./solver { Problem, Span, Turn }
 import ./tree
 
+part proofs/rounding
+
 pub data Rounding {
   problem: Problem,
   step: Int,

@@ -76,7 +76,7 @@ def check(design, step, sheet=None):
 def hopeless_points(design, step):
     """A message for each point that's too far from a whole number of steps.
 
-    If no line is shorter than the step, these are all that can make a design impossible.
+    These are all that can make a design impossible.
     """
     paths, messages = {"": ([], 0)}, []
     for row in csv.DictReader(io.StringIO(design)):
@@ -154,13 +154,24 @@ assert run(wing, "5").stdout == run(wing, "5").stdout
 lengths, squared_errors, _ = check(bushy_design(60), "1")
 assert lengths <= 54 and squared_errors <= 60
 
-check(bushy_design(100_000), "5")
+bushy = bushy_design(100_000)
+check(bushy, "5")
 check(longest_chain(100_000), "0.001")
+
+# One run names every line that's too short, and none of the impossible points.
+result = run(bushy, "2000")
+assert (result.returncode, result.stdout) == (2, "")
+assert sorted(result.stderr.splitlines()) == sorted(
+    f"linecut: {row['name']} is too short: it's {row['length'].removesuffix('.0')} mm, "
+    "and the least that a step of 2000 mm allows is 2010 mm"
+    for row in csv.DictReader(io.StringIO(bushy))
+    if Decimal(row["length"]) < 2010
+)
 
 rng = random.Random(2)
 assert check_shuffled(wing, "5", rng)
 assert not check_shuffled(wing, "50", rng)
-assert not check_shuffled(bushy_design(100_000), "20", rng)
+assert not check_shuffled(bushy, "20", rng)
 outcomes = Counter(
     check_shuffled(small_design(rng), rng.choice(["0.001", "0.1", "2.5", "5", "10"]), rng)
     for _ in range(200)
