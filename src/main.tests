@@ -218,6 +218,43 @@ test "a line of just 10 mm and a step is cut" with scenarios {
   })
 }
 
+test "a line shares a length down to 10 mm, and no further" with scenarios {
+  // a would have to be 9.9 mm to share with b.
+  sheet = header + """
+    A,,4000,50,50,,yes
+    a,A,20,50,40.1,15,yes
+    b,A,30,35,35,3,yes
+    c,A,20,100,90,15,yes
+    d,A,30,85,85,3,yes
+
+    """
+
+  expected = """
+    PROTOTYPE CUTTING LIST (mm, in steps of 5)
+    10 pieces in 4 different lengths (5 before sharing)
+
+     Cut  Pieces  Line  Sides  Sew bottom  Sew top  Finished  Ideal
+    4100       2  A     both           50       50      4000   4000
+     200       4  c     both          100       90        10     20
+                  d     both           85       85        30     30
+     110       2  a     both           50     40.1      19.9     20
+     100       2  b     both           35       35        30     30
+
+    ATTACHMENT POINTS (mm from the harness)
+
+    Point  Ideal  Finished  Deviation  Tolerance
+    a       4020    4019.9       -0.1         15
+    b       4030      4030          0          3
+    c       4020      4010        -10         15
+    d       4030      4030          0          3
+
+    """
+
+  with_tool(() => {
+    expect run_command("- --step 5", input: sheet) == CommandResult { stdout: expected }
+  })
+}
+
 fn typed(length: Mm) -> Text { length.text().without_trailing_zeros() }
 
 // Each line carries the next. If the point's tolerance is 0, it's nearly always impossible as well.

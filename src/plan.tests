@@ -71,6 +71,12 @@ test "it's the cut lengths that are shared, and not the finished ones" {
   expect lengths(plan) == [1101, 1101]
 }
 
+test "a link doesn't all but vanish to share a length" {
+  design = design_of([(none, line(12, 15, 50, 49.9)), (none, line(30, 0, 35, 35))])
+  expect Plan(design, 1).cuts.map(cut => cut.finished) == [12.1, 30]
+  expect Plan(design, 5) fails TooShort { lines: [0] }
+}
+
 test "a line makes up for a trunk that moved to share its length" {
   design = design_of([(none, line(3000)), (0, line(1000, 5)), (none, line(3004, 0))])
   expect lengths(Plan(design, 1)) == [3004, 996, 3004]
