@@ -105,6 +105,17 @@ pub fn Plan.new(design: Design, step: Length) -> Plan {
     }
   }
 
+  // No line is too short to sew, before sharing or after it.
+  claim every closest_cuts(_) returned closest {
+    every at, line in design.lines {
+      at < closest.size and line.finished(closest[at] * step.units) >= 10_000
+    }
+  }
+
+  claim if succeeds {
+    every cut in result.cuts { cut.finished >= 10 }
+  }
+
   claim if succeeds {
     any closest_cuts(_) returned closest { result.lengths_before_sharing == distinct(closest).size }
   }

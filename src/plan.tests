@@ -157,7 +157,7 @@ fn all_cuts(sketches: [Sketch], step: Int) -> List<List<Int>> {
       moved = (finished - sketch.ideal).abs()
       is_near = moved < step
         or points_carried(sketches, at).all(point => moved <= sketches[point].tolerance)
-      if cut % step == 0 and finished > 0 and is_near {
+      if cut % step == 0 and finished >= 10 and is_near {
         longer.extend(all.map(cuts => cuts + [cut]))
       }
     }

@@ -50,7 +50,7 @@ def check(design, step, sheet=None):
         name, is_mirrored = row["name"], row["mirrored"] == "yes"
         ideal, bottom, top = (Decimal(row[key]) for key in ("length", "sew_bottom", "sew_top"))
         finished = cuts[name] - bottom - top
-        assert finished > 0, name
+        assert finished >= 10, name
         assert shown[name] == ["both" if is_mirrored else "one", bottom, top, finished, ideal], name
         needed[cuts[name]] += 2 if is_mirrored else 1
 
@@ -123,6 +123,16 @@ def small_design(rng):
     return HEADER + "".join(rows)
 
 
+def links_design(size):
+    """Its lines are as short as a step of 1 allows, or nearly, and their tolerances are longer."""
+    rng = random.Random(3)
+    rows = [
+        f"L{at},,{rng.uniform(11, 20):.1f},{rng.randint(0, 10 * size)},40,30,yes\n"
+        for at in range(size)
+    ]
+    return HEADER + "".join(rows)
+
+
 def bushy_design(size):
     rng = random.Random(1)
     rows = [
@@ -153,6 +163,8 @@ assert run(wing, "5").stdout == run(wing, "5").stdout
 # Tolerance that saves no length is given back. If it weren't, these errors would be over 700.
 lengths, squared_errors, _ = check(bushy_design(60), "1")
 assert lengths <= 54 and squared_errors <= 60
+
+check(links_design(200), "1")
 
 bushy = bushy_design(100_000)
 check(bushy, "5")
