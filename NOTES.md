@@ -1,14 +1,14 @@
 # Notes
 
 ## Open questions for the owner
-- **Is there a shortest finished length?** A line that's shorter than its tolerance can all but vanish to share a length. The ticket settles this at 10 mm, which isn't built yet.
+None.
 
 ## Rules that must always hold
 1. Every attachment point ends up within its tolerance of where I designed it.
 2. If that can't be done, I get no cutting list, and I'm told which branch is impossible. I'm told that a branch is impossible only if no cuts on the step could meet it, however far its lines were moved.
 3. The left and right lines of a mirrored pair are the same length, and carry the same lines.
 4. Each sewing allowance is in the cut length exactly once, and never counts toward a finished length or a deviation.
-5. Every length on the list is one that I can cut, and leaves some line once it's sewn.
+5. Every length on the list is one that I can cut, and no line on it finishes shorter than 10 mm.
 6. Sharing lengths never breaks these rules, and never gives me more different lengths than I had before it.
 7. The deviation that's printed is the one that I'll get from the printed cuts.
 8. Every row that I wrote for a line is on the cutting list, or I get no list.

@@ -28,7 +28,7 @@ A design is CSV, in millimetres, with a row for each line of half the wing. This
 
 A row is one line of the file. A sheet is refused if any cell holds a line break, even in a heading or a column of notes, since a stray quote could otherwise swallow rows. The message gives the line where the first such cell begins.
 
-Each cut, with its allowances, is a multiple of `--step`. A line is rounded down or up, or moved by at most the tightest tolerance of the points that it carries.
+Each cut, with its allowances, is a multiple of `--step`. A line is rounded down or up, or moved by at most the tightest tolerance of the points that it carries. No line ever finishes shorter than 10 mm, not counting its allowances.
 
     PROTOTYPE CUTTING LIST (mm, in steps of 5)
     12 pieces in 4 different lengths (5 before sharing)
@@ -74,7 +74,7 @@ These hold for every design, in every run that finishes.
 
 - Every attachment point is within its tolerance, including after lengths have been shared.
 - Each cut is a multiple of the step, and is the finished length plus each allowance once. A path adds up finished lengths alone.
-- Each finished length is above zero, and no further from its ideal than is described above.
+- Each finished length is at least 10 mm, before and after sharing. On the list, it's no further from its ideal than is described above.
 - Sharing never leaves more different lengths than it started with.
 
 A mirrored pair is stored as one line with one cut, so its sides can't differ. That doesn't cover a left and a right line that have a row each.
@@ -103,4 +103,4 @@ A mirrored pair is stored as one line with one cut, so its sides can't differ. T
 
 ## What's checked as it runs
 
-Overflow, indexes, and that the reader has put each parent before the lines on it, which rules out a loop. If one of these checks failed, the program would stop with no list.
+Overflow, indexes, that no line under 10 mm reaches the rounding, and that the reader has put each parent before the lines on it, which rules out a loop. If one of these checks failed, the program would stop with no list.

@@ -91,7 +91,7 @@ pub spec fn Design.branch_tolerates(self, start: Int, error: Int) -> Bool {
 pub spec fn Design.allows_length(self, step: Length, at: Int, finished: Int) -> Bool {
   if not 0 <= at < @lines.size { return false }
   error = finished - @lines[at].ideal.units
-  finished > 0 and (-step.units < error < step.units or @branch_tolerates(at, error))
+  finished >= 10_000 and (-step.units < error < step.units or @branch_tolerates(at, error))
 }
 
 pub spec fn Design.allows_cuts(self, step: Length, steps: [Int]) -> Bool {

@@ -1,6 +1,6 @@
 // States a design as a problem for the solver, whose picks are cut lengths in whole steps.
 // Lengths that are Ints here are in thousandths of a millimetre, so all of the arithmetic is exact.
-import ./design { Design, Length, Line, Mm }
+import ./design { Design, Length, Line, Mm, shortest_finished }
 import ./solver { Problem, Span, Turn }
 import ./tree
 
@@ -82,22 +82,22 @@ fn tightest_tolerances(design: Design) -> List<Int?> {
   tightest
 }
 
-// A line may always be rounded either way, and may move as far as `tolerance`. But it has to be
-// longer than its allowances, or nothing would be left once it's sewn.
+// A line may always be rounded either way, and may move as far as `tolerance`. But it can't be
+// left too short to sew.
 fn allowed_cuts(line: Line, tolerance: Int?, step: Int) -> Span {
-  require step > 0
+  require step > 0, line.ideal >= shortest_finished
   claim result.low <= result.high
   claim every n: Int {
     finished = line.finished(n * step)
     error = finished - line.ideal.units
     result.has(n)
-      == (finished > 0
+      == (finished >= shortest_finished.units
         and (-step < error < step or (tolerance is some(limit) and -limit <= error <= limit)))
   }
 
   rounded = step - 1
   near = steps_near(ideal_cut(line), max(rounded, tolerance else rounded), step)
-  shortest = (line.sew_bottom + line.sew_top).units / step + 1
+  shortest = (line.sew_bottom + shortest_finished + line.sew_top).units.ceil_div(step)
   Span { low: max(near.low, shortest), high: near.high }
 }
 
