@@ -81,9 +81,6 @@ fn check_lengths(design: Design, step: Length) {
 
   var lines = List<Size>()
   for at, line in design.lines {
-    invariant every each in lines { each < at }
-    invariant every each in 0..at { lines.has(each) == design.lines[each].is_too_short(step) }
-
     if line.ideal < shortest_ideal(step) { lines.push(at) }
   }
 

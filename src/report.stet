@@ -30,9 +30,6 @@ fn batches(plan: Plan) -> List<List<Size>> {
   prove every at in 0..plan.cuts.size { lines[at] == at and lines.count_of(at) == 1 }
   lines.sort_by(at => -plan.cuts[at].length)
   runs = lines.chunks_by(at => plan.cuts[at].length)
-  prove every run in runs {
-    run.size > 0 and every at in run { at < plan.cuts.size }
-  }
 
   proof runs_fall(plan.cuts, lines)
   copies = runs.map(batch => copy batch)

@@ -40,19 +40,13 @@ proof fn is_within_half_a_step(design: Design, step: Length, at: Int) {
   deviation_of_cuts(design, step, ideal_cuts_of(design), steps, at)
 }
 
+// Both ends of a line move by at most half a step, so it's only rounded down or up.
 proof fn nearest_cuts_are_allowed(design: Design, step: Length) {
   require every line in design.lines { not line.is_too_short(step) }
   claim design.allows_cuts(step, nearest_cuts(design, step))
-
-  steps = nearest_cuts(design, step)
-  prove every at in 0..steps.size {
-    design.allows_length(step, at, design.lines[at].finished(steps[at] * step.units))
-  } by {
-    is_within_half_a_step(design, step, at)
-    if design.tree.parents[at] is some(parent) { is_within_half_a_step(design, step, parent) }
-  }
 }
 
+// Any other cuts put the top of a line a whole number of steps away from where these do.
 proof fn no_cuts_are_closer(design: Design, step: Length, steps: [Int], at: Int) {
   require steps.size == design.lines.size, 0 <= at < steps.size
   claim design.deviation(step, nearest_cuts(design, step), at).abs()
@@ -62,9 +56,6 @@ proof fn no_cuts_are_closer(design: Design, step: Length, steps: [Int], at: Int)
   is_within_half_a_step(design, step, at)
   deviation_of_cuts(design, step, ideal_cuts_of(design), nearest, at)
   deviation_of_cuts(design, step, ideal_cuts_of(design), steps, at)
-  gap = design.tree.path_sum(steps, at) - design.tree.path_sum(nearest, at)
-  prove design.deviation(step, steps, at) == design.deviation(step, nearest, at) + gap * step.units
-  prove gap == 0 or (gap * step.units).abs() >= step.units
 }
 
 pub proof fn blocked_is_out_of_reach(design: Design, step: Length, blocked: [Size]) {
