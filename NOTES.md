@@ -1,7 +1,7 @@
 # Notes
 
 ## Open questions for the owner
-None.
+- **Should a length of 0 or less be named along with the lines that are too short?** I took it that it's no length at all. So it's refused as a bad cell, with its line of the file, and the short lines are only named once it's mended.
 
 ## Rules that must always hold
 1. Every attachment point ends up within its tolerance of where I designed it.
@@ -23,7 +23,7 @@ None.
 - Fewer different cut lengths come first, then smaller deviations at the points, and then smaller changes to single lines. So a point's whole tolerance may be spent to save one length.
 - The same design and step always give the same cuts, whatever the order of the rows. Any other edit, even to a name, may change the cuts of other lines, so lines from two lists mustn't be mixed.
 - Every impossible point is named in one run. Points that could each be met can always be met together, so a line that carries others is never blamed.
-- Lines are only checked against the least length once the whole sheet has been read. So any other mistake in it is reported first, and by itself. That includes a length of 0 or less, which is refused as a bad cell.
+- Lines are only checked against the least length once the whole sheet has been read. So any other mistake in it is reported first, and by itself.
 - An impossible point's "closest cuts" are the best for that point alone, whatever they would do to the others. If too long and too short tie, the longer is given.
 - Rows and columns may come in any order. Headings may be in any case, and other columns and empty rows are ignored, as is a row that only has something in other columns. The first row that isn't empty has the headings, so there can be no title.
 - A line break is an LF or a CR, so a CR by itself in a quoted cell is refused too. A quote that's never closed gets the same message. Unicode's other line separators end no line of the file, and are ordinary characters.

@@ -94,7 +94,7 @@ A mirrored pair is stored as one line with one cut, so its sides can't differ. T
 
 - Reading the file, and turning its text into rows of names and numbers, so also that no row is lost on the way. src/sheet.tests does that with each separator, among other columns and empty rows, and with stray quotes and line breaks in any cell.
 - That a sheet which makes sense is accepted, and the order of the points. src/sheet.tests compares the reader with a plain model, on shuffled designs with and without a slip.
-- Writing out the tables, the piece counts and the messages, so also that a printed deviation is the one that the printed cuts give. test/printed_list.py rebuilds small and full-size wings from the printed cuts, and checks each printed length, count and deviation, and each message about an impossible point.
+- Writing out the tables, the piece counts and the messages, so also that a printed deviation is the one that the printed cuts give. test/printed_list.py rebuilds small and full-size wings from the printed cuts, and checks each printed length, count and deviation, and each message about an impossible point or a line that's too short.
 - That the order of the rows changes no cut, and no line that's blamed.
 - That the cuts which sharing starts with put the top of each line on its nearest step.
 - That sharing saves lengths, and gives back tolerance that it didn't need. It's a search, and may miss the very fewest lengths. With thousands of lines it runs out of trials, and does both jobs only in part.
