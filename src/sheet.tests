@@ -383,13 +383,25 @@ test "the first cell with a line break is refused, in any row and column" (
   separator: csv.Separator = each(',', ';', '\t', '|')
   line_break = each("\n", "\r\n", "\r")
   var cells = cells_of(shuffled_rows(size, seed), separator).map(row => row + [""])
-  cells.insert(rng.below(cells.size), List.filled(8, ""))
+
+  // This row gets remarks in its other columns, so above the headings it would be a title.
+  cells.insert(rng.between(1, cells.size), List.filled(8, ""))
   first = rng.below(cells.size)
   for at in [first, rng.between(first, cells.size - 1)] { cells[at][rng.below(8)].add(line_break) }
 
   parts = cluttered(cells, separator, edit rng)
   line_number = (text_of(parts[..first]) + parts[first].0).count("\n") + 1
   expect complaint(text_of(parts)) == line_break_on(line_number)
+}
+
+test "a line break is refused in an empty row above the headings" {
+  line_break = each("\n", "\r\n", "\r")
+  expect complaint("\n\"{line_break}\",\n" + header + one_row) == line_break_on(2)
+}
+
+test "a line break is still refused on its line if a title hides the separator" {
+  expect complaint("a,b,c,d,e,f,g,h,i\n\"name\r\"|parent\n")
+    .ends_with(", on line 2 (a quote inside a quoted cell has to be doubled)")
 }
 
 test "one of the design's own columns can't be given twice" {
