@@ -1,32 +1,38 @@
 # Notes
 
 ## Open questions for the owner
-- **Should a length of 0 or less be named along with the lines that are too short?** I took it that it's no length at all. So it's refused as a bad cell, with its line of the file, and the short lines are only named once it's mended.
+- **With a sheet of materials, may a design leave out the columns `sew_bottom` and `sew_top` altogether?** I took it that only their cells may be empty. Otherwise a mistyped heading would silently replace the allowances under it with the usual ones.
 
 ## Rules that must always hold
 1. Every attachment point ends up within its tolerance of where I designed it.
 2. If that can't be done, I get no cutting list, and I'm told which branch is impossible. I'm told that a branch is impossible only if no cuts on the step could meet it, however far its lines were moved.
 3. The left and right lines of a mirrored pair are the same length, and carry the same lines.
-4. Each sewing allowance is in the cut length exactly once, and never counts toward a finished length or a deviation.
+4. Each sewing allowance is in the cut length exactly once, whichever sheet gave it, and never counts toward a finished length or a deviation. Waste is never in a cut.
 5. Every length on the list is one that I can cut, and no line on it finishes shorter than 10 mm.
-6. Sharing lengths never breaks these rules, and never gives me more different lengths than I had before it.
+6. No batch mixes materials. Sharing lengths never breaks these rules, and never gives me more batches than I had before it.
 7. The deviation that's printed is the one that I'll get from the printed cuts.
 8. Every row that I wrote for a line is on the cutting list, or I get no list.
+9. The metres needed of a material are enough for all of its printed pieces and their waste, with less than a millimetre over.
 
 ## Other rules
 - It's the cut length, with both allowances in it, that falls on the step. The finished length is whatever that leaves.
 - One row stands for a mirrored pair, so its two sides can't be given different tolerances. Left and right lines that are given as rows of their own aren't tied together.
 - A single line may not hang on a mirrored pair. That also refuses a centre line that's joined to both of a pair.
-- Names are compared exactly, with their case and any invisible characters, such as a no-break space. So two different names may look the same on the list. Only plain spaces and tabs around a cell are dropped.
-- Lengths, allowances, tolerances and the step have at most three decimal places, and are at most 1,000,000 mm. Anything finer is refused, and not rounded.
+- Names and materials are compared exactly, with their case and any invisible characters, such as a no-break space. So two different names may look the same on the list. Only plain spaces and tabs around a cell are dropped.
+- Lengths, allowances, tolerances and the step have at most three decimal places, and are at most 1,000,000 mm. Anything finer is refused, and not rounded. The same goes for waste, and for stock in metres.
+- A length of 0 or less is refused as a bad cell, with its line of the file, and isn't named along with the lines that are too short.
 - A point that's off by exactly its tolerance is within it.
-- Fewer different cut lengths come first, then smaller deviations at the points, and then smaller changes to single lines. So a point's whole tolerance may be spent to save one length.
-- The same design and step always give the same cuts, whatever the order of the rows. Any other edit, even to a name, may change the cuts of other lines, so lines from two lists mustn't be mixed.
+- Fewer batches come first, then smaller deviations at the points, and then smaller changes to single lines. So a point's whole tolerance may be spent to save one batch, even one of another material. Equal cuts of different materials count for nothing, so sharing may part them.
+- A design that's all of one material gets the same cuts as with none.
+- The same design, allowances and step always give the same cuts, whatever the waste, the stock and the order of either sheet's rows. Any other edit, even to a name, may change the cuts of other lines, so lines from two lists mustn't be mixed.
 - Every impossible point is named in one run. Points that could each be met can always be met together, so a line that carries others is never blamed.
-- Lines are only checked against the least length once the whole sheet has been read. So any other mistake in it is reported first, and by itself.
+- Lines are only checked against the least length once both sheets have been read. So any other mistake in them is reported first, and by itself, starting with the sheet of materials.
+- Every line that lacks a material is named in one run. Of the materials that aren't in their sheet, only the first in the design's file is.
 - An impossible point's "closest cuts" are the best for that point alone, whatever they would do to the others. If too long and too short tie, the longer is given.
 - Rows and columns may come in any order. Headings may be in any case, and other columns and empty rows are ignored, as is a row that only has something in other columns. The first row that isn't empty has the headings, so there can be no title.
+- A row with only a material is an empty row in a design, but a mistake in the sheet of materials. That sheet's rows are all checked, even those that no line uses.
+- A design with two `material` columns is refused, unless no line has anything in either.
 - A line break is an LF or a CR, so a CR by itself in a quoted cell is refused too. A quote that's never closed gets the same message. Unicode's other line separators end no line of the file, and are ordinary characters.
-- The file has to be UTF-8. Cells may be separated by commas, tabs, bars or semicolons. With semicolons, numbers have a decimal comma.
+- Each file has to be UTF-8. Cells may be separated by commas, tabs, bars or semicolons. With semicolons, numbers have a decimal comma.
 - A repeated name, an unknown parent, a loop, a point with no tolerance and a tolerance on a line that carries others are all refused.
-- The cutting list runs from the longest cut to the shortest. Points are listed branch by branch, and otherwise in the file's order.
+- The cutting list has the materials in order of name, by character code, each from its longest cut to its shortest. Points are listed branch by branch, and otherwise in the file's order.
