@@ -1,10 +1,8 @@
 // Reads a design from CSV, as a spreadsheet saves it.
 import csv
 import ./design { Design, Length, Line, Margin }
+import ./grid { BadSheet, Grid, is_empty_in }
 import ./tree { Tree }
-
-// What's wrong with a sheet, in words for the designer.
-pub data BadSheet { message: Text }
 
 type Answer = yes | no
 
@@ -21,7 +19,6 @@ data Row {
 Row is csv.Csv
 
 const columns: List<Text> = csv.column_names<Row>()
-const separators: List<csv.Separator> = [',', ';', '\t', '|']
 
 // A row, and where to find it in the file.
 data Entry { row: Row, line_number: Int }
@@ -30,100 +27,12 @@ fn Entry.error(self, problem: Str) -> BadSheet {
   BadSheet { message: "{problem}, on line {@line_number}" }
 }
 
-fn column_name(heading: Str) -> Text { heading.trim().lower_ascii() }
-
-fn is_empty_row(cells: [Text]) -> Bool { cells.all(cell => cell.is_blank()) }
-
-type BrokenCell { line_number: Int }
-
-BrokenCell is Shown {
-  fn text(self) -> LogLine {
-    "a cell holds a line break, and a stray quote may be the cause, on line {@line_number}"
-  }
-}
-
-// Each line of the file is read by itself. Otherwise a stray quote, such as a ditto mark, would
-// open a cell that swallows the rows up to the next one.
-fn split_row(line: Str, line_number: Size, separator: csv.Separator) -> List<Text> {
-  var reader = csv.reader_with_blank_lines(line, separator)
-  _ = reader.next() catch e {
-    if e.kind is :unclosed_quote { fail BrokenCell { line_number } }
-    fail csv.ParseError { ..e, line: line_number }
-  }
-
-  if line.has('\r') { fail BrokenCell { line_number } }
-  reader.row
-}
-
-// How many of the design's columns the headings name, if they're split at this separator. A broken
-// heading is refused here, since no other separator could read it either.
-fn columns_found(lines: [Str], separator: csv.Separator) -> Size {
-  for at, line in lines {
-    cells = split_row(line, at + 1, separator) catch csv.ParseError(_) { return 0 }
-    if not is_empty_row(cells) {
-      return cells.count(heading => columns.has(column_name(heading)))
-    }
-  }
-
-  0
-}
-
-// The library's guess can be swayed by other columns and empty rows, so it only settles a tie.
-fn find_separator(text: Str) -> csv.Separator {
-  lines = text.lines()
-  var best = csv.guess_separator(text)
-  for other in separators {
-    if columns_found(lines, other) > columns_found(lines, best) { best = other }
-  }
-
-  best
-}
-
-// Leaves out empty rows and the repeated headings of other columns, as `csv.named_reader` may
-// refuse either. Each row stays on its line, so that messages point to the right place.
-fn tidied(text: Str, separator: csv.Separator) -> Text {
-  var tidy = "", has_headings = false
-  for at, line in text.lines() {
-    cells = split_row(line, at + 1, separator)
-    if is_empty_row(cells) {
-      tidy.add("\n")
-    } else if has_headings {
-      csv.add_exact_row(edit tidy, cells, separator)
-    } else {
-      csv.add_exact_row(edit tidy, heading_names(cells), separator)
-      has_headings = true
-    }
-  }
-
-  tidy
-}
-
-// A repeated heading is left empty, unless it's one of the design's own, which has to be refused.
-fn heading_names(headings: [Text]) -> List<Text> {
-  var seen = Set<Text>(), names = List<Text>()
-  for heading in headings {
-    name = column_name(heading)
-    names.push(if seen.has(name) and not columns.has(name) { "" } else { name })
-    seen.add(name)
-  }
-
-  names
-}
-
 fn read_entries(text: Str) -> List<Entry> {
-  // Spreadsheets separate cells with semicolons in the countries that write a decimal comma.
-  separator = find_separator(text)
-  options = csv.RecordOptions {
-    trim_cells: true,
-    decimal_mark: if separator == ';' { :comma } else { :point },
-  }
-
-  tidy = tidied(text, separator)
-  var reader = csv.named_reader(tidy, separator), entries = List<Entry>()
+  grid = Grid(text, columns)
+  var reader = grid.reader(), entries = List<Entry>()
   while reader.next() {
-    // A row that only has something in other columns is empty too.
-    if columns.all(name => reader.get(name) is some(cell) and cell.is_blank()) { continue }
-    entries.push(Entry { row: reader.decode<Row>(options), line_number: reader.line })
+    if is_empty_in(reader, columns) { continue }
+    entries.push(Entry { row: grid.decode<Row>(reader), line_number: reader.line })
   }
 
   entries

@@ -1,0 +1,110 @@
+// Splits a sheet into headings and rows of cells, from CSV as a spreadsheet saves it. Throughout,
+// `columns` are the ones that the sheet has to have.
+import csv
+
+// What's wrong with a sheet, in words for the designer.
+pub data BadSheet { message: Text }
+
+pub type Grid { tidy: Text, separator: csv.Separator }
+
+const separators: List<csv.Separator> = [',', ';', '\t', '|']
+
+fn column_name(heading: Str) -> Text { heading.trim().lower_ascii() }
+
+fn is_empty_row(cells: [Text]) -> Bool { cells.all(cell => cell.is_blank()) }
+
+type BrokenCell { line_number: Int }
+
+BrokenCell is Shown {
+  fn text(self) -> LogLine {
+    "a cell holds a line break, and a stray quote may be the cause, on line {@line_number}"
+  }
+}
+
+// Each line of the file is read by itself. Otherwise a stray quote, such as a ditto mark, would
+// open a cell that swallows the rows up to the next one.
+fn split_row(line: Str, line_number: Size, separator: csv.Separator) -> List<Text> {
+  var reader = csv.reader_with_blank_lines(line, separator)
+  _ = reader.next() catch e {
+    if e.kind is :unclosed_quote { fail BrokenCell { line_number } }
+    fail csv.ParseError { ..e, line: line_number }
+  }
+
+  if line.has('\r') { fail BrokenCell { line_number } }
+  reader.row
+}
+
+// How many of the columns the headings name, if they're split at this separator. A broken
+// heading is refused here, since no other separator could read it either.
+fn columns_found(lines: [Str], separator: csv.Separator, columns: [Text]) -> Size {
+  for at, line in lines {
+    cells = split_row(line, at + 1, separator) catch csv.ParseError(_) { return 0 }
+    if not is_empty_row(cells) {
+      return cells.count(heading => columns.has(column_name(heading)))
+    }
+  }
+
+  0
+}
+
+// The library's guess can be swayed by other columns and empty rows, so it only settles a tie.
+fn find_separator(text: Str, columns: [Text]) -> csv.Separator {
+  lines = text.lines()
+  var best = csv.guess_separator(text)
+  for other in separators {
+    if columns_found(lines, other, columns) > columns_found(lines, best, columns) { best = other }
+  }
+
+  best
+}
+
+// Leaves out empty rows and the repeated headings of other columns, as `csv.named_reader` may
+// refuse either. Each row stays on its line, so that messages point to the right place.
+fn tidied(text: Str, separator: csv.Separator, columns: [Text]) -> Text {
+  var tidy = "", has_headings = false
+  for at, line in text.lines() {
+    cells = split_row(line, at + 1, separator)
+    if is_empty_row(cells) {
+      tidy.add("\n")
+    } else if has_headings {
+      csv.add_exact_row(edit tidy, cells, separator)
+    } else {
+      csv.add_exact_row(edit tidy, heading_names(cells, columns), separator)
+      has_headings = true
+    }
+  }
+
+  tidy
+}
+
+// A repeated heading is left empty, unless it's one of the sheet's own, which has to be refused.
+fn heading_names(headings: [Text], columns: [Text]) -> List<Text> {
+  var seen = Set<Text>(), names = List<Text>()
+  for heading in headings {
+    name = column_name(heading)
+    names.push(if seen.has(name) and not columns.has(name) { "" } else { name })
+    seen.add(name)
+  }
+
+  names
+}
+
+pub fn Grid.new(text: Str, columns: [Text]) -> Grid {
+  separator = find_separator(text, columns)
+  Grid { tidy: tidied(text, separator, columns), separator }
+}
+
+pub fn Grid.reader(self) -> csv.Reader { csv.named_reader(@tidy, @separator) }
+
+// A row that only has something in other columns is empty too.
+pub fn is_empty_in(reader: csv.Reader, columns: [Text]) -> Bool {
+  columns.all(name => reader.get(name) is some(cell) and cell.is_blank())
+}
+
+pub fn Grid.decode<Row: csv.Csv + Owned>(self, reader: csv.Reader) -> Row {
+  // Spreadsheets separate cells with semicolons in the countries that write a decimal comma.
+  reader.decode<Row>(csv.RecordOptions {
+    trim_cells: true,
+    decimal_mark: if @separator == ';' { :comma } else { :point },
+  })
+}
