@@ -17,7 +17,8 @@ pub fn shortest_ideal(step: Length) -> Mm { shortest_finished + step }
 // One segment, from the harness or a junction to the next junction or the wing.
 pub data Line {
   name: Text,
-  ideal: Length,  // Its finished length, if nothing were rounded.
+  material: Text,  // It's empty in a design with no materials.
+  ideal: Length,   // Its finished length, if nothing were rounded.
   sew_bottom: Margin,
   sew_top: Margin,
   tolerance: Margin?,  // A line has one if it ends at an attachment point.
@@ -31,6 +32,12 @@ pub fn Line.pieces(self) -> Int {
 }
 
 pub data Design { lines: List<Line>, tree: Tree } where lines.size == tree.parents.size
+
+pub fn Design.has_materials(self) -> Bool { @lines.any(line => not line.material.is_empty()) }
+
+pub spec fn Design.has_all_materials_or_none(self) -> Bool {
+  (every line in @lines { line.material != "" }) or every line in @lines { line.material == "" }
+}
 
 // Every path ends at an attachment point, and none goes on past one.
 pub spec fn Design.ends_at_points(self) -> Bool {

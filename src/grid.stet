@@ -5,7 +5,12 @@ import csv
 // What's wrong with a sheet, in words for the designer.
 pub data BadSheet { message: Text }
 
-pub type Grid { tidy: Text, separator: csv.Separator }
+pub type Grid {
+  tidy: Text,
+  separator: csv.Separator,
+  headings: List<Text>,  // As they were typed.
+  headings_line: Size,
+}
 
 const separators: List<csv.Separator> = [',', ';', '\t', '|']
 
@@ -60,21 +65,21 @@ fn find_separator(text: Str, columns: [Text]) -> csv.Separator {
 
 // Leaves out empty rows and the repeated headings of other columns, as `csv.named_reader` may
 // refuse either. Each row stays on its line, so that messages point to the right place.
-fn tidied(text: Str, separator: csv.Separator, columns: [Text]) -> Text {
-  var tidy = "", has_headings = false
+fn tidied(text: Str, separator: csv.Separator, columns: [Text]) -> Grid {
+  var tidy = "", headings = List<Text>(), headings_line: Size = 0
   for at, line in text.lines() {
     cells = split_row(line, at + 1, separator)
     if is_empty_row(cells) {
       tidy.add("\n")
-    } else if has_headings {
+    } else if not headings.is_empty() {
       csv.add_exact_row(edit tidy, cells, separator)
     } else {
       csv.add_exact_row(edit tidy, heading_names(cells, columns), separator)
-      has_headings = true
+      (headings, headings_line) = (cells, at + 1)
     }
   }
 
-  tidy
+  Grid { tidy, separator, headings, headings_line }
 }
 
 // A repeated heading is left empty, unless it's one of the sheet's own, which has to be refused.
@@ -90,8 +95,7 @@ fn heading_names(headings: [Text], columns: [Text]) -> List<Text> {
 }
 
 pub fn Grid.new(text: Str, columns: [Text]) -> Grid {
-  separator = find_separator(text, columns)
-  Grid { tidy: tidied(text, separator, columns), separator }
+  tidied(text, find_separator(text, columns), columns)
 }
 
 pub fn Grid.reader(self) -> csv.Reader { csv.named_reader(@tidy, @separator) }
@@ -107,4 +111,30 @@ pub fn Grid.decode<Row: csv.Csv + Owned>(self, reader: csv.Reader) -> Row {
     trim_cells: true,
     decimal_mark: if @separator == ';' { :comma } else { :point },
   })
+}
+
+// Where to find a column that the sheet needn't have.
+pub type OptionalColumn { positions: List<Size>, headings_line: Size }
+
+pub fn Grid.optional_column(self, name: Str) -> OptionalColumn {
+  all: List<Size> = List.filled_by(@headings.size, at => at)
+  positions = all.filter(at => column_name(@headings[at]) == name)
+  OptionalColumn { positions, headings_line: @headings_line }
+}
+
+const padding = ascii_set(" \t")
+
+// Without the column, the cell is empty. Its heading may only be repeated while it holds nothing.
+pub fn OptionalColumn.cell(self, reader: csv.Reader) -> Text {
+  for at in @positions {
+    cell = reader.row[at].trim_chars(padding)
+    if cell.is_empty() { continue }
+    if @positions.size > 1 {
+      fail csv.ParseError { line: @headings_line, kind: :duplicate_column }
+    }
+
+    return cell
+  }
+
+  ""
 }

@@ -9,7 +9,7 @@ fn line(
   sew_bottom: Margin = 0,
   sew_top: Margin = 0,
 ) -> Line {
-  Line { name: "line", ideal, sew_bottom, sew_top, tolerance, is_mirrored: true }
+  Line { name: "line", material: "", ideal, sew_bottom, sew_top, tolerance, is_mirrored: true }
 }
 
 fn design_of(rows: [(Size?, Line)]) -> Design {

@@ -20,8 +20,8 @@ Row is csv.Csv
 
 const columns: List<Text> = csv.column_names<Row>()
 
-// A row, and where to find it in the file.
-data Entry { row: Row, line_number: Int }
+// A row, its material or an empty text, and where to find it in the file.
+data Entry { row: Row, material: Text, line_number: Int }
 
 fn Entry.error(self, problem: Str) -> BadSheet {
   BadSheet { message: "{problem}, on line {@line_number}" }
@@ -29,10 +29,12 @@ fn Entry.error(self, problem: Str) -> BadSheet {
 
 fn read_entries(text: Str) -> List<Entry> {
   grid = Grid(text, columns)
+  material_column = grid.optional_column("material")
   var reader = grid.reader(), entries = List<Entry>()
   while reader.next() {
     if is_empty_in(reader, columns) { continue }
-    entries.push(Entry { row: grid.decode<Row>(reader), line_number: reader.line })
+    row = grid.decode<Row>(reader)
+    entries.push(Entry { row, material: material_column.cell(reader), line_number: reader.line })
   }
 
   entries
@@ -162,9 +164,24 @@ fn check_mirrors(entries: [Entry], parents: [Size?]) {
   }
 }
 
-fn Row.line(self) -> Line {
+fn check_materials(entries: [Entry]) {
+  claim succeeds
+    == ((every entry in entries { entry.material != "" })
+      or every entry in entries { entry.material == "" })
+
+  if entries.all(entry => entry.material.is_empty()) { return }
+
+  lacking = entries.filter(entry => entry.material.is_empty())
+  if not lacking.is_empty() {
+    named = lacking.map(entry => "{entry.row.name}, on line {entry.line_number}").join(", or ")
+    fail BadSheet { message: "some lines have a material, but not {named}" }
+  }
+}
+
+fn Row.line(self, material: Str) -> Line {
   Line {
     name: @name,
+    material,
     ideal: @length,
     sew_bottom: @sew_bottom,
     sew_top: @sew_top,
@@ -190,26 +207,32 @@ spec fn Row.is_read_as(self, design: Design, place: Int) -> Bool {
     }
 }
 
+spec fn Entry.is_read_as(self, design: Design, place: Int) -> Bool {
+  @row.is_read_as(design, place) and design.lines[place].material == @material
+}
+
 // Each row is one line, and each line is one row.
 spec fn are_read_as(entries: [Entry], design: Design) -> Bool {
   entries.all_distinct(entry => entry.row.name)
     and design.lines.all_distinct(line => line.name)
     and (every entry in entries {
-      any place in 0..design.lines.size { entry.row.is_read_as(design, place) }
+      any place in 0..design.lines.size { entry.is_read_as(design, place) }
     })
     and every place in 0..design.lines.size {
-      any entry in entries { entry.row.is_read_as(design, place) }
+      any entry in entries { entry.is_read_as(design, place) }
     }
 }
 
 fn assemble(entries: [Entry]) -> Design {
   claim if succeeds { are_read_as(entries, result) }
   claim if succeeds { result.ends_at_points() and result.has_matching_sides() }
+  claim if succeeds { result.has_all_materials_or_none() }
 
   parents = find_parents(entries)
   order = branch_order(entries, parents)
   check_tolerances(entries, parents)
   check_mirrors(entries, parents)
+  check_materials(entries)
 
   var places: List<Size> = List.filled(order.size, 0)
   for place, at in order {
@@ -219,7 +242,7 @@ fn assemble(entries: [Entry]) -> Design {
   }
 
   design = Design {
-    lines: order.map(at => entries[at].row.line()),
+    lines: order.map(at => entries[at].row.line(entries[at].material)),
     tree: Tree { parents: order.map(at => parents[at].map(parent => places[parent])) },
   }
 
@@ -236,6 +259,7 @@ pub fn parse(bytes: [u8]) -> Design {
   }
 
   claim if succeeds { result.ends_at_points() and result.has_matching_sides() }
+  claim if succeeds { result.has_all_materials_or_none() }
 
   text = bytes.utf8() else fail BadSheet { message: "the design isn't UTF-8 text" }
   entries = read_entries(text) catch e { fail BadSheet { message: "{e}" } }

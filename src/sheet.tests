@@ -13,6 +13,7 @@ test "each column goes to its own field" {
     lines: [
       Line {
         name: "A",
+        material: "",
         ideal: 4000.125,
         sew_bottom: 110,
         sew_top: 90,
@@ -21,6 +22,7 @@ test "each column goes to its own field" {
       },
       Line {
         name: "a1",
+        material: "",
         ideal: 900,
         sew_bottom: 40,
         sew_top: 55.5,
@@ -408,4 +410,35 @@ test "one of the design's own columns can't be given twice" {
   name = each("name", "Parent", " length", "sew_bottom", "sew_top", "TOLERANCE", "mirrored")
   expect complaint("{name}," + header + "1," + one_row)
     == "two columns have the same name, on line 1"
+}
+
+const material_header: Text = " Material ," + header
+
+test "a material is read just as a name is" {
+  cell = each("PPSL 120", " \tred ", "Red", "red\u{a0}", "\u{c}red", "none", `"a, ""b"""`)
+  line = parse(material_header + "{cell},{cell},,1000,1,2,3,yes").lines[0]
+  expect line.material == line.name
+}
+
+test "a material stays with its line" {
+  design = parse(material_header + "upper,a1,A,1,0,0,5,yes\nmain,A,,1,0,0,,yes")
+  expect design.lines.map(line => "{line.name}={line.material}").join(" ") == "A=main a1=upper"
+}
+
+test "if any line has a material, each line without one is named" {
+  rows = ",A,,1,0,0,,yes\nupper,a1,A,1,0,0,5,yes\n"
+  expect complaint(material_header + rows) == "some lines have a material, but not A, on line 2"
+  expect complaint(material_header + rows + "\n ,a2,A,1,0,0,5,yes")
+    == "some lines have a material, but not A, on line 2, or a2, on line 5"
+}
+
+test "a row with only a material is empty" {
+  expect parse(material_header + "," + one_row + "red,,,,,,,\n") == parse(header + one_row)
+}
+
+test "two columns of materials are refused, unless both are empty" {
+  headings = "\nmaterial," + material_header
+  expect parse(headings + ", ," + one_row) == parse(header + one_row)
+  expect complaint(headings + each("red,,", ",red,", "red,red,") + one_row)
+    == "two columns have the same name, on line 2"
 }
