@@ -303,3 +303,81 @@ test "a reader that goes away ends the tool with 141" with scenarios {
     expect process.wait_for_exit(1m) == 141
   })
 }
+
+const material_header = "name,parent,length,sew_bottom,sew_top,tolerance,mirrored,material\n"
+
+test "materials are told apart by case, and listed by character code" with scenarios {
+  sheet = material_header + """
+    x,,1004,50,50,8,yes,red
+    y,,1000,50,50,0,yes,Red
+    z,,1010,50,50,0,yes,red
+    w,,997,50,50,5,yes,blue
+
+    """
+
+  expected = """
+    PROTOTYPE CUTTING LIST (mm, in steps of 5)
+    8 pieces in 3 different lengths (4 before sharing)
+
+    Material   Cut  Pieces  Line  Sides  Sew bottom  Sew top  Finished  Ideal
+    Red       1100       2  y     both           50       50      1000   1000
+    blue      1095       2  w     both           50       50       995    997
+    red       1110       4  x     both           50       50      1010   1004
+                            z     both           50       50      1010   1010
+
+    ATTACHMENT POINTS (mm from the harness)
+
+    Point  Ideal  Finished  Deviation  Tolerance
+    x       1004      1010         +6          8
+    y       1000      1000          0          0
+    z       1010      1010          0          0
+    w        997       995         -2          5
+
+    """
+
+  with_tool(() => {
+    expect run_command("- --step 5", input: sheet) == CommandResult { stdout: expected }
+  })
+}
+
+test "a column of materials that no line fills in changes nothing" with scenarios {
+  sheet = material_header + """
+    A,,4000,50,50,,yes,
+    a1,A,1001,50,50,3,yes,
+    ,,,,,,,PPSL 120
+
+    """
+
+  expected = """
+    PROTOTYPE CUTTING LIST (mm, in steps of 5)
+    4 pieces in 2 different lengths (2 before sharing)
+
+     Cut  Pieces  Line  Sides  Sew bottom  Sew top  Finished  Ideal
+    4100       2  A     both           50       50      4000   4000
+    1100       2  a1    both           50       50      1000   1001
+
+    ATTACHMENT POINTS (mm from the harness)
+
+    Point  Ideal  Finished  Deviation  Tolerance
+    a1      5001      5000         -1          3
+
+    """
+
+  with_tool(() => {
+    expect run_command("- --step 5", input: sheet) == CommandResult { stdout: expected }
+  })
+}
+
+test "a line that lacks a material is bad input" with scenarios {
+  sheet = material_header + """
+    A,,4000,50,50,,yes,main
+    upper1,A,1000,50,50,3,yes,upper
+    upper2,A,1100,50,50,3,yes,
+
+    """
+
+  with_tool(() => {
+    expect run_command("- --step 5", input: sheet)
+      == bad_input(["some lines have a material, but not upper2, on line 4"])
+  })
+}

@@ -1,7 +1,7 @@
 // Chooses a cut for every line of a design, and works out what the cuts come to.
 import ./design { Design, Length, Mm, shortest_ideal }
-import ./rounding { Rounding, blocked_is_out_of_reach }
-import ./sharing { distinct }
+import ./rounding { Rounding, are_material_numbers, blocked_is_out_of_reach }
+import ./sharing { batch_keys, distinct }
 import ./solver { Blocked }
 
 pub data Cut {
@@ -21,7 +21,7 @@ pub fn Cut.deviation(self) -> Mm {
 
 pub data Plan {
   cuts: List<Cut>,  // One for each of the design's lines, in the same order.
-  lengths_before_sharing: Size,
+  batches_before_sharing: Size,
 }
 
 // Each cut is its finished length and each allowance once, and paths add up finished lengths alone.
@@ -60,12 +60,44 @@ fn measure(design: Design, step: Length, picks: [Int]) -> List<Cut> {
   })
 }
 
-proof fn no_more_when_scaled(picks: [Int], lengths: [Int], step: Int) {
+// How many different pairs of a material and a length there are, if the lines have these lengths.
+pub spec fn batch_count(design: Design, lengths: [Int]) -> Int {
+  lines = range_list(0, min(design.lines.size, lengths.size))
+  distinct(lines.map(at => (design.lines[at].material, lengths[at]))).size
+}
+
+proof fn as_many_when_renamed<A: Equal + Exact, B: Equal + Exact>(items: [A], renamed: [B]) {
+  require items.size == renamed.size
+  require every a in 0..items.size {
+    every b in 0..items.size { (items[a] == items[b]) == (renamed[a] == renamed[b]) }
+  }
+
+  decreases items.size
+  claim distinct(items).size == distinct(renamed).size
+
+  if items.size > 0 {
+    as_many_when_renamed(items[..items.size - 1], renamed[..items.size - 1])
+  }
+}
+
+// Sharing counts the batches right, though it knows materials by number and lengths in steps.
+proof fn counts_batches(
+  design: Design,
+  materials: [Size],
+  picks: [Int],
+  lengths: [Int],
+  step: Int,
+) {
+  require are_material_numbers(design, materials), picks.size == materials.size
+  require every pick in picks { 0 <= pick < sharing.keys_per_material }
   require step > 0, lengths.size == picks.size
   require every at, length in lengths { length == picks[at] * step }
-  claim distinct(lengths).size <= distinct(picks).size
+  claim batch_count(design, lengths) == distinct(batch_keys(materials, picks)).size
 
-  pigeonhole(distinct(lengths), length => length, distinct(picks).map(pick => pick * step))
+  as_many_when_renamed(
+    batch_keys(materials, picks),
+    range_list(0, picks.size).map(at => (design.lines[at].material, lengths[at])),
+  )
 }
 
 // The cuts before any sharing, which bring the top of each line as near to its ideal as they can.
@@ -114,11 +146,13 @@ pub fn Plan.new(design: Design, step: Length) -> Plan {
   }
 
   claim if succeeds {
-    any closest_cuts(_) returned closest { result.lengths_before_sharing == distinct(closest).size }
+    any closest_cuts(_) returned closest {
+      result.batches_before_sharing == batch_count(design, closest)
+    }
   }
 
   claim if succeeds {
-    distinct(result.cuts.map(cut => cut.length.units)).size <= result.lengths_before_sharing
+    batch_count(design, result.cuts.map(cut => cut.length.units)) <= result.batches_before_sharing
   }
 
   // A line is blamed just if it would still be impossible without the blamed branches above it.
@@ -169,7 +203,9 @@ pub fn Plan.new(design: Design, step: Length) -> Plan {
     cut.finished_path.units - cut.ideal_path.units == design.deviation(step, picks, at)
   }
 
-  proof no_more_when_scaled(picks, cuts.map(cut => cut.length.units), step.units)
+  spec lengths = cuts.map(cut => cut.length.units)
+  proof counts_batches(design, rounding.materials, picks, lengths, step.units)
+  proof counts_batches(design, rounding.materials, closest, closest, 1)
 
-  Plan { cuts, lengths_before_sharing: sharing.different_lengths(closest).size }
+  Plan { cuts, batches_before_sharing: sharing.different_batches(rounding.materials, closest).size }
 }

@@ -8,8 +8,9 @@ fn line(
   tolerance: Margin? = none,
   sew_bottom: Margin = 0,
   sew_top: Margin = 0,
+  material: Str = "",
 ) -> Line {
-  Line { name: "line", material: "", ideal, sew_bottom, sew_top, tolerance, is_mirrored: true }
+  Line { name: "line", material, ideal, sew_bottom, sew_top, tolerance, is_mirrored: true }
 }
 
 fn design_of(rows: [(Size?, Line)]) -> Design {
@@ -60,7 +61,7 @@ test "an impossible point doesn't get its trunk blamed" {
 
 test "lines share a length as far as their tolerances let them" {
   wide = Plan(design_of([(none, line(1000, 4)), (none, line(1005, 4)), (none, line(1008, 4))]), 1)
-  expect lengths(wide) == [1004, 1004, 1004] and wide.lengths_before_sharing == 3
+  expect lengths(wide) == [1004, 1004, 1004] and wide.batches_before_sharing == 3
 
   tight = Plan(design_of([(none, line(1000, 3)), (none, line(1006, 3)), (none, line(1008, 3))]), 1)
   expect lengths(tight) == [1000, 1007, 1007]
@@ -99,12 +100,32 @@ test "a small error at the point comes before small changes to its lines" {
   expect plan.cuts[2].deviation() == -2
 }
 
+test "tolerance isn't spent to match a line of another material" {
+  design =
+    design_of([(none, line(1000, 4, material: "red")), (none, line(1004, 4, material: "Red"))])
+  expect lengths(Plan(design, 1)) == [1000, 1004]
+}
+
+test "a line leaves another material's length to join its own" {
+  design = design_of([
+    (none, line(1000, 4, material: "red")),
+    (none, line(1000, 4, material: "blue")),
+    (none, line(1004, 0, material: "red")),
+  ])
+
+  plan = Plan(design, 1)
+  expect lengths(plan) == [1004, 1000, 1004] and plan.batches_before_sharing == 3
+}
+
 // The model below works in whole millimetres, on designs that are small enough to try every cut.
 type SmallLength = Int where 11 <= it <= 24
 type SmallMargin = Int where 0 <= it <= 5
 type SmallStep = Int where 2 <= it <= 6
 
+type Color = red | blue | green
+
 data Sketch {
+  material: Color,
   parent: u8,
   ideal: SmallLength,
   bottom: SmallMargin,
@@ -143,7 +164,8 @@ fn sketched_design(sketches: [Sketch]) -> Design {
       none
     }
 
-    (parent_of(sketches, at), line(Mm(sketch.ideal), tolerance, Mm(sketch.bottom), Mm(sketch.top)))
+    (bottom, top) = (Mm(sketch.bottom), Mm(sketch.top))
+    (parent_of(sketches, at), line(Mm(sketch.ideal), tolerance, bottom, top, sketch.material.name))
   }))
 }
 
@@ -199,6 +221,10 @@ fn lines_to_blame(sketches: [Sketch], candidates: [List<Int>]) -> List<Size> {
   blamed.reversed()
 }
 
+fn count_batches(sketches: [Sketch], cuts: [Int]) -> Size {
+  Set.of(List.filled_by(cuts.size, at => (sketches[at].material, cuts[at]))).size
+}
+
 test "agrees with trying every cut" (drawn: Sketches, step: SmallStep) {
   all: List<Size> = List.filled_by(drawn.size, at => at)
   short = all.filter(at => drawn[at].ideal < 10 + step)
@@ -221,7 +247,7 @@ test "agrees with trying every cut" (drawn: Sketches, step: SmallStep) {
   cuts = candidates.first_where(cuts => cuts.map(cut => Mm(cut)) == lengths(plan))
     else panic("the plan has a cut that isn't acceptable")
   expect suits_all(sketches, cuts)
-  expect Set.of(cuts).size <= plan.lengths_before_sharing
+  expect count_batches(sketches, cuts) <= plan.batches_before_sharing
   for at, cut in plan.cuts {
     expect cut.deviation() == Mm(deviation_at(sketches, cuts, at))
   }
@@ -274,7 +300,7 @@ test "before sharing, the top of each line is on its nearest step" (
     tops[at] - if parent_of(roomy, at) is some(parent) { tops[parent] } else { 0 }
   })
 
-  expect Plan(sketched_design(roomy), Mm(step)).lengths_before_sharing == Set.of(cuts).size
+  expect Plan(sketched_design(roomy), Mm(step)).batches_before_sharing == count_batches(roomy, cuts)
 }
 
 fn sheet_rows(design: Design) -> List<Text> {
@@ -282,7 +308,7 @@ fn sheet_rows(design: Design) -> List<Text> {
     row = design.lines[at]
     parent = design.tree.parents[at].map(parent => "L{parent}") else ""
     tolerance = row.tolerance.map(tolerance => tolerance.text()) else ""
-    "L{at},{parent},{row.ideal},{row.sew_bottom},{row.sew_top},{tolerance},yes\n"
+    "L{at},{parent},{row.ideal},{row.sew_bottom},{row.sew_top},{tolerance},yes,{row.material}\n"
   })
 }
 
@@ -290,7 +316,8 @@ fn sheet_rows(design: Design) -> List<Text> {
 type Verdict = cut(Cut) | blamed | too_short
 
 fn verdicts(rows: [Text], step: Length) -> Map<Text, Verdict> {
-  design = sheet.parse("name,parent,length,sew_bottom,sew_top,tolerance,mirrored\n" + rows.join(""))
+  header = "name,parent,length,sew_bottom,sew_top,tolerance,mirrored,material\n"
+  design = sheet.parse(header + rows.join(""))
   plan = Plan(design, step) catch e {
     return match e {
       TooShort(short) => Map.of(short.lines, at => (design.lines[at].name, Verdict.too_short))
@@ -305,7 +332,9 @@ fn verdicts(rows: [Text], step: Length) -> Map<Text, Verdict> {
 
 // Enough lines, and near enough in length, that there are many ways to share them.
 fn random_sketches(edit rng: random.Rng) -> List<Sketch> {
+  colors = rng.between(1, Color.all.size)
   List.filled_by(rng.between(1, 12), _ => Sketch {
+    material: Color.all[rng.below(colors)],
     parent: u8(rng.below(256)),
     ideal: rng.between(11, 24),
     bottom: rng.between(0, 5),
@@ -325,4 +354,14 @@ test "the order of the rows changes no cut and no blame" (seed: u32, step: Small
 
   // In steps of a millimetre, none of these designs is refused.
   expect verdicts(shuffled, 1) == verdicts(rows, 1)
+}
+
+fn all_of(design: Design, material: Str) -> Design {
+  Design { ..design, lines: design.lines.map(line => Line { ..line, material }) }
+}
+
+test "a design that's all of one material gets the same cuts as with none" (seed: u32) {
+  var rng = random.new(seed)
+  design = sketched_design(random_sketches(edit rng))
+  expect Plan(all_of(design, "red"), 1) == Plan(all_of(design, ""), 1)
 }

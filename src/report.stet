@@ -11,8 +11,16 @@ fn signed(length: Mm) -> Text {
   if length > 0 { "+{shown(length)}" } else { shown(length) }
 }
 
-// The lines that are cut to each length, longest first.
-fn batches(plan: Plan) -> List<List<Size>> {
+// Materials come in order of name, each from its longest cut to its shortest.
+spec fn is_listed_before(design: Design, cuts: [Cut], a: Size, b: Size) -> Bool {
+  if max(a, b) >= min(design.lines.size, cuts.size) { return false }
+  design.lines[a].material < design.lines[b].material
+    or (design.lines[a].material == design.lines[b].material and cuts[a].length > cuts[b].length)
+}
+
+// The lines that are cut from each material to each length.
+fn batches(design: Design, plan: Plan) -> List<List<Size>> {
+  require plan.cuts.size == design.lines.size
   claim every at in 0..plan.cuts.size { result.flat_map(batch => batch).count_of(at) == 1 }
   claim every batch in result {
     batch.size > 0 and every at in batch { at < plan.cuts.size }
@@ -22,50 +30,77 @@ fn batches(plan: Plan) -> List<List<Size>> {
     every at in batch { plan.cuts[at].length == plan.cuts[batch[0]].length }
   }
 
+  claim every batch in result {
+    every at in batch { design.lines[at].material == design.lines[batch[0]].material }
+  }
+
   claim every next in 1..result.size {
-    plan.cuts[result[next][0]].length < plan.cuts[result[next - 1][0]].length
+    is_listed_before(design, plan.cuts, result[next - 1][0], result[next][0])
   }
 
   var lines: List<Size> = List.filled_by(plan.cuts.size, at => at)
   prove every at in 0..plan.cuts.size { lines[at] == at and lines.count_of(at) == 1 }
-  lines.sort_by(at => -plan.cuts[at].length)
-  runs = lines.chunks_by(at => plan.cuts[at].length)
 
-  proof runs_fall(plan.cuts, lines)
+  // Two stable sorts are much faster than one by both keys.
+  lines.sort_by_int(at => -plan.cuts[at].length.units)
+  lines.sort_by(at => design.lines[at].material[..])
+  runs = lines.chunks_by(at => (design.lines[at].material[..], plan.cuts[at].length))
+
+  proof runs_are_in_order(design, plan.cuts, lines)
   copies = runs.map(batch => copy batch)
   prove identical(copies, runs)
   copies
 }
 
-proof fn runs_fall(cuts: [Cut], lines: [Size]) {
-  require every at in lines { at < cuts.size }
-  require every next in 1..lines.size { cuts[lines[next]].length <= cuts[lines[next - 1]].length }
+proof fn runs_are_in_order(design: Design, cuts: [Cut], lines: [Size]) {
+  require cuts.size == design.lines.size, every at in lines { at < cuts.size }
+  require every next in 1..lines.size {
+    not is_listed_before(design, cuts, lines[next], lines[next - 1])
+  }
+
   decreases lines.size
 
-  spec runs = lines.chunks_by(at => cuts[at].length)
+  spec runs = lines.chunks_by(at => (design.lines[at].material[..], cuts[at].length))
   claim if lines.size > 0 { runs[0][0] == lines[0] }
   claim every run in runs { run[0] < cuts.size }
-  claim every next in 1..runs.size { cuts[runs[next][0]].length < cuts[runs[next - 1][0]].length }
+  claim every next in 1..runs.size {
+    is_listed_before(design, cuts, runs[next - 1][0], runs[next][0])
+  }
 
   if lines.size > 0 {
     end = runs[0].size
-    prove identical(runs[1..], lines[end..].chunks_by(at => cuts[at].length))
+    prove identical(
+      runs[1..],
+      lines[end..].chunks_by(at => (design.lines[at].material[..], cuts[at].length)),
+    )
     prove cuts[lines[end - 1]].length == cuts[lines[0]].length
-    runs_fall(cuts, lines[end..])
+    runs_are_in_order(design, cuts, lines[end..])
   }
 }
 
-fn cutting_table(design: Design, plan: Plan) -> Text {
-  var rows: List<List<Text>> = [
-    ["Cut", "Pieces", "Line", "Sides", "Sew bottom", "Sew top", "Finished", "Ideal"],
-  ]
+const cutting_columns: List<(Text, unicode.Align)> = [
+  ("Material", :left),
+  ("Cut", :right),
+  ("Pieces", :right),
+  ("Line", :left),
+  ("Sides", :left),
+  ("Sew bottom", :right),
+  ("Sew top", :right),
+  ("Finished", :right),
+  ("Ideal", :right),
+]
 
-  for batch in batches(plan) {
+fn cutting_table(design: Design, plan: Plan, listed: [List<Size>]) -> Text {
+  first_column = if design.has_materials() { 0 } else { 1 }
+  columns = cutting_columns[first_column..]
+  var rows: List<List<Text>> = [columns.map(column => column.0)]
+  for batch in listed {
     for position, at in batch {
       line = design.lines[at]
       cut = plan.cuts[at]
       is_first = position == 0
-      rows.push([
+      var cells: List<Text> = [
+        if is_first { line.material } else { "" },
         if is_first { shown(cut.length) } else { "" },
         if is_first { "{batch.sum(each => design.lines[each].pieces())}" } else { "" },
         line.name,
@@ -74,11 +109,14 @@ fn cutting_table(design: Design, plan: Plan) -> Text {
         shown(line.sew_top),
         shown(cut.finished),
         shown(line.ideal),
-      ])
+      ]
+
+      cells.remove_range(0, first_column)
+      rows.push(cells)
     }
   }
 
-  unicode.format_table(rows, [:right, :right, :left, :left, :right, :right, :right, :right])
+  unicode.format_table(rows, columns.map(column => column.1))
 }
 
 fn point_table(design: Design, plan: Plan) -> Text {
@@ -100,12 +138,13 @@ fn point_table(design: Design, plan: Plan) -> Text {
 
 pub fn cutting_list(design: Design, step: Length, plan: Plan) -> Text {
   pieces = design.lines.sum(line => line.pieces()).with_noun("piece", "pieces")
-  lengths = batches(plan).size.with_noun("length", "different lengths")
+  listed = batches(design, plan)
+  lengths = listed.size.with_noun("length", "different lengths")
   """
     PROTOTYPE CUTTING LIST (mm, in steps of {shown(step)})
-    {pieces} in {lengths} ({plan.lengths_before_sharing} before sharing)
+    {pieces} in {lengths} ({plan.batches_before_sharing} before sharing)
 
-    {cutting_table(design, plan)}
+    {cutting_table(design, plan, listed)}
     ATTACHMENT POINTS (mm from the harness)
 
     {point_table(design, plan)}

@@ -12,6 +12,7 @@ pub data Rounding {
   ideal_cuts: List<Int>,  // What each line would be cut to if there were no step.
   ideal_sums: List<Int>,  // Those, added up along the path to each line.
   by_name: List<Size>,    // The lines, in an order that doesn't depend on the order of the rows.
+  materials: List<Size>,  // A number for each line's material, as names are slow to compare.
 }
 
 fn ideal_cut(line: Line) -> Int { (line.ideal + line.sew_bottom + line.sew_top).units }
@@ -137,9 +138,35 @@ pub spec fn Rounding.measures(self, design: Design, step: Length) -> Bool {
   }
 }
 
+// Two lines have the same number just if they're of the same material.
+pub spec fn are_material_numbers(design: Design, numbers: [Size]) -> Bool {
+  numbers.size == design.lines.size and every a in 0..numbers.size {
+    every b in 0..numbers.size {
+      (numbers[a] == numbers[b]) == (design.lines[a].material == design.lines[b].material)
+    }
+  }
+}
+
+// A material's number is the position of its first line.
+fn material_numbers(design: Design) -> List<Size> {
+  claim are_material_numbers(design, result)
+
+  var firsts = Map<Text, Size>(), numbers = List<Size>()
+  for at, line in design.lines {
+    invariant numbers.size == at
+    invariant every before in 0..at { firsts.get(design.lines[before].material) == numbers[before] }
+    invariant every name, first in firsts { first < at and design.lines[first].material == name }
+
+    numbers.push(firsts.get_or_insert(line.material, at))
+  }
+
+  numbers
+}
+
 pub fn Rounding.new(design: Design, step: Length) -> Rounding {
   claim result.states(design, step)
   claim result.measures(design, step)
+  claim are_material_numbers(design, result.materials)
   claim every sum in result.ideal_sums { sum >= 0 }
   claim every choice in result.problem.choices { choice.low <= choice.high }
 
@@ -176,7 +203,8 @@ pub fn Rounding.new(design: Design, step: Length) -> Rounding {
   var by_name: List<Size> = List.filled_by(lines.size, at => at)
   by_name.sort_by(at => lines[at].name[..])
 
-  Rounding { problem, step: step.units, ideal_cuts, ideal_sums, by_name }
+  materials = material_numbers(design)
+  Rounding { problem, step: step.units, ideal_cuts, ideal_sums, by_name, materials }
 }
 
 fn Rounding.closest_sum(self, node: Size) -> Int { (@ideal_sums[node] + @step / 2) / @step }
