@@ -333,6 +333,13 @@ test "materials are told apart by case, and listed by character code" with scena
     z       1010      1010          0          0
     w        997       995         -2          5
 
+    MATERIALS (metres)
+
+    Material  Pieces  Lengths  Needed
+    Red            2        1     2.2
+    blue           2        1    2.19
+    red            4        1    4.44
+
     """
 
   with_tool(() => {
@@ -379,5 +386,59 @@ test "a line that lacks a material is bad input" with scenarios {
   with_tool(() => {
     expect run_command("- --step 5", input: sheet)
       == bad_input(["some lines have a material, but not upper2, on line 4"])
+  })
+}
+
+test "equal cuts of two materials are two batches, and each material is added up" with scenarios {
+  sheet = material_header + """
+    A,,4203.4,120,100,,yes,PPSL 200
+    a1,A,1512.7,60,50,5,yes,PPSL 120
+    a2,A,1506.2,60,50,5,yes,PPSL 120
+    B,,4198.1,120,100,,yes,PPSL 200
+    b1,B,1511.4,60,50,2,yes,PPSL 70
+    b2,B,1431.9,60,50,3,yes,PPSL 120
+
+    """
+
+  expected = """
+    PROTOTYPE CUTTING LIST (mm, in steps of 5)
+    12 pieces in 5 different lengths (6 before sharing)
+
+    Material   Cut  Pieces  Line  Sides  Sew bottom  Sew top  Finished   Ideal
+    PPSL 120  1625       2  a1    both           60       50      1515  1512.7
+    PPSL 120  1620       2  a2    both           60       50      1510  1506.2
+    PPSL 120  1540       2  b2    both           60       50      1430  1431.9
+    PPSL 200  4420       4  A     both          120      100      4200  4203.4
+                            B     both          120      100      4200  4198.1
+    PPSL 70   1620       2  b1    both           60       50      1510  1511.4
+
+    ATTACHMENT POINTS (mm from the harness)
+
+    Point   Ideal  Finished  Deviation  Tolerance
+    a1     5716.1      5715       -1.1          5
+    a2     5709.6      5710       +0.4          5
+    b1     5709.5      5710       +0.5          2
+    b2       5630      5630          0          3
+
+    MATERIALS (metres)
+
+    Material  Pieces  Lengths  Needed
+    PPSL 120       6        3    9.57
+    PPSL 200       4        1   17.68
+    PPSL 70        2        1    3.24
+
+    """
+
+  with_tool(() => {
+    expect run_command("- --step 5", input: sheet) == CommandResult { stdout: expected }
+  })
+}
+
+test "only a material's total is rounded, and always up" with scenarios {
+  (length, needed) = each(("999.8", "3"), ("999.801", "3.001"))
+  sheet = material_header + "a,,1000.1,0,0,0,yes,red\nb,,{length},0,0,0,no,red"
+  with_tool(() => {
+    last_row = run_command("- --step 0.001", input: sheet).stdout.lines().last() else ""
+    expect last_row.words().list().join(" ") == "red 3 2 {needed}"
   })
 }

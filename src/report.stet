@@ -4,8 +4,9 @@ import ./design { Design, Length, Mm, shortest_ideal }
 import ./plan { Cut, Plan, TooShort }
 import ./rounding
 import ./solver { Blocked }
+import ./usage { usages }
 
-fn shown(length: Mm) -> Text { length.text().without_trailing_zeros() }
+fn shown<Unit: Decimal>(length: Unit) -> Text { length.text().without_trailing_zeros() }
 
 fn signed(length: Mm) -> Text {
   if length > 0 { "+{shown(length)}" } else { shown(length) }
@@ -136,10 +137,25 @@ fn point_table(design: Design, plan: Plan) -> Text {
   unicode.format_table(rows, [:left, :right, :right, :right, :right])
 }
 
+fn material_table(design: Design, plan: Plan) -> Text {
+  var rows: List<List<Text>> = [["Material", "Pieces", "Lengths", "Needed"]]
+  for used in usages(design, plan.cuts) {
+    rows.push([used.material, "{used.pieces}", "{used.batches}", shown(used.needed)])
+  }
+
+  unicode.format_table(rows, [:left, :right, :right, :right])
+}
+
 pub fn cutting_list(design: Design, step: Length, plan: Plan) -> Text {
   pieces = design.lines.sum(line => line.pieces()).with_noun("piece", "pieces")
   listed = batches(design, plan)
   lengths = listed.size.with_noun("length", "different lengths")
+  totals = if design.has_materials() {
+    "\nMATERIALS (metres)\n\n{material_table(design, plan)}"
+  } else {
+    ""
+  }
+
   """
     PROTOTYPE CUTTING LIST (mm, in steps of {shown(step)})
     {pieces} in {lengths} ({plan.batches_before_sharing} before sharing)
@@ -147,7 +163,7 @@ pub fn cutting_list(design: Design, step: Length, plan: Plan) -> Text {
     {cutting_table(design, plan, listed)}
     ATTACHMENT POINTS (mm from the harness)
 
-    {point_table(design, plan)}
+    {point_table(design, plan)}{totals}
     """
 }
 
