@@ -2,6 +2,7 @@
 import ./tree { Tree }
 
 pub type Mm = Decimal(3)
+pub type Metres = Decimal(3)
 
 // The limit of a kilometre is far beyond any wing, and keeps the sums along a path from
 // overflowing.

@@ -1,8 +1,6 @@
 // Adds up how much of each material a plan takes.
-import ./design { Design, Mm }
+import ./design { Design, Metres, Mm }
 import ./plan { Cut }
-
-pub type Metres = Decimal(3)
 
 pub data Usage { material: Text, pieces: Int, batches: Size, needed: Metres }
 
