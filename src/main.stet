@@ -2,21 +2,29 @@ import cli
 import io
 import printf
 import ./design { Length }
+import ./grid { BadSheet }
 import ./plan { Plan, TooShort }
 import ./report
 import ./sheet
 import ./solver { Blocked }
+import ./spools { Spools }
 
 // Prints a cutting list for a paraglider's lines, with every attachment point within tolerance.
 //
 // The design is CSV, in millimetres, with a row for each line of half the wing and these columns:
-// name, parent, length, sew_bottom, sew_top, tolerance and mirrored.
+// name, parent, length, sew_bottom, sew_top, tolerance and mirrored. It may also have material.
+//
+// The sheet of materials is CSV too, with these columns: material, sew_bottom, sew_top, waste (the
+// millimetres lost with each piece) and stock (in metres).
 data Options {
   file: cli.FileOrDash,  // the design, or - for standard input
   step: Length,          // cut every line to a multiple of this many millimetres
+  materials: cli.File?,  // a sheet of materials
 }
 
-Options is cli.Cli { file as "DESIGN", step as "--step MM" }
+Options is cli.Cli {
+  file as "DESIGN", step as "--step MM", materials as "--materials FILE"
+}
 
 table Exit    | code: u8 {
   impossible  | 1
@@ -34,6 +42,12 @@ fn stop(exit: Exit, message: Str) -> u8 {
   exit.code
 }
 
+fn read_spools(file: cli.File?) -> Spools? {
+  given = try file
+  bytes = io.read(given.path()) catch e { fail BadSheet { message: "{e}" } }
+  spools.parse(given.text(), bytes)
+}
+
 fn main() -> u8 {
   // A design that's refused or impossible gets no list.
   claim before io.with_stdout { Plan.new returned _ }
@@ -43,12 +57,20 @@ fn main() -> u8 {
 
   // The list is of the plan for the design that was read, in the steps that were asked for.
   claim before Plan.new(planned, step) {
-    (any sheet.parse(_) returned design { planned == design })
+    (any sheet.parse(_, _) returned design { planned == design })
       and any cli.read<Options>(_, _, _, _, _) returned options { step == options.step }
   }
 
+  // The same sheet of materials goes into the design and into the list.
+  claim before sheet.parse(_, given) {
+    any read_spools(_) returned spools { given == spools }
+  }
+
   claim every Plan.new(design, step) returned plan {
-    result == 3 or (result == 0 and io.printed() == report.cutting_list(design, step, plan).bytes)
+    every sheet.parse(_, spools) returned _ {
+      result == 3
+        or (result == 0 and io.printed() == report.cutting_list(design, step, plan, spools).bytes)
+    }
   }
 
   options = cli.read<Options>("linecut") catch e { return cli.report(e) }
@@ -56,7 +78,8 @@ fn main() -> u8 {
     return stop(:bad_input, "{e}")
   }
 
-  design = sheet.parse(bytes) catch e { return stop(:bad_input, e.message) }
+  spools = read_spools(options.materials) catch e { return stop(:bad_input, e.message) }
+  design = sheet.parse(bytes, spools) catch e { return stop(:bad_input, e.message) }
   plan = Plan(design, options.step) catch e {
     match e {
       TooShort(short) => {
@@ -73,7 +96,7 @@ fn main() -> u8 {
     }
   }
 
-  output = report.cutting_list(design, options.step, plan)
+  output = report.cutting_list(design, options.step, plan, spools)
   io.with_stdout(add => add(output)) catch e {
     return stop(:output_lost, "the cutting list is incomplete: {e}")
   }

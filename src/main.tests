@@ -1,6 +1,6 @@
 // These run the real main on a simulated machine.
 import random
-import server/scenarios { CommandResult, run_command, start_command }
+import server/scenarios { CommandResult, run_command, start_command, write_file }
 import ./design { Mm }
 
 const header = "name,parent,length,sew_bottom,sew_top,tolerance,mirrored\n"
@@ -440,5 +440,63 @@ test "only a material's total is rounded, and always up" with scenarios {
   with_tool(() => {
     last_row = run_command("- --step 0.001", input: sheet).stdout.lines().last() else ""
     expect last_row.words().list().join(" ") == "red 3 2 {needed}"
+  })
+}
+
+const spool_header = "material,sew_bottom,sew_top,waste,stock\n"
+
+fn run_with_spools(sheet: Str, spools: Str, step: Str = "5") -> CommandResult {
+  write_file("spools.csv", spools)
+  run_command("- --step {step} --materials spools.csv", input: sheet)
+}
+
+test "a material that isn't in the sheet is named, and an impossible point isn't" with scenarios {
+  sheet = material_header + """
+    A,,4000,50,50,,yes,main
+    a1,A,1002,50,50,1,yes,dyneema
+
+    """
+
+  spools = spool_header + "main,120,100,20,250\nDyneema,60,50,15,100\n"
+  with_tool(() => {
+    expect run_with_spools(sheet, spools)
+      == bad_input(["dyneema isn't in spools.csv, but the design uses it for a1, on line 3"])
+    expect run_with_spools(sheet, each("", spool_header))
+      == bad_input(["main isn't in spools.csv, but the design uses it for A, on line 2"])
+  })
+}
+
+test "a material with two rows is bad input, even if no line uses it" with scenarios {
+  spools = spool_header + "spare,10,10,0,5\nmain,120,100,20,250\nspare,10,10,0,7\n"
+  with_tool(() => {
+    expect run_with_spools(material_header + "a1,,1000,50,50,1,yes,main\n", spools)
+      == bad_input(["spools.csv: spare has a second row, on line 4"])
+  })
+}
+
+test "a sheet of materials has to exist, and needs a design with materials" with scenarios {
+  with_tool(() => {
+    expect run_command("wing.csv --step 5 --materials x")
+      == bad_input(["\"x\": no such file or folder"])
+    expect run_with_spools(small_wing, spool_header + each("", "main,120,100,20,250"))
+      == bad_input(["spools.csv was given, but the design has no materials"])
+  })
+}
+
+test "waste and stock change nothing but the last table" with scenarios {
+  sheet = material_header + "a,,1001,50,50,4,yes,red\nb,,1004,50,50,4,no,red"
+  (waste, stock, last_row) = each(
+    ("0", "3.3", "red 3 1 3.3 3.3 0"),
+    ("0.001", "3.3", "red 3 1 3.301 3.3 0.001"),
+    ("17", "100", "red 3 1 3.351 100 0"),
+    ("1000000", "0", "red 3 1 3003.3 0 3003.3"),
+  )
+
+  with_tool(() => {
+    plain = run_command("- --step 10", input: sheet)
+    result = run_with_spools(sheet, spool_header + "red,1,2,{waste},{stock}", step: "10")
+    expect result.exit_code == 0 and result.stderr == ""
+    expect result.stdout.cut_text("MATERIALS").0 == plain.stdout.cut_text("MATERIALS").0
+    expect (result.stdout.lines().last() else "").words().list().join(" ") == last_row
   })
 }

@@ -1,9 +1,10 @@
 // Writes out a plan for the cutting table, or why there is none.
 import unicode
-import ./design { Design, Length, Mm, shortest_ideal }
+import ./design { Design, Length, Metres, Mm, shortest_ideal }
 import ./plan { Cut, Plan, TooShort }
 import ./rounding
 import ./solver { Blocked }
+import ./spools { Spools }
 import ./usage { usages }
 
 fn shown<Unit: Decimal>(length: Unit) -> Text { length.text().without_trailing_zeros() }
@@ -137,21 +138,29 @@ fn point_table(design: Design, plan: Plan) -> Text {
   unicode.format_table(rows, [:left, :right, :right, :right, :right])
 }
 
-fn material_table(design: Design, plan: Plan) -> Text {
+fn material_table(design: Design, plan: Plan, spools: Spools?) -> Text {
   var rows: List<List<Text>> = [["Material", "Pieces", "Lengths", "Needed"]]
-  for used in usages(design, plan.cuts) {
-    rows.push([used.material, "{used.pieces}", "{used.batches}", shown(used.needed)])
+  if spools is not none { rows[0].append(["Stock", "To order"]) }
+
+  for used in usages(design, plan.cuts, spools) {
+    var cells: List<Text> = [used.material, "{used.pieces}", "{used.batches}", shown(used.needed)]
+    if spools is some(given) {
+      stock: Metres = given.of(used.material).stock
+      cells.append([shown(stock), shown(used.to_order(stock))])
+    }
+
+    rows.push(cells)
   }
 
-  unicode.format_table(rows, [:left, :right, :right, :right])
+  unicode.format_table(rows, [:left, :right, :right, :right, :right, :right])
 }
 
-pub fn cutting_list(design: Design, step: Length, plan: Plan) -> Text {
+pub fn cutting_list(design: Design, step: Length, plan: Plan, spools: Spools?) -> Text {
   pieces = design.lines.sum(line => line.pieces()).with_noun("piece", "pieces")
   listed = batches(design, plan)
   lengths = listed.size.with_noun("length", "different lengths")
   totals = if design.has_materials() {
-    "\nMATERIALS (metres)\n\n{material_table(design, plan)}"
+    "\nMATERIALS (metres)\n\n{material_table(design, plan, spools)}"
   } else {
     ""
   }

@@ -2,6 +2,7 @@
 import csv
 import ./design { Design, Length, Line, Margin }
 import ./grid { BadSheet, Grid, is_empty_in }
+import ./spools { Spools }
 import ./tree { Tree }
 
 type Answer = yes | no
@@ -178,6 +179,27 @@ fn check_materials(entries: [Entry]) {
   }
 }
 
+fn check_spools(entries: [Entry], spools: Spools) {
+  claim if succeeds {
+    every entry in entries {
+      entry.material != "" and spools.by_material.has(entry.material)
+    }
+  }
+
+  for entry in entries {
+    // By now, either every line has a material or none has.
+    if entry.material.is_empty() {
+      fail BadSheet { message: "{spools.file_name} was given, but the design has no materials" }
+    }
+
+    if not spools.by_material.has(entry.material) {
+      fail entry.error(
+        "{entry.material} isn't in {spools.file_name}, but the design uses it for {entry.row.name}"
+      )
+    }
+  }
+}
+
 fn Row.line(self, material: Str) -> Line {
   Line {
     name: @name,
@@ -223,16 +245,27 @@ spec fn are_read_as(entries: [Entry], design: Design) -> Bool {
     }
 }
 
-fn assemble(entries: [Entry]) -> Design {
+spec fn has_every_material(spools: Spools?, design: Design) -> Bool {
+  if spools is some(given) {
+    every line in design.lines { line.material != "" and given.by_material.has(line.material) }
+  } else {
+    true
+  }
+}
+
+fn assemble(entries: [Entry], spools: Spools?) -> Design {
   claim if succeeds { are_read_as(entries, result) }
   claim if succeeds { result.ends_at_points() and result.has_matching_sides() }
-  claim if succeeds { result.has_all_materials_or_none() }
+  claim if succeeds {
+    result.has_all_materials_or_none() and has_every_material(spools, result)
+  }
 
   parents = find_parents(entries)
   order = branch_order(entries, parents)
   check_tolerances(entries, parents)
   check_mirrors(entries, parents)
   check_materials(entries)
+  if spools is some(given) { check_spools(entries, given) }
 
   var places: List<Size> = List.filled(order.size, 0)
   for place, at in order {
@@ -253,17 +286,19 @@ fn assemble(entries: [Entry]) -> Design {
   design
 }
 
-pub fn parse(bytes: [u8]) -> Design {
+pub fn parse(bytes: [u8], spools: Spools? = none) -> Design {
   claim if succeeds {
     bytes.utf8() is some(text) and are_read_as(read_entries(text), result)
   }
 
   claim if succeeds { result.ends_at_points() and result.has_matching_sides() }
-  claim if succeeds { result.has_all_materials_or_none() }
+  claim if succeeds {
+    result.has_all_materials_or_none() and has_every_material(spools, result)
+  }
 
   text = bytes.utf8() else fail BadSheet { message: "the design isn't UTF-8 text" }
   entries = read_entries(text) catch e { fail BadSheet { message: "{e}" } }
   if entries.is_empty() { fail BadSheet { message: "the design has no lines" } }
 
-  assemble(entries)
+  assemble(entries, spools)
 }

@@ -17,6 +17,10 @@ Spool is csv.Csv
 
 pub data Spools { file_name: Text, by_material: Map<Text, Spool> }
 
+pub fn Spools.of(self, material: Str) -> read Spool {
+  @by_material.get(material) else panic("a design is refused if a material isn't in the sheet")
+}
+
 const columns: List<Text> = csv.column_names<Spool>()
 
 // A row, and where to find it in the file.
