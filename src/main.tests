@@ -500,3 +500,92 @@ test "waste and stock change nothing but the last table" with scenarios {
     expect (result.stdout.lines().last() else "").words().list().join(" ") == last_row
   })
 }
+
+test "empty allowances come from the sheet of materials, and a shortage still gets a list"
+    with scenarios {
+  sheet = material_header + """
+    A,,4001,,,,yes,main
+    a1,A,1000,,,3,yes,upper
+    a2,A,1060,0,,3,yes,upper
+    a3,A,1200,,70,3,yes,upper
+    tow,,2000,,,2,no,main
+
+    """
+
+  spools = spool_header + """
+    upper,60,50,15,5
+    spare,10,10,0,0
+    main,120,100,20,250.5
+
+    """
+
+  expected = """
+    PROTOTYPE CUTTING LIST (mm, in steps of 5)
+    9 pieces in 4 different lengths (4 before sharing)
+
+    Material   Cut  Pieces  Line  Sides  Sew bottom  Sew top  Finished  Ideal
+    main      4220       2  A     both          120      100      4000   4001
+    main      2220       1  tow   one           120      100      2000   2000
+    upper     1330       2  a3    both           60       70      1200   1200
+    upper     1110       4  a1    both           60       50      1000   1000
+                            a2    both            0       50      1060   1060
+
+    ATTACHMENT POINTS (mm from the harness)
+
+    Point  Ideal  Finished  Deviation  Tolerance
+    a1      5001      5000         -1          3
+    a2      5061      5060         -1          3
+    a3      5201      5200         -1          3
+    tow     2000      2000          0          2
+
+    MATERIALS (metres)
+
+    Material  Pieces  Lengths  Needed  Stock  To order
+    main           3        2   10.72  250.5         0
+    upper          6        2    7.19      5      2.19
+
+    """
+
+  with_tool(() => {
+    expect run_with_spools(sheet, spools) == CommandResult { stdout: expected }
+  })
+}
+
+test "the sheet of materials may have its own separator" with scenarios {
+  sheet = material_header + """
+    a,,1000.1,,,0,no,DC 60
+    b,,1100.1,,,0,no,DC 60
+    c,,900,,,0,yes,DC 35
+
+    """
+
+  spools = "Stock;Material;Colour;Waste;Sew_top;Sew_bottom\r\n\r\n"
+    + "2,3;DC 60;red;0,05;50;50\r\n1,961;DC 35;blue;0,5;40;40\r\n"
+  expected = """
+    PROTOTYPE CUTTING LIST (mm, in steps of 0.1)
+    4 pieces in 3 different lengths (3 before sharing)
+
+    Material     Cut  Pieces  Line  Sides  Sew bottom  Sew top  Finished   Ideal
+    DC 35        980       2  c     both           40       40       900     900
+    DC 60     1200.1       1  b     one            50       50    1100.1  1100.1
+    DC 60     1100.1       1  a     one            50       50    1000.1  1000.1
+
+    ATTACHMENT POINTS (mm from the harness)
+
+    Point   Ideal  Finished  Deviation  Tolerance
+    a      1000.1    1000.1          0          0
+    b      1100.1    1100.1          0          0
+    c         900       900          0          0
+
+    MATERIALS (metres)
+
+    Material  Pieces  Lengths  Needed  Stock  To order
+    DC 35          2        1   1.961  1.961         0
+    DC 60          2        2   2.301    2.3     0.001
+
+    """
+
+  with_tool(() => {
+    expect run_with_spools(sheet, spools, step: "0.1") == CommandResult { stdout: expected }
+  })
+}

@@ -2,22 +2,24 @@
 import csv
 import ./design { Design, Length, Line, Margin }
 import ./grid { BadSheet, Grid, is_empty_in }
-import ./spools { Spools }
+import ./spools { Spool, Spools }
 import ./tree { Tree }
 
 type Answer = yes | no
 
-data Row {
+data Cells<Allowance> {
   name: Text,
   parent: Text?,
   length: Length,
-  sew_bottom: Margin,
-  sew_top: Margin,
+  sew_bottom: Allowance,
+  sew_top: Allowance,
   tolerance: Margin?,
   mirrored: Answer,
 }
 
-Row is csv.Csv
+Cells<Allowance: csv.Csv> is csv.Csv
+
+type Row = Cells<Margin?>
 
 const columns: List<Text> = csv.column_names<Row>()
 
@@ -28,13 +30,22 @@ fn Entry.error(self, problem: Str) -> BadSheet {
   BadSheet { message: "{problem}, on line {@line_number}" }
 }
 
-fn read_entries(text: Str) -> List<Entry> {
+// Without a sheet of materials, an empty allowance is a bad cell like any other.
+fn read_row(grid: Grid, reader: csv.Reader, has_spools: Bool) -> Row {
+  if has_spools { return grid.decode<Row>(reader) }
+
+  Cells { name, parent, length, sew_bottom, sew_top, tolerance, mirrored } =
+    grid.decode<Cells<Margin>>(reader)
+  Row { name, parent, length, sew_bottom, sew_top, tolerance, mirrored }
+}
+
+fn read_entries(text: Str, has_spools: Bool) -> List<Entry> {
   grid = Grid(text, columns)
   material_column = grid.optional_column("material")
   var reader = grid.reader(), entries = List<Entry>()
   while reader.next() {
     if is_empty_in(reader, columns) { continue }
-    row = grid.decode<Row>(reader)
+    row = read_row(grid, reader, has_spools)
     entries.push(Entry { row, material: material_column.cell(reader), line_number: reader.line })
   }
 
@@ -200,48 +211,52 @@ fn check_spools(entries: [Entry], spools: Spools) {
   }
 }
 
-fn Row.line(self, material: Str) -> Line {
+fn Entry.spool(self, spools: Spools?) -> read Spool {
+  given = spools else panic("an allowance can only be empty if there's a sheet of materials")
+  given.of(@material)
+}
+
+fn Entry.line(self, spools: Spools?) -> Line {
   Line {
-    name: @name,
-    material,
-    ideal: @length,
-    sew_bottom: @sew_bottom,
-    sew_top: @sew_top,
-    tolerance: @tolerance,
-    is_mirrored: @mirrored is :yes,
+    name: @row.name,
+    material: @material,
+    ideal: @row.length,
+    sew_bottom: @row.sew_bottom else @spool(spools).sew_bottom,
+    sew_top: @row.sew_top else @spool(spools).sew_top,
+    tolerance: @row.tolerance,
+    is_mirrored: @row.mirrored is :yes,
   }
 }
 
-// The line at this place has the row's name and numbers, and hangs on the line that the row names.
-spec fn Row.is_read_as(self, design: Design, place: Int) -> Bool {
+// The line at this place has the row's name, material and numbers, and hangs on the line that the
+// row names. An allowance is the material's just if the row has none at that end.
+spec fn Entry.is_read_as(self, spools: Spools?, design: Design, place: Int) -> Bool {
   if not 0 <= place < design.lines.size { return false }
   line = design.lines[place]
-  line.name == @name
-    and line.ideal == @length
-    and line.sew_bottom == @sew_bottom
-    and line.sew_top == @sew_top
-    and line.tolerance == @tolerance
-    and line.is_mirrored == (@mirrored is :yes)
+  usual: Spool? = if spools is some(given) { given.by_material.get(@material) } else { none }
+  line.name == @row.name
+    and line.material == @material
+    and line.ideal == @row.length
+    and (@row.sew_bottom else usual?.sew_bottom) == line.sew_bottom
+    and (@row.sew_top else usual?.sew_top) == line.sew_top
+    and line.tolerance == @row.tolerance
+    and line.is_mirrored == (@row.mirrored is :yes)
     and if design.tree.parents[place] is some(parent) {
-      @parent == design.lines[parent].name
+      @row.parent == design.lines[parent].name
     } else {
-      @parent is none
+      @row.parent is none
     }
 }
 
-spec fn Entry.is_read_as(self, design: Design, place: Int) -> Bool {
-  @row.is_read_as(design, place) and design.lines[place].material == @material
-}
-
 // Each row is one line, and each line is one row.
-spec fn are_read_as(entries: [Entry], design: Design) -> Bool {
+spec fn are_read_as(entries: [Entry], spools: Spools?, design: Design) -> Bool {
   entries.all_distinct(entry => entry.row.name)
     and design.lines.all_distinct(line => line.name)
     and (every entry in entries {
-      any place in 0..design.lines.size { entry.is_read_as(design, place) }
+      any place in 0..design.lines.size { entry.is_read_as(spools, design, place) }
     })
     and every place in 0..design.lines.size {
-      any entry in entries { entry.is_read_as(design, place) }
+      any entry in entries { entry.is_read_as(spools, design, place) }
     }
 }
 
@@ -254,7 +269,7 @@ spec fn has_every_material(spools: Spools?, design: Design) -> Bool {
 }
 
 fn assemble(entries: [Entry], spools: Spools?) -> Design {
-  claim if succeeds { are_read_as(entries, result) }
+  claim if succeeds { are_read_as(entries, spools, result) }
   claim if succeeds { result.ends_at_points() and result.has_matching_sides() }
   claim if succeeds {
     result.has_all_materials_or_none() and has_every_material(spools, result)
@@ -275,7 +290,7 @@ fn assemble(entries: [Entry], spools: Spools?) -> Design {
   }
 
   design = Design {
-    lines: order.map(at => entries[at].row.line(entries[at].material)),
+    lines: order.map(at => entries[at].line(spools)),
     tree: Tree { parents: order.map(at => parents[at].map(parent => places[parent])) },
   }
 
@@ -288,7 +303,8 @@ fn assemble(entries: [Entry], spools: Spools?) -> Design {
 
 pub fn parse(bytes: [u8], spools: Spools? = none) -> Design {
   claim if succeeds {
-    bytes.utf8() is some(text) and are_read_as(read_entries(text), result)
+    bytes.utf8() is some(text)
+      and are_read_as(read_entries(text, spools is not none), spools, result)
   }
 
   claim if succeeds { result.ends_at_points() and result.has_matching_sides() }
@@ -297,7 +313,7 @@ pub fn parse(bytes: [u8], spools: Spools? = none) -> Design {
   }
 
   text = bytes.utf8() else fail BadSheet { message: "the design isn't UTF-8 text" }
-  entries = read_entries(text) catch e { fail BadSheet { message: "{e}" } }
+  entries = read_entries(text, spools is not none) catch e { fail BadSheet { message: "{e}" } }
   if entries.is_empty() { fail BadSheet { message: "the design has no lines" } }
 
   assemble(entries, spools)

@@ -137,12 +137,13 @@ test "a damaged sheet is read or refused, and never panics" (position: u16, new_
 
 // The model below knows rows only by their names, as the designer does.
 
+fn typed(margin: Margin?) -> Text { margin.map(number => number.text()) else "" }
+
 fn sheet_of(rows: [Row]) -> Text {
   header
     + rows
       .map(row => {
-        tolerance = row.tolerance.map(tolerance => tolerance.text()) else ""
-        numbers = "{row.length},{row.sew_bottom},{row.sew_top},{tolerance}"
+        numbers = "{row.length},{typed(row.sew_bottom)},{typed(row.sew_top)},{typed(row.tolerance)}"
         "{row.name},{row.parent else ""},{numbers},{row.mirrored.name}\n"
       })
       .join("")
@@ -441,4 +442,31 @@ test "two columns of materials are refused, unless both are empty" {
   expect parse(headings + ", ," + one_row) == parse(header + one_row)
   expect complaint(headings + each("red,,", ",red,", "red,red,") + one_row)
     == "two columns have the same name, on line 2"
+}
+
+fn red_spool() -> Spools {
+  spools.parse("spools.csv", "material,sew_bottom,sew_top,waste,stock\nRed,1,2,3,4\nred,60,50,15,5")
+}
+
+test "each empty allowance is the material's, and one that's written stays, even 0" {
+  (bottom_cell, bottom) = each(("", 60), (" ", 60), ("0", 0), ("7", 7))
+  (top_cell, top) = each(("", 50), ("0", 0), ("8", 8))
+  row = "red,A,,1000,{bottom_cell},{top_cell},3,yes"
+  line = parse(material_header + row, red_spool()).lines[0]
+  expect line.sew_bottom == Mm(bottom) and line.sew_top == Mm(top)
+}
+
+test "without a sheet of materials, an empty allowance is refused ahead of later mistakes" {
+  expect complaint(material_header + "red,A,,1000,,2,3,maybe\nred,B,,x,1,2,3,yes")
+    == "sew_bottom: is empty, but must be a number with at most 3 decimal places, on line 2"
+}
+
+test "an empty allowance is refused if no material can fill it" {
+  rows = each("blue,A,,1000,,,3,yes", ",A,,1000,,,3,yes", "red,A,,1,,,3,yes\n,B,,1,,,3,yes")
+  expect parse(material_header + rows, red_spool()) fails BadSheet { .. }
+}
+
+test "a mistyped heading doesn't bring in the usual allowances" {
+  text = material_header.replace("sew_top", "sewtop") + "red," + one_row
+  expect parse(text, red_spool()) fails BadSheet { .. }
 }
