@@ -28,6 +28,7 @@ fn steps_near(length: Int, margin: Int, step: Int) -> Span {
 // For each line, the tightest tolerance of the points that it carries, if it carries any.
 fn tightest_tolerances(design: Design) -> List<Int?> {
   claim result.size == design.lines.size
+  claim every limit in result { (limit else 0) <= 1_000_000_000 }
   claim every at in 0..result.size {
     every error: Int {
       design.branch_tolerates(at, error) == (result[at] is some(limit) and -limit <= error <= limit)
@@ -88,6 +89,10 @@ fn tightest_tolerances(design: Design) -> List<Int?> {
 fn allowed_cuts(line: Line, tolerance: Int?, step: Int) -> Span {
   require step > 0, line.ideal >= shortest_finished
   claim result.low <= result.high
+  claim if (tolerance else 0) <= 1_000_000_000 and step <= 1_000_000_000 {
+    0 <= result.low and result.high <= 4_000_000_000
+  }
+
   claim every n: Int {
     finished = line.finished(n * step)
     error = finished - line.ideal.units
@@ -169,6 +174,7 @@ pub fn Rounding.new(design: Design, step: Length) -> Rounding {
   claim are_material_numbers(design, result.materials)
   claim every sum in result.ideal_sums { sum >= 0 }
   claim every choice in result.problem.choices { choice.low <= choice.high }
+  claim every choice in result.problem.choices { 0 <= choice.low and choice.high <= 4_000_000_000 }
 
   lines = design.lines
   ideal_cuts = lines.map(line => ideal_cut(line))

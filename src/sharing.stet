@@ -167,10 +167,13 @@ pub fn share_lengths(rounding: Rounding, start: [Int]) -> List<Int> {
 
   trials = min(trials_per_line * start.size, max_lines_solved / start.size)
   var rng = random.new(seed), best = Trial(rounding, start)
+  spec at_start = best.score.batches
 
   // First wander among lists with no more batches, whatever their errors, to find ones with fewer.
   var current = best
   for _ in 0..trials / 2 {
+    invariant best.is_counted(rounding) and best.score.batches <= at_start
+
     trial = current.vary(rounding, edit rng) else continue
     if trial.score < best.score { best = trial }
     if trial.score.batches <= current.score.batches { current = trial }
@@ -178,6 +181,8 @@ pub fn share_lengths(rounding: Rounding, start: [Int]) -> List<Int> {
 
   // Then give back whatever tolerance wasn't needed for that.
   for _ in 0..trials / 2 {
+    invariant best.is_counted(rounding) and best.score.batches <= at_start
+
     trial = best.vary(rounding, edit rng) else continue
     if trial.score < best.score { best = trial }
   }
