@@ -7,52 +7,87 @@ import pathlib
 import random
 import re
 import subprocess
+import tempfile
 from collections import Counter
 from decimal import Decimal
 
 HEADER = "name,parent,length,sew_bottom,sew_top,tolerance,mirrored\n"
+SPOOL_HEADER = "material,sew_bottom,sew_top,waste,stock\n"
 
 
-def run(design, step, stdout=subprocess.PIPE):
+def run(design, step, stdout=subprocess.PIPE, spools=None):
     command = [os.environ["PROGRAM"], "-", "--step", step]
-    return subprocess.run(command, input=design, stdout=stdout, stderr=subprocess.PIPE, text=True)
+    with tempfile.NamedTemporaryFile("w") as file:
+        if spools:
+            file.write(spools)
+            file.flush()
+            command += ["--materials", file.name]
+        return subprocess.run(
+            command, input=design, stdout=stdout, stderr=subprocess.PIPE, text=True
+        )
 
 
 def shuffled(design, rng):
-    rows = design.splitlines(keepends=True)[1:]
+    header, *rows = design.splitlines(keepends=True)
     rng.shuffle(rows)
-    return HEADER + "".join(rows)
+    return header + "".join(rows)
 
 
-def check(design, step, sheet=None):
-    """Returns how many lengths there are, the points' squared deviations added up, and the cuts.
+def check_totals(table, pieces, usual):
+    """`pieces` has the printed count for each material and cut, and `usual` each material's row."""
+    counts, batches, taken = Counter(), Counter(), Counter()
+    for (material, cut), count in pieces.items():
+        counts[material] += count
+        batches[material] += 1
+        taken[material] += count * (cut + Decimal(usual[material]["waste"] if usual else 0))
+
+    rows = [row.split() for row in table.splitlines()[1:]]
+    assert [cells[0] for cells in rows] == sorted(counts)
+    for material, *cells in rows:
+        count, lengths, needed, *supply = map(Decimal, cells)
+        assert (count, lengths) == (counts[material], batches[material]), material
+        assert 0 <= 1000 * needed - taken[material] < 1 and 1000 * needed % 1 == 0, material
+        if usual:
+            stock = Decimal(usual[material]["stock"])
+            assert supply == [stock, max(needed - stock, 0)], material
+        else:
+            assert supply == [], material
+
+
+def check(design, step, sheet=None, spools=None):
+    """Returns how many batches there are, the points' squared deviations added up, and the cuts.
 
     Parents have to come first in the design. The program is given `sheet`, if that's another order.
     """
-    result = run(sheet or design, step)
+    result = run(sheet or design, step, spools=spools)
     assert (result.returncode, result.stderr) == (0, ""), result.stderr
-    heading, cut_table, _, point_table = result.stdout.split("\n\n")
+    heading, cut_table, _, point_table, *totals = result.stdout.split("\n\n")
+    usual = {row["material"]: row for row in csv.DictReader(io.StringIO(spools or ""))}
+    has_materials = design.partition("\n")[0].endswith(",material")
 
     cuts, pieces, shown = {}, {}, {}
     for row in cut_table.splitlines()[1:]:
         cells = row.split()
-        if len(cells) == 8:
+        if len(cells) == (9 if has_materials else 8):
+            material = cells.pop(0) if has_materials else ""
             cut = Decimal(cells[0])
-            assert cut % Decimal(step) == 0 and cut not in pieces, row
-            pieces[cut] = int(cells[1])
+            assert cut % Decimal(step) == 0 and (material, cut) not in pieces, row
+            pieces[material, cut] = int(cells[1])
         name, sides, *numbers = cells[-6:]
         assert name not in cuts, row
         cuts[name] = cut
-        shown[name] = [sides, *map(Decimal, numbers)]
+        shown[name] = [material, sides, *map(Decimal, numbers)]
 
     paths, points, needed = {"": (0, 0)}, {}, Counter()
     for row in csv.DictReader(io.StringIO(design)):
         name, is_mirrored = row["name"], row["mirrored"] == "yes"
-        ideal, bottom, top = (Decimal(row[key]) for key in ("length", "sew_bottom", "sew_top"))
+        material, ideal = row.get("material", ""), Decimal(row["length"])
+        bottom, top = (Decimal(row[end] or usual[material][end]) for end in ("sew_bottom", "sew_top"))
         finished = cuts[name] - bottom - top
         assert finished >= 10, name
-        assert shown[name] == ["both" if is_mirrored else "one", bottom, top, finished, ideal], name
-        needed[cuts[name]] += 2 if is_mirrored else 1
+        sides = "both" if is_mirrored else "one"
+        assert shown[name] == [material, sides, bottom, top, finished, ideal], name
+        needed[material, cuts[name]] += 2 if is_mirrored else 1
 
         ideal_below, finished_below = paths[row["parent"]]
         paths[name] = (ideal_below + ideal, finished_below + finished)
@@ -65,7 +100,13 @@ def check(design, step, sheet=None):
     assert {cells[0]: list(map(Decimal, cells[1:])) for cells in point_rows} == points
     assert pieces == needed
     assert len(point_rows) == len(points) and len(cuts) == len(paths) - 1
-    assert list(pieces) == sorted(pieces, reverse=True)
+    assert list(pieces) == sorted(pieces, key=lambda batch: (batch[0], -batch[1]))
+    if has_materials:
+        title, table = totals
+        assert title == "MATERIALS (metres)"
+        check_totals(table, pieces, usual)
+    else:
+        assert totals == []
     assert f"(mm, in steps of {step})\n" in heading
 
     counts = [int(count) for count in re.findall(r"\d+", heading.splitlines()[1].replace(",", ""))]
@@ -121,6 +162,26 @@ def small_design(rng):
             f"{'yes' if is_mirrored[at] else 'no'}\n"
         )
     return HEADER + "".join(rows)
+
+
+def with_materials(design, materials, rng, empty=0.0):
+    """Draws a material for each line, and leaves this share of the allowances empty."""
+    rows = [HEADER.replace("\n", ",material\n")]
+    for row in design.splitlines()[1:]:
+        cells = row.split(",")
+        cells[3:5] = ["" if rng.random() < empty else cell for cell in cells[3:5]]
+        rows.append(",".join([*cells, rng.choice(materials)]) + "\n")
+    return "".join(rows)
+
+
+def spools_of(materials, rng):
+    """The allowances are always the same, but waste, stock and the order of the rows are drawn."""
+    amounts = ["0", "0.001", "2.2", "15", "1000000"]
+    rows = [
+        f"{material},{50 + at % 3},{40.25 + at % 5},{rng.choice(amounts)},{rng.choice(amounts)}\n"
+        for at, material in enumerate(materials)
+    ]
+    return shuffled(SPOOL_HEADER + "".join(rows), rng)
 
 
 def links_design(size):
@@ -189,6 +250,27 @@ outcomes = Counter(
     for _ in range(200)
 )
 assert min(outcomes[True], outcomes[False]) >= 50, outcomes
+
+# The last two would be swapped if they were sorted by their UTF-16.
+materials = ["red", "Red", "DC120", "DC60", "\u00e9cru", "\uff21", "\U0001f9f5"]
+for _ in range(100):
+    plain, used = small_design(rng), rng.sample(materials, rng.randint(1, 4))
+    check(with_materials(plain, used, rng), "0.001")
+    design = with_materials(plain, used, rng, empty=0.5)
+    first = check(design, "0.001", spools=spools_of(materials, rng))
+    assert check(design, "0.001", shuffled(design, rng), spools_of(materials, rng)) == first, design
+
+assert check(with_materials(wing, ["red"], rng), "5") == check(wing, "5")
+
+# Sharing by material beats splitting up the batches of a list that knew of none.
+mixed, blind_cuts = with_materials(wing, materials[:3], rng), check(wing, "5")[2]
+split_up = {(row["material"], blind_cuts[row["name"]]) for row in csv.DictReader(io.StringIO(mixed))}
+assert check(mixed, "5")[0] < len(split_up)
+
+many = [f"M{at}" for at in range(30_000)]
+check(with_materials(bushy, many, rng, empty=0.5), "5", spools=spools_of(many, rng))
+largest = SPOOL_HEADER + "red,1000000,1000000,1000000,1000000\n"
+check(with_materials(longest_chain(100_000), ["red"], rng, empty=0.5), "0.001", spools=largest)
 
 with open("/dev/full", "w") as full_disk:
     assert run(wing, "5", stdout=full_disk).returncode == 3
