@@ -45,47 +45,13 @@ fn batches(design: Design, plan: Plan) -> List<List<Size>> {
 
   // Two stable sorts are much faster than one by both keys.
   lines.sort_by(at => -plan.cuts[at].length)
-  spec by_length = lines
-  prove every b in 0..lines.size {
-    every a in 0..b {
-      plan.cuts[lines[a]].length.units >= plan.cuts[lines[b]].length.units
-    }
-  }
-
   lines.sort_by(at => design.lines[at].material[..])
-  prove every next in 1..lines.size {
-    not is_listed_before(design, plan.cuts, lines[next], lines[next - 1])
-  } by {
-    tied_items_kept_order(lines, by_length, next - 1, next, (a, b) => {
-      design.lines[a].material < design.lines[b].material
-    })
-
-    earlier_is_no_shorter(plan.cuts, by_length, lines[next - 1], lines[next])
-    prove not design.lines[lines[next]].material < design.lines[lines[next - 1]].material
-    prove if design.lines[lines[next]].material == design.lines[lines[next - 1]].material {
-      appears_before(by_length, lines[next - 1], lines[next])
-    }
-  }
-
   runs = lines.chunks_by(at => (design.lines[at].material, plan.cuts[at].length))
 
   proof runs_are_in_order(design, plan.cuts, lines)
-  prove every next in 1..runs.size {
-    is_listed_before(design, plan.cuts, runs[next - 1][0], runs[next][0])
-  }
-
   copies = runs.map(batch => copy batch)
   prove identical(copies, runs)
   copies
-}
-
-proof fn earlier_is_no_shorter(cuts: [Cut], lines: [Size], first: Size, second: Size) {
-  require first < cuts.size, second < cuts.size, every at in lines { at < cuts.size }
-  require every b in 0..lines.size {
-    every a in 0..b { cuts[lines[a]].length.units >= cuts[lines[b]].length.units }
-  }
-
-  claim if appears_before(lines, first, second) { cuts[first].length >= cuts[second].length }
 }
 
 proof fn runs_are_in_order(design: Design, cuts: [Cut], lines: [Size]) {

@@ -174,6 +174,8 @@ pub fn Rounding.new(design: Design, step: Length) -> Rounding {
   claim are_material_numbers(design, result.materials)
   claim every sum in result.ideal_sums { sum >= 0 }
   claim every choice in result.problem.choices { choice.low <= choice.high }
+
+  // Sharing relies on this to keep the keys of different materials apart.
   claim every choice in result.problem.choices { 0 <= choice.low and choice.high <= 4_000_000_000 }
 
   lines = design.lines

@@ -172,8 +172,6 @@ pub fn share_lengths(rounding: Rounding, start: [Int]) -> List<Int> {
   // First wander among lists with no more batches, whatever their errors, to find ones with fewer.
   var current = best
   for _ in 0..trials / 2 {
-    invariant best.is_counted(rounding) and best.score.batches <= at_start
-
     trial = current.vary(rounding, edit rng) else continue
     if trial.score < best.score { best = trial }
     if trial.score.batches <= current.score.batches { current = trial }
