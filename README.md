@@ -1,6 +1,6 @@
 # linecut
 
-Rounds the lines of a paraglider to lengths that can be cut, keeping every attachment point within its tolerance. It chooses the lengths together, so that errors don't add up along a path, and then looks for lines that can share a length. It prints a cutting list for a prototype, and each point's deviation. It knows nothing of stretch, shrinkage or strength.
+Rounds the lines of a paraglider to lengths that can be cut, keeping every attachment point within its tolerance. It chooses the lengths together, so that errors don't add up along a path, and then looks for lines that can share a length. It prints a cutting list for a prototype, each point's deviation, and how much of each material is needed. It knows nothing of stretch, shrinkage or strength.
 
 ## Running it
 
@@ -25,6 +25,7 @@ A design is CSV, in millimetres, with a row for each line of half the wing. This
 | sew_bottom, sew_top | The sewing allowance at each end. |
 | tolerance | For a line that ends at the wing, how much too long or short its whole path may be. Leave it empty for the others. |
 | mirrored | `yes` if the row stands for a left and a right line, or `no` for a single line. A line whose parent is mirrored has to be mirrored too. |
+| material | Optional: what the line is cut from. See [Materials](#materials). |
 
 A row is one line of the file. A sheet is refused if any cell holds a line break, even in a heading or a column of notes, since a stray quote could otherwise swallow rows. The message gives the line where the first such cell begins.
 
@@ -61,21 +62,84 @@ So that it can be rounded either way, a line's ideal length has to be at least 1
 
 It exits with 0 for a list, 1 for an impossible design, 2 for bad input, and 3 if the list couldn't be written, or 141 if that's because a pipe was closed. A whole wing takes up to a few seconds, and a million lines about ten.
 
+## Materials
+
+If any line has a `material`, they all need one. Materials are compared exactly, like names. A batch is the lines of one material and one cut length, so only those share a length, and the counts of lengths under the title count batches. A last table adds up each material.
+
+`--materials FILE` gives a second sheet, which is read by the same rules as the design, and may have its own separator. This is examples/spools.csv:
+
+    material,sew_bottom,sew_top,waste,stock
+    PPSL 200,120,100,20,250
+    PPSL 120,60,50,15,8
+    PPSL 70,60,50,15,40.5
+
+| Column | What it holds |
+|-|-|
+| material | The material's name. |
+| sew_bottom, sew_top | Its usual allowances, in mm. Each is used where the design leaves that end's cell empty. One that's written in the design, even 0, is used in its place. |
+| waste | The mm that are lost with every piece. It counts toward `Needed`, and is never in a cut. |
+| stock | The metres that you have. |
+
+Every cell has to be filled, and numbers run from 0 to 1,000,000. examples/mixed.csv takes all but one of its allowances from that sheet:
+
+    name,parent,length,sew_bottom,sew_top,tolerance,mirrored,material
+    A,,4203.4,,,,yes,PPSL 200
+    a1,A,1512.7,,,5,yes,PPSL 120
+    a2,A,1506.2,,,5,yes,PPSL 120
+    B,,4198.1,,,,yes,PPSL 200
+    b1,B,1511.4,,,5,yes,PPSL 70
+    b2,B,1431.9,,70,3,yes,PPSL 120
+
+Together they give this list:
+
+    $ out/linecut examples/mixed.csv --step 5 --materials examples/spools.csv
+    PROTOTYPE CUTTING LIST (mm, in steps of 5)
+    12 pieces in 5 different lengths (6 before sharing)
+
+    Material   Cut  Pieces  Line  Sides  Sew bottom  Sew top  Finished   Ideal
+    PPSL 120  1625       2  a1    both           60       50      1515  1512.7
+    PPSL 120  1620       2  a2    both           60       50      1510  1506.2
+    PPSL 120  1560       2  b2    both           60       70      1430  1431.9
+    PPSL 200  4420       4  A     both          120      100      4200  4203.4
+                            B     both          120      100      4200  4198.1
+    PPSL 70   1620       2  b1    both           60       50      1510  1511.4
+
+    ATTACHMENT POINTS (mm from the harness)
+
+    Point   Ideal  Finished  Deviation  Tolerance
+    a1     5716.1      5715       -1.1          5
+    a2     5709.6      5710       +0.4          5
+    b1     5709.5      5710       +0.5          5
+    b2       5630      5630          0          3
+
+    MATERIALS (metres)
+
+    Material  Pieces  Lengths  Needed  Stock  To order
+    PPSL 120       6        3     9.7      8       1.7
+    PPSL 200       4        1   17.76    250         0
+    PPSL 70        2        1    3.27   40.5         0
+
+`Needed` is the cuts and the waste of all of a material's pieces, and only that total is rounded, up to a whole millimetre. If you're short, you still get the list, and it exits with 0. Without the sheet, there's no waste, `Stock` or `To order`, and an empty allowance is refused.
+
+It's bad input if a line's material isn't in the sheet, if a material has two rows there, or if the sheet is given for a design with no materials.
+
 ## What's proved
 
 These hold for every design, in every run that finishes.
 
-**Reading** (`parse` in src/sheet.stet). The proof starts once the text has been split into rows and its cells read as names and numbers.
+**Reading** (`parse` in src/sheet.stet and src/spools.stet). The proof starts once the text has been split into rows and its cells read as names and numbers.
 
-- In whatever order the rows come, each becomes exactly one line, with its own numbers, on the parent that it names.
+- In whatever order the rows come, each becomes exactly one line, with its own material and numbers, on the parent that it names.
+- Each allowance is the one in the line's row, or if that cell is empty, its material's for the same end.
 - In a design that's accepted, no name is repeated, just the lines that carry no other have a tolerance, and whatever hangs on a mirrored pair is mirrored too.
+- Either all of its lines have a material or none has. With a sheet of materials, they all have one that's in the sheet, and no material has two rows there.
 
 **Cuts** (`Plan.new` in src/plan.stet).
 
 - Every attachment point is within its tolerance, including after lengths have been shared.
-- Each cut is a multiple of the step, and is the finished length plus each allowance once. A path adds up finished lengths alone.
+- Each cut is a multiple of the step, and is the finished length plus each allowance once, so it has no waste in it. A path adds up finished lengths alone.
 - Each finished length is at least 10 mm, before and after sharing. On the list, it's no further from its ideal than is described above.
-- Sharing never leaves more different lengths than it started with.
+- Sharing never leaves more batches than it started with.
 
 A mirrored pair is stored as one line with one cut, so its sides can't differ. That doesn't cover a left and a right line that have a row each.
 
@@ -85,22 +149,29 @@ A mirrored pair is stored as one line with one cut, so its sides can't differ. T
 - Any other design is refused just if it has a point that no cuts on the step could meet, however far its lines were moved. Each such point is blamed once, and nothing else is.
 - The figure for a point's closest cuts is one that some cuts give, and no cuts within the limits on each line come closer. For a blamed point, it's beyond the tolerance.
 
+**Totals** (`usages` and `Usage.to_order` in src/usage.stet).
+
+- Each material that's used has exactly one total, and they come in order of name.
+- The metres needed are enough for the cuts and the waste of all of its pieces, with less than a millimetre over.
+- What's to order is just what the stock falls short by, or 0.
+
 **Output** (`main` in src/main.stet, and `batches` in src/report.stet). The proof stops where lengths and names are written into tables and messages.
 
 - A design with a short line exits with 2, an impossible one exits with 1, and neither prints a list. A list is made from the cuts above, for the design that was read and the step that was asked for.
-- Each line is in exactly one batch, whose lines all have the same cut. The batches run from the longest to the shortest, and no two have the same length.
+- Each line is in exactly one batch, whose lines all have the same material and the same cut. Materials come in order of name. The batches of each run from the longest to the shortest, and no two of them have the same length.
 
 ## What's only tested
 
-- Reading the file, and turning its text into rows of names and numbers, so also that no row is lost on the way. src/sheet.tests does that with each separator, among other columns and empty rows, and with stray quotes and line breaks in any cell.
+- Reading the files, and turning their text into rows of names and numbers, so also that no row is lost on the way. src/sheet.tests does that with each separator, among other columns and empty rows, and with stray quotes and line breaks in any cell. The sheet of materials is split by the same code, and src/spools.tests has its own cases.
 - That a sheet which makes sense is accepted, and the order of the points. src/sheet.tests compares the reader with a plain model, on shuffled designs with and without a slip.
-- Writing out the tables, the piece counts and the messages, so also that a printed deviation is the one that the printed cuts give. test/printed_list.py rebuilds small and full-size wings from the printed cuts, and checks each printed length, count and deviation, and each message about an impossible point or a line that's too short.
+- Writing out the tables, the counts of pieces and of each material's lengths, and the messages, so also that a printed deviation or total is the one that the printed cuts give. test/printed_list.py rebuilds small and full-size wings from the printed cuts, and checks each printed length, count, deviation and total, and each message about an impossible point or a line that's too short.
 - That the order of the rows changes no cut, and no line that's blamed.
+- That waste, stock and the order of the sheet of materials change no cut, that an unused material isn't listed, and that a design of one material gets the same cuts as with none.
 - That the cuts which sharing starts with put the top of each line on its nearest step.
-- That sharing saves lengths, and gives back tolerance that it didn't need. It's a search, and may miss the very fewest lengths. With thousands of lines it runs out of trials, and does both jobs only in part.
+- That sharing saves batches, and gives back tolerance that it didn't need. It's a search, and may miss the very fewest batches. With thousands of lines it runs out of trials, and does both jobs only in part.
 - That half a step of tolerance is always enough.
 - That the program finishes, and doesn't crash.
 
 ## What's checked as it runs
 
-Overflow, indexes, that no line under 10 mm reaches the rounding, and that the reader has put each parent before the lines on it, which rules out a loop. If one of these checks failed, the program would stop with no list.
+Overflow, indexes, that no line under 10 mm reaches the rounding, that each material that's looked up is in its sheet, and that the reader has put each parent before the lines on it, which rules out a loop. If one of these checks failed, the program would stop with no list.
