@@ -26,6 +26,8 @@ pub data Line {
 
   // A mirrored pair is one Line, so that its two sides can't be given different lengths.
   is_mirrored: Bool,
+
+  fixed_cut: Length? = none,  // The cut that the designer has decided, with both allowances.
 }
 
 pub fn Line.pieces(self) -> Int {

@@ -1,7 +1,7 @@
 // Reads a design from CSV, as a spreadsheet saves it.
 import csv
 import ./design { Design, Length, Line, Margin }
-import ./grid { BadSheet, Grid, is_empty_in }
+import ./grid { BadSheet, Grid, OptionalColumn, is_empty_in }
 import ./spools { Spool, Spools }
 import ./tree { Tree }
 
@@ -23,8 +23,12 @@ type Row = Cells<Margin?>
 
 const columns: List<Text> = csv.column_names<Row>()
 
-// A row, its material or an empty text, and where to find it in the file.
-data Entry { row: Row, material: Text, line_number: Int }
+data FixedCell { fixed_cut: Length }
+
+FixedCell is csv.Csv
+
+// A row, its material or an empty text, any fixed cut, and where to find it in the file.
+data Entry { row: Row, material: Text, fixed_cut: Length?, line_number: Int }
 
 fn Entry.error(self, problem: Str) -> BadSheet {
   BadSheet { message: "{problem}, on line {@line_number}" }
@@ -39,14 +43,22 @@ fn read_row(grid: Grid, reader: csv.Reader, has_spools: Bool) -> Row {
   Row { name, parent, length, sew_bottom, sew_top, tolerance, mirrored }
 }
 
+fn read_fixed_cut(grid: Grid, reader: csv.Reader, column: OptionalColumn) -> Length? {
+  if column.cell(reader).is_empty() { return none }
+  grid.decode<FixedCell>(reader).fixed_cut
+}
+
 fn read_entries(text: Str, has_spools: Bool) -> List<Entry> {
   grid = Grid(text, columns)
   material_column = grid.optional_column("material")
+  fixed_column = grid.optional_column("fixed_cut")
   var reader = grid.reader(), entries = List<Entry>()
   while reader.next() {
     if is_empty_in(reader, columns) { continue }
     row = read_row(grid, reader, has_spools)
-    entries.push(Entry { row, material: material_column.cell(reader), line_number: reader.line })
+    material = material_column.cell(reader)
+    fixed_cut = read_fixed_cut(grid, reader, fixed_column)
+    entries.push(Entry { row, material, fixed_cut, line_number: reader.line })
   }
 
   entries
@@ -225,6 +237,7 @@ fn Entry.line(self, spools: Spools?) -> Line {
     sew_top: @row.sew_top else @spool(spools).sew_top,
     tolerance: @row.tolerance,
     is_mirrored: @row.mirrored is :yes,
+    fixed_cut: @fixed_cut,
   }
 }
 
@@ -241,6 +254,7 @@ spec fn Entry.is_read_as(self, spools: Spools?, design: Design, place: Int) -> B
     and (@row.sew_top else usual?.sew_top) == line.sew_top
     and line.tolerance == @row.tolerance
     and line.is_mirrored == (@row.mirrored is :yes)
+    and line.fixed_cut == @fixed_cut
     and if design.tree.parents[place] is some(parent) {
       @row.parent == design.lines[parent].name
     } else {

@@ -470,3 +470,36 @@ test "a mistyped heading doesn't bring in the usual allowances" {
   text = material_header.replace("sew_top", "sewtop") + "red," + one_row
   expect parse(text, red_spool()) fails BadSheet { .. }
 }
+
+const fixed_header: Text = " Fixed_Cut ," + header
+
+test "a fixed cut stays with its line, and an empty cell fixes nothing" {
+  design = parse(fixed_header + "1100.5,a1,A,1,0,0,5,yes\n \t,a2,A,1,0,0,5,yes\n4000,A,,1,0,0,,yes")
+  expect design.lines.map(line => "{line.name}={typed(line.fixed_cut)}").join(" ")
+    == "A=4000.000 a1=1100.500 a2="
+}
+
+test "a fixed cut is read just as a length is" {
+  separator = each(",", ";", "\t", "|")
+  number = each("7", " 7 ", "+7", "7.25", "7,25", "1e3", "0.001", "1000000")
+  mistake = each("", "0", "-5", "1000000.001", "7.0001", "keep", "none", "\u{a0}", "\u{c}7")
+  cell = "\"{if mistake.is_empty() { number } else { mistake }}\""
+  as_length = (header + "A,,@,1,2,3,yes").replace(",", separator).replace("@", cell)
+  as_fixed = (fixed_header + "@," + one_row).replace(",", separator).replace("@", cell)
+  expect complaint(as_fixed) == complaint(as_length).replace("length:", "fixed_cut:")
+  if complaint(as_length) == "accepted" {
+    expect parse(as_fixed).lines[0].fixed_cut == parse(as_length).lines[0].ideal
+  }
+}
+
+test "a row with only a fixed cut is empty" {
+  expect parse(fixed_header + "," + one_row + each("900", "keep") + ",,,,,,,\n")
+    == parse(header + one_row)
+}
+
+test "two columns of fixed cuts are refused, unless no line has anything in either" {
+  headings = "\nfixed_cut," + fixed_header
+  expect parse(headings + ", ," + one_row + "900,905,,,,,,,") == parse(header + one_row)
+  expect complaint(headings + each("900,,", ",900,", "900,900,", "keep,,") + one_row)
+    == "two columns have the same name, on line 2"
+}
