@@ -34,6 +34,8 @@ pub fn Line.pieces(self) -> Int {
   if @is_mirrored { 2 } else { 1 }
 }
 
+pub fn Line.shortest_cut(self) -> Mm { @sew_bottom + shortest_finished + @sew_top }
+
 pub data Design { lines: List<Line>, tree: Tree } where lines.size == tree.parents.size
 
 pub fn Design.has_materials(self) -> Bool { @lines.any(line => not line.material.is_empty()) }
@@ -63,10 +65,16 @@ pub spec fn Line.finished(self, cut: Int) -> Int { cut - @sew_bottom.units - @se
 
 pub spec fn Line.is_too_short(self, step: Length) -> Bool { @ideal.units < 10_000 + step.units }
 
-// These are all of the lines that are too short, and no others.
-pub spec fn Design.has_short_lines(self, step: Length, short: [Size]) -> Bool {
-  (every at in short { at < @lines.size })
-    and every at, line in @lines { short.has(at) == line.is_too_short(step) }
+pub spec fn Line.is_fixed_off_step(self, step: Length) -> Bool {
+  @fixed_cut is some(cut) and cut.units % step.units != 0
+}
+
+pub spec fn Line.is_fixed_too_short(self) -> Bool {
+  @fixed_cut is some(cut) and @finished(cut.units) < 10_000
+}
+
+pub spec fn Line.is_bad(self, step: Length) -> Bool {
+  @is_too_short(step) or @is_fixed_off_step(step) or @is_fixed_too_short()
 }
 
 // How far the top of a line ends up from its ideal distance to the harness.

@@ -3,7 +3,7 @@ import io
 import printf
 import ./design { Length }
 import ./grid { BadSheet }
-import ./plan { Plan, TooShort }
+import ./plan { BadLines, Plan }
 import ./report
 import ./sheet
 import ./solver { Blocked }
@@ -52,7 +52,7 @@ fn main() -> u8 {
   // A design that's refused or impossible gets no list.
   claim before io.with_stdout { Plan.new returned _ }
   claim every Plan.new(_, _) failed refusal {
-    io.printed() == [] and result == if refusal is TooShort(_) { 2 } else { 1 }
+    io.printed() == [] and result == if refusal is BadLines(_) { 2 } else { 1 }
   }
 
   // The list is of the plan for the design that was read, in the steps that were asked for.
@@ -82,8 +82,8 @@ fn main() -> u8 {
   design = sheet.parse(bytes, spools) catch e { return stop(:bad_input, e.message) }
   plan = Plan(design, options.step) catch e {
     match e {
-      TooShort(short) => {
-        for message in report.short_lines(design, options.step, short) { complain(message) }
+      BadLines(bad) => {
+        for message in report.bad_lines(design, options.step, bad) { complain(message) }
         return Exit.bad_input.code
       }
       Blocked(blocked) => {

@@ -589,3 +589,45 @@ test "the sheet of materials may have its own separator" with scenarios {
     expect run_with_spools(sheet, spools, step: "0.1") == CommandResult { stdout: expected }
   })
 }
+
+const fixed_header = "name,parent,length,sew_bottom,sew_top,tolerance,mirrored,fixed_cut\n"
+
+fn run_fixed(rows: Str) -> CommandResult { run_command("- --step 5", input: fixed_header + rows) }
+
+test "a fixed cut has to be a number, and a multiple of the step" with scenarios {
+  with_tool(() => {
+    expect run_fixed("A,,4000,50,50,,yes,\nupper1,A,1002,50,50,5,yes,1102\n") == bad_input([
+      "upper1 has a fixed cut of 1102 mm, which isn't a multiple of the step of 5 mm",
+    ])
+    expect run_fixed("A,,4000,50,50,,yes,\na1,A,1002,50,50,5,yes,keep\n")
+      == bad_input(["fixed_cut: must be a number with at most 3 decimal places, on line 3"])
+  })
+}
+
+test "a fixed cut has to leave 10 mm, whichever sheet gave its allowances" with scenarios {
+  sheet = material_header.replace("\n", ",fixed_cut\n") + "link,,20,,50,15,yes,red,110"
+  with_tool(() => {
+    expect run_with_spools(sheet, spool_header + "red,50,0,0,0").exit_code == 0
+    expect run_with_spools(sheet, spool_header + "red,50.001,0,0,0") == bad_input([
+      "link has a fixed cut of 110 mm, and the least that its allowances allow is 110.001 mm",
+    ])
+  })
+}
+
+test "one run names each bad fixed cut and short line, and no impossible point" with scenarios {
+  rows = """
+    a,,1000,50,50,5,yes,1100.001
+    b,,1000,50,50,5,yes,99
+    c,,14,50,50,5,yes,115
+    d,,1002,50,50,0,yes,
+    """
+
+  with_tool(() => {
+    expect run_fixed(rows) == bad_input([
+      "c is too short: it's 14 mm, and the least that a step of 5 mm allows is 15 mm",
+      "a has a fixed cut of 1100.001 mm, which isn't a multiple of the step of 5 mm",
+      "b has a fixed cut of 99 mm, which isn't a multiple of the step of 5 mm",
+      "b has a fixed cut of 99 mm, and the least that its allowances allow is 110 mm",
+    ])
+  })
+}

@@ -105,25 +105,42 @@ fn closest_cuts(rounding: Rounding) -> List<Int> {
   rounding.problem.solve(turn => rounding.closest_cut(turn))
 }
 
-pub data TooShort { lines: List<Size> }
-
-fn check_lengths(design: Design, step: Length) {
-  claim succeeds == every line in design.lines { not line.is_too_short(step) }
-  claim if fails TooShort { lines } { design.has_short_lines(step, lines) }
-
-  var lines = List<Size>()
-  for at, line in design.lines {
-    if line.ideal < shortest_ideal(step) { lines.push(at) }
-  }
-
-  if not lines.is_empty() { fail TooShort { lines } }
+pub data BadLines {
+  too_short: List<Size> = [],
+  fixed_off_step: List<Size> = [],
+  fixed_too_short: List<Size> = [],
 }
 
-// It fails with the lines that are TooShort, or if there are none, with the points that are
-// Blocked.
+// Each list has all of the lines with that fault, and no others.
+spec fn BadLines.are_those_of(self, design: Design, step: Length) -> Bool {
+  (every at in @too_short + @fixed_off_step + @fixed_too_short { at < design.lines.size })
+    and every at, line in design.lines {
+      @too_short.has(at) == line.is_too_short(step)
+        and @fixed_off_step.has(at) == line.is_fixed_off_step(step)
+        and @fixed_too_short.has(at) == line.is_fixed_too_short()
+    }
+}
+
+fn check_lines(design: Design, step: Length) {
+  claim succeeds == every line in design.lines { not line.is_bad(step) }
+  claim if fails BadLines(bad) { bad.are_those_of(design, step) }
+
+  var bad = BadLines {}
+  for at, line in design.lines {
+    if line.ideal < shortest_ideal(step) { bad.too_short.push(at) }
+
+    cut = line.fixed_cut else continue
+    if cut % step != 0 { bad.fixed_off_step.push(at) }
+    if cut < line.shortest_cut() { bad.fixed_too_short.push(at) }
+  }
+
+  if bad != BadLines {} { fail bad }
+}
+
+// It fails with any BadLines, or if there are none, with the points that are Blocked.
 pub fn Plan.new(design: Design, step: Length) -> Plan {
-  claim (fails TooShort) == any line in design.lines { line.is_too_short(step) }
-  claim if fails TooShort { lines } { design.has_short_lines(step, lines) }
+  claim (fails BadLines) == any line in design.lines { line.is_bad(step) }
+  claim if fails BadLines(bad) { bad.are_those_of(design, step) }
 
   claim if succeeds { are_measured(design, result.cuts) }
   claim if succeeds {
@@ -190,7 +207,7 @@ pub fn Plan.new(design: Design, step: Length) -> Plan {
     }
   }
 
-  check_lengths(design, step)
+  check_lines(design, step)
   rounding = Rounding(design, step)
   closest = closest_cuts(rounding) catch blocked {
     proof blocked_is_out_of_reach(design, step, blocked.nodes)

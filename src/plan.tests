@@ -40,7 +40,10 @@ test "a point may be off by exactly its tolerance, and no more" {
 }
 
 test "a line that's too short is refused, whatever its tolerance and its allowances" {
-  expect Plan(design_of([(none, line(1, each(50, 8), 20, 20))]), 10) fails TooShort { lines: [0] }
+  expect Plan(design_of([(none, line(1, each(50, 8), 20, 20))]), 10) fails BadLines {
+    too_short: [0],
+    ..,
+  }
 }
 
 test "two points can share a trunk once their lines are long enough" {
@@ -48,7 +51,7 @@ test "two points can share a trunk once their lines are long enough" {
   expect Plan(
     design_of([(none, line(1009)), (0, line(1, 0)), (0, line(20, 1))]),
     10,
-  ) fails TooShort { lines: [1] }
+  ) fails BadLines { too_short: [1], .. }
 
   expect lengths(Plan(design_of([(none, line(1009)), (0, line(21, 0)), (0, line(20, 1))]), 10))
     == [1010, 20, 20]
@@ -75,7 +78,7 @@ test "it's the cut lengths that are shared, and not the finished ones" {
 test "a link doesn't all but vanish to share a length" {
   design = design_of([(none, line(12, 15, 50, 49.9)), (none, line(30, 0, 35, 35))])
   expect Plan(design, 1).cuts.map(cut => cut.finished) == [12.1, 30]
-  expect Plan(design, 5) fails TooShort { lines: [0] }
+  expect Plan(design, 5) fails BadLines { too_short: [0], .. }
 }
 
 test "a line makes up for a trunk that moved to share its length" {
@@ -229,7 +232,7 @@ test "agrees with trying every cut" (drawn: Sketches, step: SmallStep) {
   all: List<Size> = List.filled_by(drawn.size, at => at)
   short = all.filter(at => drawn[at].ideal < 10 + step)
   if not short.is_empty() {
-    expect Plan(sketched_design(drawn), Mm(step)) fails TooShort { lines: short }
+    expect Plan(sketched_design(drawn), Mm(step)) fails BadLines { too_short: short, .. }
   }
 
   sketches = long_enough(drawn, step)
@@ -320,7 +323,7 @@ fn verdicts(rows: [Text], step: Length) -> Map<Text, Verdict> {
   design = sheet.parse(header + rows.join(""))
   plan = Plan(design, step) catch e {
     return match e {
-      TooShort(short) => Map.of(short.lines, at => (design.lines[at].name, Verdict.too_short))
+      BadLines(bad) => Map.of(bad.too_short, at => (design.lines[at].name, Verdict.too_short))
       Blocked(blocked) => Map.of(blocked.nodes, at => (design.lines[at].name, Verdict.blamed))
     }
   }

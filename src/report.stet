@@ -1,7 +1,7 @@
 // Writes out a plan for the cutting table, or why there is none.
 import unicode
-import ./design { Design, Length, Metres, Mm, shortest_ideal }
-import ./plan { Cut, Plan, TooShort }
+import ./design { Design, Length, Line, Metres, Mm, shortest_ideal }
+import ./plan { BadLines, Cut, Plan }
 import ./rounding
 import ./solver { Blocked }
 import ./spools { Spools }
@@ -176,13 +176,29 @@ pub fn cutting_list(design: Design, step: Length, plan: Plan, spools: Spools?) -
     """
 }
 
-// A message for each line that's too short.
-pub fn short_lines(design: Design, step: Length, short: TooShort) -> List<Text> {
+fn fixed_at(line: Line) -> Text {
+  cut = line.fixed_cut else panic("only a line with a fixed cut can have a bad one")
+  "{line.name} has a fixed cut of {shown(cut)} mm"
+}
+
+// A message for each fault of each line.
+pub fn bad_lines(design: Design, step: Length, bad: BadLines) -> List<Text> {
   least = "the least that a step of {shown(step)} mm allows is {shown(shortest_ideal(step))} mm"
-  short.lines.map(at => {
+  too_short = bad.too_short.map(at => {
     line = design.lines[at]
     "{line.name} is too short: it's {shown(line.ideal)} mm, and {least}"
   })
+
+  fixed_off_step = bad.fixed_off_step.map(at => {
+    "{fixed_at(design.lines[at])}, which isn't a multiple of the step of {shown(step)} mm"
+  })
+
+  fixed_too_short = bad.fixed_too_short.map(at => {
+    line = design.lines[at]
+    "{fixed_at(line)}, and the least that its allowances allow is {shown(line.shortest_cut())} mm"
+  })
+
+  too_short + fixed_off_step + fixed_too_short
 }
 
 // A message for each impossible branch.

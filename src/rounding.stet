@@ -103,7 +103,7 @@ fn allowed_cuts(line: Line, tolerance: Int?, step: Int) -> Span {
 
   rounded = step - 1
   near = steps_near(ideal_cut(line), max(rounded, tolerance else rounded), step)
-  shortest = (line.sew_bottom + shortest_finished + line.sew_top).units.ceil_div(step)
+  shortest = line.shortest_cut().units.ceil_div(step)
   Span { low: max(near.low, shortest), high: near.high }
 }
 
