@@ -40,6 +40,8 @@ pub data Design { lines: List<Line>, tree: Tree } where lines.size == tree.paren
 
 pub fn Design.has_materials(self) -> Bool { @lines.any(line => not line.material.is_empty()) }
 
+pub fn Design.has_fixed_cuts(self) -> Bool { @lines.any(line => line.fixed_cut is not none) }
+
 pub spec fn Design.has_all_materials_or_none(self) -> Bool {
   (every line in @lines { line.material != "" }) or every line in @lines { line.material == "" }
 }
@@ -108,6 +110,7 @@ pub spec fn Design.branch_tolerates(self, start: Int, error: Int) -> Bool {
 // Whether a line, taken alone, may have this finished length.
 pub spec fn Design.allows_length(self, step: Length, at: Int, finished: Int) -> Bool {
   if not 0 <= at < @lines.size { return false }
+  if @lines[at].fixed_cut is some(cut) { return finished == @lines[at].finished(cut.units) }
   error = finished - @lines[at].ideal.units
   finished >= 10_000 and (-step.units < error < step.units or @branch_tolerates(at, error))
 }

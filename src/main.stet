@@ -91,7 +91,7 @@ fn main() -> u8 {
           complain(message)
         }
 
-        return stop(:impossible, "there's no cutting list; try a finer step or a wider tolerance")
+        return stop(:impossible, "there's no cutting list; {report.advice(design)}")
       }
     }
   }

@@ -631,3 +631,232 @@ test "one run names each bad fixed cut and short line, and no impossible point" 
     ])
   })
 }
+
+test "a fixed main keeps its cut, and the lines on it are chosen around it" with scenarios {
+  rows = """
+    A,,4203.4,120,100,,yes,4420
+    a1,A,1512.4,60,50,3,yes,
+    a2,A,1431.9,60,50,3,yes,
+
+    """
+
+  expected = """
+    PROTOTYPE CUTTING LIST (mm, in steps of 5)
+    6 pieces in 3 different lengths (3 before sharing)
+
+     Cut  Pieces  Line  Sides  Sew bottom  Sew top  Finished   Ideal
+    4420       2  A     both          120      100      4200  4203.4
+    1625       2  a1    both           60       50      1515  1512.4
+    1545       2  a2    both           60       50      1435  1431.9
+
+    ATTACHMENT POINTS (mm from the harness)
+
+    Point   Ideal  Finished  Deviation  Tolerance
+    a1     5715.8      5715       -0.8          3
+    a2     5635.3      5635       -0.3          3
+
+    """
+
+  with_tool(() => { expect run_fixed(rows) == CommandResult { stdout: expected } })
+}
+
+test "a line joins a fixed line's batch, and no fixed line moves to share" with scenarios {
+  rows = """
+    A,,4000,50,50,,yes,4100
+    a1,A,1002,50,50,8,yes,1100
+    a2,A,1003,50,50,8,yes,1105
+    a3,A,1011,50,50,8,yes,
+
+    """
+
+  expected = """
+    PROTOTYPE CUTTING LIST (mm, in steps of 5)
+    8 pieces in 3 different lengths (4 before sharing)
+
+     Cut  Pieces  Line  Sides  Sew bottom  Sew top  Finished  Ideal
+    4100       2  A     both           50       50      4000   4000
+    1105       4  a2    both           50       50      1005   1003
+                  a3    both           50       50      1005   1011
+    1100       2  a1    both           50       50      1000   1002
+
+    ATTACHMENT POINTS (mm from the harness)
+
+    Point  Ideal  Finished  Deviation  Tolerance
+    a1      5002      5000         -2          8
+    a2      5003      5005         +2          8
+    a3      5011      5005         -6          8
+
+    """
+
+  with_tool(() => { expect run_fixed(rows) == CommandResult { stdout: expected } })
+}
+
+test "a main gives way to a fixed line that it carries" with scenarios {
+  rows = """
+    A,,4001,50,50,,yes,
+    a1,A,1003,50,50,3,yes,1100
+    a2,A,1198,50,50,5,yes,
+
+    """
+
+  expected = """
+    PROTOTYPE CUTTING LIST (mm, in steps of 5)
+    6 pieces in 3 different lengths (3 before sharing)
+
+     Cut  Pieces  Line  Sides  Sew bottom  Sew top  Finished  Ideal
+    4105       2  A     both           50       50      4005   4001
+    1295       2  a2    both           50       50      1195   1198
+    1100       2  a1    both           50       50      1000   1003
+
+    ATTACHMENT POINTS (mm from the harness)
+
+    Point  Ideal  Finished  Deviation  Tolerance
+    a1      5004      5005         +1          3
+    a2      5199      5200         +1          5
+
+    """
+
+  with_tool(() => { expect run_fixed(rows) == CommandResult { stdout: expected } })
+}
+
+test "all lines may be fixed, however far from their ideals" with scenarios {
+  sheet = header.replace("\n", ",Fixed_Cut\n") + """
+    A,,4000,120,100,,yes,4250
+    a1,A,1500,60,50,5,yes,1580
+    a2,A,1402.5,60,50,5,yes,1485
+    S,,6000,60,50,2,no,6110
+    ,,,,,,,900
+
+    """
+
+  expected = """
+    PROTOTYPE CUTTING LIST (mm, in steps of 5)
+    7 pieces in 4 different lengths (4 before sharing)
+
+     Cut  Pieces  Line  Sides  Sew bottom  Sew top  Finished   Ideal
+    6110       1  S     one            60       50      6000    6000
+    4250       2  A     both          120      100      4030    4000
+    1580       2  a1    both           60       50      1470    1500
+    1485       2  a2    both           60       50      1375  1402.5
+
+    ATTACHMENT POINTS (mm from the harness)
+
+    Point   Ideal  Finished  Deviation  Tolerance
+    a1       5500      5500          0          5
+    a2     5402.5      5405       +2.5          5
+    S        6000      6000          0          2
+
+    """
+
+  with_tool(() => {
+    expect run_command("- --step 5", input: sheet) == CommandResult { stdout: expected }
+  })
+}
+
+test "a fixed line counts toward the metres, and only its own material joins it" with scenarios {
+  sheet = material_header.replace("\n", ",fixed_cut\n") + """
+    A,,4203.4,,,,yes,PPSL 200,4425
+    a1,A,1512.7,,,7,yes,PPSL 120,1615
+    a2,A,1509.2,,,7,yes,PPSL 120,
+    a3,A,1509.2,,,7,yes,PPSL 70,
+
+    """
+
+  spools = spool_header + """
+    PPSL 200,120,100,20,250
+    PPSL 120,60,50,15,6
+    PPSL 70,60,50,15,40.5
+
+    """
+
+  expected = """
+    PROTOTYPE CUTTING LIST (mm, in steps of 5)
+    8 pieces in 3 different lengths (4 before sharing)
+
+    Material   Cut  Pieces  Line  Sides  Sew bottom  Sew top  Finished   Ideal
+    PPSL 120  1615       4  a1    both           60       50      1505  1512.7
+                            a2    both           60       50      1505  1509.2
+    PPSL 200  4425       2  A     both          120      100      4205  4203.4
+    PPSL 70   1620       2  a3    both           60       50      1510  1509.2
+
+    ATTACHMENT POINTS (mm from the harness)
+
+    Point   Ideal  Finished  Deviation  Tolerance
+    a1     5716.1      5710       -6.1          7
+    a2     5712.6      5710       -2.6          7
+    a3     5712.6      5715       +2.4          7
+
+    MATERIALS (metres)
+
+    Material  Pieces  Lengths  Needed  Stock  To order
+    PPSL 120       4        1    6.52      6      0.52
+    PPSL 200       2        1    8.89    250         0
+    PPSL 70        2        1    3.27   40.5         0
+
+    """
+
+  with_tool(() => {
+    expect run_with_spools(sheet, spools) == CommandResult { stdout: expected }
+  })
+}
+
+test "a column of fixed cuts that no line fills in changes nothing" with scenarios {
+  rows = """
+    A,,4203.4,120,100,,yes,
+    a1,A,1512.7,60,50,5,yes,
+    a2,A,1506.2,60,50,5,yes,
+    B,,4198.1,120,100,,yes,
+    b1,B,1511.4,60,50,5,yes,
+    b2,B,1431.9,60,50,3,yes,
+
+    """
+
+  expected = """
+    PROTOTYPE CUTTING LIST (mm, in steps of 5)
+    12 pieces in 4 different lengths (5 before sharing)
+
+     Cut  Pieces  Line  Sides  Sew bottom  Sew top  Finished   Ideal
+    4420       4  A     both          120      100      4200  4203.4
+                  B     both          120      100      4200  4198.1
+    1625       2  a1    both           60       50      1515  1512.7
+    1620       4  a2    both           60       50      1510  1506.2
+                  b1    both           60       50      1510  1511.4
+    1540       2  b2    both           60       50      1430  1431.9
+
+    ATTACHMENT POINTS (mm from the harness)
+
+    Point   Ideal  Finished  Deviation  Tolerance
+    a1     5716.1      5715       -1.1          5
+    a2     5709.6      5710       +0.4          5
+    b1     5709.5      5710       +0.5          5
+    b2       5630      5630          0          3
+
+    """
+
+  with_tool(() => { expect run_fixed(rows) == CommandResult { stdout: expected } })
+}
+
+test "a branch that its fixed cuts make impossible is named" with scenarios {
+  rows = """
+    A,,4000,50,50,,yes,4100
+    a1,A,1000,50,50,5,yes,1115
+    a2,A,1100,50,50,5,yes,
+    B,,4000,50,50,,yes,
+    M,B,2000,50,50,,yes,
+    b1,M,1000,50,50,5,yes,1090
+    b2,M,1000,50,50,5,yes,1110
+    tow,,1002,50,50,1,no,
+    """
+
+  expected = """
+    linecut: impossible branch A > a1: the closest cuts are off by +15 mm, and the tolerance is 5 mm (fixed: A, a1)
+    linecut: impossible branch B > M: the fixed cuts keep its points from all being met at once
+    linecut: impossible branch tow: the closest cuts are off by -2 mm, and the tolerance is 1 mm
+    linecut: there's no cutting list; try a finer step, a wider tolerance or fewer fixed cuts
+
+    """
+
+  with_tool(() => {
+    expect run_fixed(rows) == CommandResult { exit_code: 1, stderr: expected }
+  })
+}

@@ -205,9 +205,28 @@ pub fn bad_lines(design: Design, step: Length, bad: BadLines) -> List<Text> {
 pub fn impossible_branches(design: Design, step: Length, blocked: Blocked) -> List<Text> {
   best = rounding.best_deviations(design, step)
   blocked.nodes.map(at => {
-    path = design.tree.path_to(at).map(each => design.lines[each].name).join(" > ")
-    tolerance = design.lines[at].tolerance else panic("only a point can be impossible")
-    "impossible branch {path}: the closest cuts are off by {signed(best[at])} mm, "
-      + "and the tolerance is {shown(tolerance)} mm"
+    path = design.tree.path_to(at)
+    reason = if design.lines[at].tolerance is some(tolerance) {
+      "the closest cuts are off by {signed(best[at])} mm, "
+        + "and the tolerance is {shown(tolerance)} mm{fixed_among(design, path)}"
+    } else {
+      "the fixed cuts keep its points from all being met at once"
+    }
+
+    "impossible branch {path.map(each => design.lines[each].name).join(" > ")}: {reason}"
   })
+}
+
+fn fixed_among(design: Design, path: [Size]) -> Text {
+  fixed = path.filter(at => design.lines[at].fixed_cut is not none)
+  if fixed.is_empty() { return "" }
+  " (fixed: {fixed.map(at => design.lines[at].name).join(", ")})"
+}
+
+pub fn advice(design: Design) -> Str {
+  if design.has_fixed_cuts() {
+    "try a finer step, a wider tolerance or fewer fixed cuts"
+  } else {
+    "try a finer step or a wider tolerance"
+  }
 }

@@ -107,6 +107,13 @@ fn allowed_cuts(line: Line, tolerance: Int?, step: Int) -> Span {
   Span { low: max(near.low, shortest), high: near.high }
 }
 
+fn only_cut(cut: Length, step: Length) -> Span {
+  require cut % step == 0
+  claim every n: Int { result.has(n) == (n * step.units == cut.units) }
+
+  Span.only(cut.units / step.units)
+}
+
 // A path's allowances are in both its cuts and its ideal cuts, so they cancel in its deviation.
 proof fn deviation_of_cuts(design: Design, step: Length, ideal_cuts: [Int], steps: [Int], at: Int) {
   require ideal_cuts.size == design.lines.size, steps.size == design.lines.size
@@ -185,7 +192,10 @@ pub fn Rounding.new(design: Design, step: Length) -> Rounding {
 
   problem = Problem {
     tree: design.tree,
-    choices: List.filled_by(lines.size, at => allowed_cuts(lines[at], tightest[at], step.units)),
+    choices: List.filled_by(lines.size, at => {
+      if lines[at].fixed_cut is some(cut) { return only_cut(cut, step) }
+      allowed_cuts(lines[at], tightest[at], step.units)
+    }),
     targets: List.filled_by(lines.size, at => {
       tolerance = try lines[at].tolerance
       steps_near(ideal_sums[at], tolerance.units, step.units)
