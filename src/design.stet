@@ -15,6 +15,14 @@ pub const shortest_finished: Mm = 10
 // From this length on, a line can be rounded either way and still be sewn.
 pub fn shortest_ideal(step: Length) -> Mm { shortest_finished + step }
 
+// The most that an ideal length, two allowances and a tolerance come to.
+pub const longest_cut: Mm = 4_000_000
+
+// How far a line without a fixed cut may be from its ideal. Usually it's rounded either way, or
+// moved by the tightest tolerance of the points that it carries. It can take more to make up for
+// fixed cuts.
+pub type Limits = usual | lifted
+
 // One segment, from the harness or a junction to the next junction or the wing.
 pub data Line {
   name: Text,
@@ -41,6 +49,11 @@ pub data Design { lines: List<Line>, tree: Tree } where lines.size == tree.paren
 pub fn Design.has_materials(self) -> Bool { @lines.any(line => not line.material.is_empty()) }
 
 pub fn Design.has_fixed_cuts(self) -> Bool { @lines.any(line => line.fixed_cut is not none) }
+
+// Without fixed cuts, lifting the limits would meet no more points: see proofs/rounding.stet.
+pub fn Design.widest_limits(self) -> Limits {
+  if @has_fixed_cuts() { :lifted } else { :usual }
+}
 
 pub spec fn Design.has_all_materials_or_none(self) -> Bool {
   (every line in @lines { line.material != "" }) or every line in @lines { line.material == "" }
@@ -108,16 +121,26 @@ pub spec fn Design.branch_tolerates(self, start: Int, error: Int) -> Bool {
 }
 
 // Whether a line, taken alone, may have this finished length.
-pub spec fn Design.allows_length(self, step: Length, at: Int, finished: Int) -> Bool {
+pub spec fn Design.allows_length(
+  self,
+  step: Length,
+  limits: Limits,
+  at: Int,
+  finished: Int,
+) -> Bool {
   if not 0 <= at < @lines.size { return false }
   if @lines[at].fixed_cut is some(cut) { return finished == @lines[at].finished(cut.units) }
+  if limits is :lifted {
+    return 10_000 <= finished <= @lines[at].finished(4_000_000_000)
+  }
+
   error = finished - @lines[at].ideal.units
   finished >= 10_000 and (-step.units < error < step.units or @branch_tolerates(at, error))
 }
 
-pub spec fn Design.allows_cuts(self, step: Length, steps: [Int]) -> Bool {
+pub spec fn Design.allows_cuts(self, step: Length, limits: Limits, steps: [Int]) -> Bool {
   steps.size == @lines.size and every at in 0..@lines.size {
-    @allows_length(step, at, @lines[at].finished(steps[at] * step.units))
+    @allows_length(step, limits, at, @lines[at].finished(steps[at] * step.units))
   }
 }
 
@@ -125,11 +148,12 @@ pub spec fn Design.allows_cuts(self, step: Length, steps: [Int]) -> Bool {
 pub spec fn Design.suits_branch(
   self,
   step: Length,
+  limits: Limits,
   steps: [Int],
   start: Int,
   skipped: [Size],
 ) -> Bool {
-  @allows_cuts(step, steps) and every at in 0..@lines.size {
+  @allows_cuts(step, limits, steps) and every at in 0..@lines.size {
     if @tree.carries_outside(start, at, skipped) { @tolerates(at, @deviation(step, steps, at)) }
   }
 }
@@ -144,23 +168,26 @@ pub spec fn Design.is_out_of_reach(self, step: Length, at: Int) -> Bool {
 // Some cuts leave the top of this line off by `error`, and none leave it off by less.
 pub spec fn Design.is_best_deviation(self, step: Length, at: Int, error: Int) -> Bool {
   (any steps: List<Int> {
-    @allows_cuts(step, steps) and @deviation(step, steps, at) == error
+    @allows_cuts(step, @widest_limits(), steps) and @deviation(step, steps, at) == error
   })
     and every steps: List<Int> {
-      if @allows_cuts(step, steps) { error.abs() <= @deviation(step, steps, at).abs() }
+      if @allows_cuts(step, @widest_limits(), steps) {
+        error.abs() <= @deviation(step, steps, at).abs()
+      }
     }
 }
 
 pub proof fn skipping_asks_less(
   design: Design,
   step: Length,
+  limits: Limits,
   steps: [Int],
   start: Int,
   skipped: [Size],
 ) {
-  about design.suits_branch(step, steps, start, skipped)
-  claim if design.suits_branch(step, steps, start, []) {
-    design.suits_branch(step, steps, start, skipped)
+  about design.suits_branch(step, limits, steps, start, skipped)
+  claim if design.suits_branch(step, limits, steps, start, []) {
+    design.suits_branch(step, limits, steps, start, skipped)
   }
 }
 
@@ -169,7 +196,10 @@ pub proof fn impossible_point_is_off_by_too_much(design: Design, step: Length, a
   require design.ends_at_points(),
     0 <= at < design.lines.size,
     design.lines[at].tolerance is not none
-  require every steps: List<Int> { not design.suits_branch(step, steps, at, []) }
+  require every steps: List<Int> {
+    not design.suits_branch(step, design.widest_limits(), steps, at, [])
+  }
+
   require design.is_best_deviation(step, at, best)
   claim not design.tolerates(at, best)
 

@@ -845,12 +845,16 @@ test "a branch that its fixed cuts make impossible is named" with scenarios {
     M,B,2000,50,50,,yes,
     b1,M,1000,50,50,5,yes,1090
     b2,M,1000,50,50,5,yes,1110
+    C,,4000,50,50,,yes,
+    c1,C,1000,50,50,2,yes,1095
+    c2,C,1000,50,50,2,yes,1105
     tow,,1002,50,50,1,no,
     """
 
   expected = """
     linecut: impossible branch A > a1: the closest cuts are off by +15 mm, and the tolerance is 5 mm (fixed: A, a1)
     linecut: impossible branch B > M: the fixed cuts keep its points from all being met at once
+    linecut: impossible branch C: the fixed cuts keep its points from all being met at once
     linecut: impossible branch tow: the closest cuts are off by -2 mm, and the tolerance is 1 mm
     linecut: there's no cutting list; try a finer step, a wider tolerance or fewer fixed cuts
 
@@ -858,5 +862,23 @@ test "a branch that its fixed cuts make impossible is named" with scenarios {
 
   with_tool(() => {
     expect run_fixed(rows) == CommandResult { exit_code: 1, stderr: expected }
+  })
+}
+
+test "lines go past their usual limits to make up for a fixed cut" with scenarios {
+  rows = """
+    A,,4000,50,50,,yes,4130
+    a1,A,1500,50,50,5,yes,
+    a2,A,1402.5,50,50,3,yes,
+    """
+
+  with_tool(() => {
+    result = run_fixed(rows)
+    expect result.exit_code == 0 and result.stderr == ""
+    expect result.stdout.lines()[4..7] == [
+      "4130       2  A     both           50       50      4030    4000",
+      "1570       2  a1    both           50       50      1470    1500",
+      "1475       2  a2    both           50       50      1375  1402.5",
+    ]
   })
 }

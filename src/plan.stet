@@ -105,6 +105,19 @@ fn closest_cuts(rounding: Rounding) -> List<Int> {
   rounding.problem.solve(turn => rounding.closest_cut(turn))
 }
 
+// For a design whose `stuck` branches can't be cut within the usual limits. It fails with those
+// that can't be cut at all.
+fn make_up_for_fixed_cuts(
+  design: Design,
+  step: Length,
+  edit rounding: Rounding,
+  stuck: [Size],
+) -> List<Int> {
+  needed = closest_cuts(Rounding(design, step, :lifted))
+  rounding.stretch(design, step, stuck, needed)
+  closest_cuts(rounding) catch _ { panic("each line that was stuck may now have what it needs") }
+}
+
 pub data BadLines {
   too_short: List<Size> = [],
   fixed_off_step: List<Size> = [],
@@ -137,17 +150,36 @@ fn check_lines(design: Design, step: Length) {
   if bad != BadLines {} { fail bad }
 }
 
-// It fails with any BadLines, or if there are none, with the points that are Blocked.
+// It fails with any BadLines, or if there are none, with the branches that are Blocked.
 pub fn Plan.new(design: Design, step: Length) -> Plan {
   claim (fails BadLines) == any line in design.lines { line.is_bad(step) }
   claim if fails BadLines(bad) { bad.are_those_of(design, step) }
 
+  spec limits = design.widest_limits()
   claim if succeeds { are_measured(design, result.cuts) }
   claim if succeeds {
     every at, cut in result.cuts {
       cut.length % step == 0
-        and design.allows_length(step, at, cut.finished.units)
+        and design.allows_length(step, limits, at, cut.finished.units)
         and design.tolerates(at, cut.finished_path.units - cut.ideal_path.units)
+    }
+  }
+
+  claim if succeeds {
+    every at, line in design.lines {
+      line.fixed_cut is not some(cut) or result.cuts[at].length == cut
+    }
+  }
+
+  // A line only goes past its usual limit if no cuts within those limits could meet some branch
+  // that's on the same line from the harness.
+  claim if succeeds {
+    every at, cut in result.cuts {
+      design.allows_length(step, :usual, at, cut.finished.units)
+        or any start in 0..design.lines.size {
+          design.tree.root(start) == design.tree.root(at)
+            and every steps: List<Int> { not design.suits_branch(step, :usual, steps, start, []) }
+        }
     }
   }
 
@@ -176,7 +208,7 @@ pub fn Plan.new(design: Design, step: Length) -> Plan {
   claim if fails Blocked { nodes } {
     every start in 0..design.lines.size {
       nodes.has(start)
-        == every steps: List<Int> { not design.suits_branch(step, steps, start, nodes) }
+        == every steps: List<Int> { not design.suits_branch(step, limits, steps, start, nodes) }
     }
   }
 
@@ -189,12 +221,13 @@ pub fn Plan.new(design: Design, step: Length) -> Plan {
   // No branch that could be cut is blamed.
   claim if fails Blocked { nodes } {
     every start in nodes {
-      every steps: List<Int> { not design.suits_branch(step, steps, start, []) }
+      every steps: List<Int> { not design.suits_branch(step, limits, steps, start, []) }
     }
   }
 
-  // The limits on each line are never what makes a branch impossible.
-  claim if fails Blocked { nodes } {
+  // The usual limits are never what makes a branch impossible. With fixed cuts, they're lifted
+  // above.
+  claim if fails Blocked { nodes } and not design.has_fixed_cuts() {
     every at in 0..design.lines.size { nodes.has(at) == design.is_out_of_reach(step, at) }
   }
 
@@ -202,16 +235,21 @@ pub fn Plan.new(design: Design, step: Length) -> Plan {
   claim if fails Blocked { nodes } {
     every at in 0..design.lines.size {
       nodes.has(at) or any steps: List<Int> {
-        design.allows_cuts(step, steps) and design.tolerates(at, design.deviation(step, steps, at))
+        design.allows_cuts(step, limits, steps)
+          and design.tolerates(at, design.deviation(step, steps, at))
       }
     }
   }
 
   check_lines(design, step)
-  rounding = Rounding(design, step)
+  var rounding = Rounding(design, step, :usual)
   closest = closest_cuts(rounding) catch blocked {
-    proof blocked_is_out_of_reach(design, step, blocked.nodes)
-    fail blocked
+    if not design.has_fixed_cuts() {
+      proof blocked_is_out_of_reach(design, step, blocked.nodes)
+      fail blocked
+    }
+
+    make_up_for_fixed_cuts(design, step, edit rounding, blocked.nodes)
   }
 
   picks = sharing.share_lengths(rounding, closest)

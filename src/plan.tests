@@ -368,3 +368,57 @@ test "a design that's all of one material gets the same cuts as with none" (seed
   design = sketched_design(random_sketches(edit rng))
   expect Plan(all_of(design, "red"), 1) == Plan(all_of(design, ""), 1)
 }
+
+fn fixed(free: Line, cut: Length) -> Line { Line { ..free, fixed_cut: cut } }
+
+test "a fixed cut is made up for by the lines next to it, with no error left at the points" {
+  trunk: List<(Size?, Line)> = [(none, line(4000)), (0, line(2000))]
+  uppers: List<(Size?, Line)> = [(1, fixed(line(1000, 5), 1030)), (1, line(700, 5))]
+  plan = Plan(design_of(trunk + uppers), each(1, 5))
+  expect lengths(plan)[2..] == [1030, 730] and plan.cuts[2..].all(cut => cut.deviation() == 0)
+
+  // The main may take a part of the change, but only within its usual limit.
+  expect 3995 <= plan.cuts[0].length <= 4000
+}
+
+test "a line keeps to its usual limit if that will do, even if those on another main can't" {
+  design = design_of([
+    (none, fixed(line(4000), 4008)),
+    (0, line(1000, 5)),
+    (none, fixed(line(3000), 3011)),
+    (2, line(700, 5)),
+  ])
+
+  expect lengths(Plan(design, 1)) == [4008, 995, 3011, 689]
+}
+
+test "lines that make up for a fixed cut share a length, but aren't moved far to" {
+  design = design_of([
+    (none, fixed(line(4000), 4030)),
+    (0, line(1000, 3)),
+    (0, line(1004, 3)),
+    (0, line(2000)),
+    (3, line(1900, 3)),
+  ])
+
+  // The last two split their 30 mm as evenly as the upper's usual limit lets them.
+  expect lengths(Plan(design, 1)) == [4030, 972, 972, 1973, 1897]
+}
+
+test "a line makes up for a fixed cut down to 10 mm, and no further" {
+  expect lengths(Plan(design_of([(none, fixed(line(1000), 1095)), (0, line(100, 5))]), 1))
+    == [1095, 10]
+
+  design = design_of([(none, fixed(line(1000), 1096)), (0, line(100, 5))])
+  expect Plan(design, 1) fails Blocked { nodes: [1] }
+  expect rounding.best_deviations(design, 1)[1] == 6
+}
+
+test "a line makes up for fixed cuts up to 4 km, and no further" {
+  link = fixed(line(1_000_000), 10)
+  chain: List<(Size?, Line)> = [(none, link), (0, link), (1, link), (2, fixed(line(40), 10))]
+  expect lengths(Plan(design_of(chain + [(3, line(1_000_000, 0))]), 0.001))[4] == 4_000_000
+  expect Plan(design_of(chain + [(3, line(1_000_000, 0, 0.001))]), 0.001) fails Blocked {
+    nodes: [4],
+  }
+}

@@ -1,6 +1,6 @@
 // States a design as a problem for the solver, whose picks are cut lengths in whole steps.
 // Lengths that are Ints here are in thousandths of a millimetre, so all of the arithmetic is exact.
-import ./design { Design, Length, Line, Mm, shortest_finished }
+import ./design { Design, Length, Limits, Line, Mm, longest_cut, shortest_finished }
 import ./solver { Problem, Span, Turn }
 import ./tree
 
@@ -107,6 +107,14 @@ fn allowed_cuts(line: Line, tolerance: Int?, step: Int) -> Span {
   Span { low: max(near.low, shortest), high: near.high }
 }
 
+fn any_cut(line: Line, step: Length) -> Span {
+  claim every n: Int {
+    result.has(n) == (line.shortest_cut().units <= n * step.units <= longest_cut.units)
+  }
+
+  Span { low: line.shortest_cut().units.ceil_div(step.units), high: longest_cut.units / step.units }
+}
+
 fn only_cut(cut: Length, step: Length) -> Span {
   require cut % step == 0
   claim every n: Int { result.has(n) == (n * step.units == cut.units) }
@@ -123,11 +131,11 @@ proof fn deviation_of_cuts(design: Design, step: Length, ideal_cuts: [Int], step
 }
 
 // The problem asks for just what the design does, and no more.
-pub spec fn Rounding.states(self, design: Design, step: Length) -> Bool {
+pub spec fn Rounding.states(self, design: Design, step: Length, limits: Limits) -> Bool {
   @problem.tree == design.tree and every at in 0..design.lines.size {
     (every n: Int {
       @problem.choices[at].has(n)
-        == design.allows_length(step, at, design.lines[at].finished(n * step.units))
+        == design.allows_length(step, limits, at, design.lines[at].finished(n * step.units))
     })
       and every steps: List<Int> {
         if steps.size == design.lines.size {
@@ -175,8 +183,8 @@ fn material_numbers(design: Design) -> List<Size> {
   numbers
 }
 
-pub fn Rounding.new(design: Design, step: Length) -> Rounding {
-  claim result.states(design, step)
+pub fn Rounding.new(design: Design, step: Length, limits: Limits) -> Rounding {
+  claim result.states(design, step, limits)
   claim result.measures(design, step)
   claim are_material_numbers(design, result.materials)
   claim every sum in result.ideal_sums { sum >= 0 }
@@ -194,7 +202,10 @@ pub fn Rounding.new(design: Design, step: Length) -> Rounding {
     tree: design.tree,
     choices: List.filled_by(lines.size, at => {
       if lines[at].fixed_cut is some(cut) { return only_cut(cut, step) }
-      allowed_cuts(lines[at], tightest[at], step.units)
+      match limits {
+        :usual => allowed_cuts(lines[at], tightest[at], step.units)
+        :lifted => any_cut(lines[at], step)
+      }
     }),
     targets: List.filled_by(lines.size, at => {
       tolerance = try lines[at].tolerance
@@ -225,6 +236,21 @@ pub fn Rounding.new(design: Design, step: Length) -> Rounding {
   Rounding { problem, step: step.units, ideal_cuts, ideal_sums, by_name, materials }
 }
 
+// Lets lines have their `needed` cuts, with some room to share them, if they hang on the same line
+// from the harness as one that's `stuck`. Any other line keeps its usual limit.
+pub fn Rounding.stretch(edit self, design: Design, step: Length, stuck: [Size], needed: [Int]) {
+  roots = design.tree.roots()
+  stuck_roots = Set.of(stuck.map(at => roots[at]))
+  tightest = tightest_tolerances(design)
+  @problem.choices = List.filled_by(needed.size, at => {
+    usual = @problem.choices[at]
+    if usual.has(needed[at]) or not stuck_roots.has(roots[at]) { return usual }
+
+    near = steps_near(needed[at] * step.units, step.units + (tightest[at] else 0), step.units)
+    near.overlap(any_cut(design.lines[at], step))
+  })
+}
+
 fn Rounding.closest_sum(self, node: Size) -> Int { (@ideal_sums[node] + @step / 2) / @step }
 
 // The cut that best makes up for the errors of the lines below it. With these, errors don't add up.
@@ -248,10 +274,11 @@ pub fn best_deviations(design: Design, step: Length) -> List<Mm> {
   claim result.size == design.lines.size
   claim every at, best in result { design.is_best_deviation(step, at, best.units) }
 
-  rounding = Rounding(design, step)
+  limits = design.widest_limits()
+  rounding = Rounding(design, step, limits)
   reach = rounding.problem.reachable_sums()
   prove every steps: List<Int> {
-    rounding.problem.allows(steps) == design.allows_cuts(step, steps)
+    rounding.problem.allows(steps) == design.allows_cuts(step, limits, steps)
   }
 
   List.filled_by(reach.size, at => {
@@ -259,7 +286,9 @@ pub fn best_deviations(design: Design, step: Length) -> List<Mm> {
     best = sum * step.units - rounding.ideal_sums[at]
     proof solver.reach_has_no_gaps(rounding.problem, reach, at, sum)
     prove every steps: List<Int> {
-      if design.allows_cuts(step, steps) { best.abs() <= design.deviation(step, steps, at).abs() }
+      if design.allows_cuts(step, limits, steps) {
+        best.abs() <= design.deviation(step, steps, at).abs()
+      }
     } by {
       solver.stays_in_reach(rounding.problem, reach, steps, at)
     }

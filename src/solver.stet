@@ -11,7 +11,7 @@ pub fn Span.only(n: Int) -> Span { Span { low: n, high: n } }
 pub fn Span.has(self, n: Int) -> Bool { @low <= n <= @high }
 pub fn Span.is_empty(self) -> Bool { @low > @high }
 
-fn Span.overlap(self, other: Span) -> Span {
+pub fn Span.overlap(self, other: Span) -> Span {
   Span { low: max(@low, other.low), high: min(@high, other.high) }
 }
 

@@ -55,12 +55,33 @@ pub fn Tree.path_sums(self, values: [Int]) -> List<Int> {
   sums
 }
 
+// The node that this one's path begins with.
+pub spec fn Tree.root(self, node: Int) -> Int {
+  decreases node
+
+  if 0 <= node < @parents.size and @parents[node] is some(parent) { @root(parent) } else { node }
+}
+
+pub fn Tree.roots(self) -> List<Size> {
+  claim result.size == @parents.size
+  claim every node in 0..result.size { result[node] == @root(node) }
+
+  var roots = List<Size>()
+  for node, below in @parents {
+    roots.push(if below is some(parent) { roots[parent] } else { node })
+  }
+
+  roots
+}
+
 // The nodes from the root to this one.
 pub fn Tree.path_to(self, node: Size) -> List<Size> {
   var path: List<Size> = [node]
   while @parents[path[path.size - 1]] is some(parent) { path.push(parent) }
   path.reversed()
 }
+
+expect Tree { parents: [none, none, 0, 1, 2] }.roots() == [0, 1, 0, 1, 0]
 
 expect Tree { parents: [none, 0, 0, 2] }.path_to(3) == [0, 2, 3]
 

@@ -1,6 +1,6 @@
-// Why the limits on each line never make a branch impossible. If every line can be rounded either
-// way, the top of each can be put on its nearest step, and no cuts bring any point closer than
-// that.
+// Why the usual limits never make a branch impossible in a design with no fixed cuts. If every line
+// can be rounded either way, the top of each can be put on its nearest step, and no cuts bring any
+// point closer than that.
 part of rounding
 
 spec fn ideal_cuts_of(design: Design) -> [Int] {
@@ -43,7 +43,8 @@ proof fn is_within_half_a_step(design: Design, step: Length, at: Int) {
 // Both ends of a line move by at most half a step, so it's only rounded down or up.
 proof fn nearest_cuts_are_allowed(design: Design, step: Length) {
   require every line in design.lines { not line.is_too_short(step) }
-  claim design.allows_cuts(step, nearest_cuts(design, step))
+  require not design.has_fixed_cuts()
+  claim design.allows_cuts(step, :usual, nearest_cuts(design, step))
 }
 
 // Any other cuts put the top of a line a whole number of steps away from where these do.
@@ -60,9 +61,10 @@ proof fn no_cuts_are_closer(design: Design, step: Length, steps: [Int], at: Int)
 
 pub proof fn blocked_is_out_of_reach(design: Design, step: Length, blocked: [Size]) {
   require every line in design.lines { not line.is_too_short(step) }
+  require not design.has_fixed_cuts()
   require every start in 0..design.lines.size {
     blocked.has(start)
-      == every steps: List<Int> { not design.suits_branch(step, steps, start, blocked) }
+      == every steps: List<Int> { not design.suits_branch(step, :usual, steps, start, blocked) }
   }
 
   claim every at in 0..design.lines.size { blocked.has(at) == design.is_out_of_reach(step, at) }
@@ -89,6 +91,8 @@ pub proof fn blocked_is_out_of_reach(design: Design, step: Length, blocked: [Siz
   }
 
   prove every at in 0..design.lines.size {
-    if not design.is_out_of_reach(step, at) { design.suits_branch(step, nearest, at, blocked) }
+    if not design.is_out_of_reach(step, at) {
+      design.suits_branch(step, :usual, nearest, at, blocked)
+    }
   }
 }
