@@ -422,3 +422,111 @@ test "a line makes up for fixed cuts up to 4 km, and no further" {
     nodes: [4],
   }
 }
+
+fn with_fixed_cuts(design: Design, cuts: [Mm?]) -> Design {
+  lines = List.filled_by(cuts.size, at => {
+    if cuts[at] is some(cut) { fixed(design.lines[at], cut) } else { design.lines[at] }
+  })
+
+  Design { ..design, lines }
+}
+
+// Fixes one line, and some of the others, to cuts of up to a few steps from their ideals.
+fn random_fixed_cuts(sketches: [Sketch], step: Int, edit rng: random.Rng) -> List<Int?> {
+  first = rng.below(sketches.size)
+  List.filled_by(sketches.size, at => {
+    if at != first and rng.chance(0.6) { return none }
+    sketch = sketches[at]
+    finished = max(10, sketch.ideal + rng.between(-12, 8))
+    (finished + sketch.bottom + sketch.top).round_up(step)
+  })
+}
+
+// Every list that keeps the fixed cuts, however far it moves the other lines. A longer line than
+// these would overshoot each of its points by more than a step, and by more than any tolerance.
+fn all_cuts_around(sketches: [Sketch], fixed_cuts: [Int?], step: Int) -> List<List<Int>> {
+  var all: List<List<Int>> = [[]]
+  for at, sketch in sketches {
+    slack = points_carried(sketches, at)
+      .map(point => path_to(sketches, point).sum(each => sketches[each].ideal - 10))
+    var longer = List<List<Int>>()
+    for cut in 0..100 by step {
+      finished = cut - sketch.bottom - sketch.top
+      is_possible = finished >= 10 and slack.any(most => finished <= 10 + most + 6)
+      if (if fixed_cuts[at] is some(kept) { cut == kept } else { is_possible }) {
+        longer.extend(all.map(cuts => cuts + [cut]))
+      }
+    }
+
+    all = longer
+  }
+
+  all
+}
+
+// Whether each line on this main is fixed, or within its usual limit.
+fn keeps_limits(
+  sketches: [Sketch],
+  fixed_cuts: [Int?],
+  step: Int,
+  cuts: [Int],
+  main: Size,
+) -> Bool {
+  every at, sketch in sketches {
+    moved = (cuts[at] - sketch.bottom - sketch.top - sketch.ideal).abs()
+    path_to(sketches, at)[0] != main
+      or fixed_cuts[at] is not none
+      or moved < step
+      or points_carried(sketches, at).all(point => moved <= sketches[point].tolerance)
+  }
+}
+
+test "with fixed cuts, agrees with trying every cut of the other lines" (seed: u32) {
+  var rng = random.new(seed)
+  step = rng.between(3, 6)
+  sketches = long_enough(random_sketches(edit rng).first_items(4), step)
+  fixed_cuts = random_fixed_cuts(sketches, step, edit rng)
+  design = with_fixed_cuts(sketched_design(sketches), fixed_cuts.map(cut => cut.map(mm => Mm(mm))))
+  candidates = all_cuts_around(sketches, fixed_cuts, step)
+  plan = Plan(design, Mm(step)) catch Blocked(blocked) {
+    expect not blocked.nodes.is_empty() and blocked.nodes == lines_to_blame(sketches, candidates)
+    for at, best in rounding.best_deviations(design, Mm(step)) {
+      deviations = candidates.map(cuts => Mm(deviation_at(sketches, cuts, at)))
+      expect deviations.has(best) and deviations.all(other => best.abs() <= other.abs())
+    }
+
+    return
+  }
+
+  cuts = candidates.first_where(cuts => cuts.map(cut => Mm(cut)) == lengths(plan))
+    else panic("the plan has a cut that isn't acceptable")
+  expect suits_all(sketches, cuts)
+  expect count_batches(sketches, cuts) <= plan.batches_before_sharing
+  for main in 0..sketches.size {
+    if parent_of(sketches, main) is not none { continue }
+    expect keeps_limits(sketches, fixed_cuts, step, cuts, main) == candidates.any(other => {
+      suits_branch(sketches, other, main) and keeps_limits(sketches, fixed_cuts, step, other, main)
+    })
+  }
+}
+
+test "any of a list's cuts can be fixed, and the rest then keep their usual limits" (
+  seed: u32,
+  step: SmallStep,
+) {
+  var rng = random.new(seed)
+  sketches = long_enough(random_sketches(edit rng), step)
+    .map(sketch => Sketch { ..sketch, tolerance: max(sketch.tolerance, step / 2) })
+  design = sketched_design(sketches)
+  first = Plan(design, Mm(step))
+  expect Plan(with_fixed_cuts(design, lengths(first).map(cut => some(cut))), Mm(step)).cuts
+    == first.cuts
+
+  kept: List<Mm?> = lengths(first).map(cut => if rng.chance(0.5) { cut } else { none })
+  second = lengths(Plan(with_fixed_cuts(design, kept), Mm(step)))
+  expect every at, cut in kept { cut is none or cut == second[at] }
+
+  (cuts, none_fixed) = (second.map(cut => cut.units / 1000), List<Int?>.filled(kept.size, none))
+  expect suits_all(sketches, cuts)
+  expect every main in 0..sketches.size { keeps_limits(sketches, none_fixed, step, cuts, main) }
+}
