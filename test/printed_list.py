@@ -63,7 +63,7 @@ def check(design, step, sheet=None, spools=None):
     assert (result.returncode, result.stderr) == (0, ""), result.stderr
     heading, cut_table, _, point_table, *totals = result.stdout.split("\n\n")
     usual = {row["material"]: row for row in csv.DictReader(io.StringIO(spools or ""))}
-    has_materials = design.partition("\n")[0].endswith(",material")
+    has_materials = "material" in design.partition("\n")[0].split(",")
 
     cuts, pieces, shown = {}, {}, {}
     for row in cut_table.splitlines()[1:]:
@@ -85,6 +85,7 @@ def check(design, step, sheet=None, spools=None):
         bottom, top = (Decimal(row[end] or usual[material][end]) for end in ("sew_bottom", "sew_top"))
         finished = cuts[name] - bottom - top
         assert finished >= 10, name
+        assert cuts[name] == Decimal(row.get("fixed_cut") or cuts[name]), name
         sides = "both" if is_mirrored else "one"
         assert shown[name] == [material, sides, bottom, top, finished, ideal], name
         needed[material, cuts[name]] += 2 if is_mirrored else 1
@@ -117,7 +118,7 @@ def check(design, step, sheet=None, spools=None):
 def hopeless_points(design, step):
     """A message for each point that's too far from a whole number of steps.
 
-    These are all that can make a design impossible.
+    These are all that can make a design with no fixed cuts impossible.
     """
     paths, messages = {"": ([], 0)}, []
     for row in csv.DictReader(io.StringIO(design)):
@@ -174,6 +175,19 @@ def with_materials(design, materials, rng, empty=0.0):
     return "".join(rows)
 
 
+def with_fixed_cuts(design, cuts):
+    header, *rows = design.splitlines()
+    return f"{header},fixed_cut\n" + "".join(
+        f"{row},{cuts.get(row.partition(',')[0], '')}\n" for row in rows
+    )
+
+
+def lengthened(design, name, extra):
+    return re.sub(
+        rf"^({name},[^,]*),([^,]*)", lambda m: f"{m[1]},{Decimal(m[2]) + extra}", design, flags=re.M
+    )
+
+
 def spools_of(materials, rng):
     """The allowances are always the same, but waste, stock and the order of the rows are drawn."""
     amounts = ["0", "0.001", "2.2", "15", "1000000"]
@@ -204,9 +218,9 @@ def bushy_design(size):
     return HEADER + "".join(rows)
 
 
-def longest_chain(size):
+def longest_chain(size, allowance=1_000_000):
     rows = [
-        f"L{at},{f'L{at - 1}' if at else ''},{1_000_000 - at % 7},1000000,1000000,"
+        f"L{at},{f'L{at - 1}' if at else ''},{1_000_000 - at % 7},{allowance},{allowance},"
         f"{1_000_000 if at == size - 1 else ''},yes\n"
         for at in range(size)
     ]
@@ -271,6 +285,23 @@ many = [f"M{at}" for at in range(30_000)]
 check(with_materials(bushy, many, rng, empty=0.5), "5", spools=spools_of(many, rng))
 largest = SPOOL_HEADER + "red,1000000,1000000,1000000,1000000\n"
 check(with_materials(longest_chain(100_000), ["red"], rng, empty=0.5), "0.001", spools=largest)
+
+# A retrim: one upper is 15 mm longer, and all of the other lines are already made.
+made = check(wing, "5")[2]
+assert run(with_fixed_cuts(wing, {}), "5").stdout == run(wing, "5").stdout
+assert check(with_fixed_cuts(wing, made), "5") == check(wing, "5")
+uppers = [row["name"] for row in csv.DictReader(io.StringIO(wing)) if row["tolerance"]]
+for upper in uppers:
+    others = {name: cut for name, cut in made.items() if name != upper}
+    check(with_fixed_cuts(lengthened(wing, upper, 15), others), "5")
+
+# Any one line can be fixed far from its ideal, since the others make up for it.
+for name in rng.sample(sorted(made), 6):
+    design = with_fixed_cuts(mixed, {name: made[name] + rng.choice([-60, 35])})
+    assert check(design, "5", shuffled(design, rng)) == check(design, "5"), name
+
+check(with_fixed_cuts(bushy, {"L0": 1000, "L99999": 4700}), "5")
+check(with_fixed_cuts(longest_chain(100_000, allowance=0), {"L7": 10}), "0.001")
 
 with open("/dev/full", "w") as full_disk:
     assert run(wing, "5", stdout=full_disk).returncode == 3
