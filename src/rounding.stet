@@ -11,7 +11,7 @@ pub data Rounding {
   step: Int,
   ideal_cuts: List<Int>,  // What each line would be cut to if there were no step.
   ideal_sums: List<Int>,  // Those, added up along the path to each line.
-  by_name: List<Size>,    // The lines, in an order that doesn't depend on the order of the rows.
+  movable: List<Size>,    // The lines with no fixed cut, by name, whatever the order of the rows.
   materials: List<Size>,  // A number for each line's material, as names are slow to compare.
 }
 
@@ -229,11 +229,12 @@ pub fn Rounding.new(design: Design, step: Length, limits: Limits) -> Rounding {
     }
   }
 
-  var by_name: List<Size> = List.filled_by(lines.size, at => at)
-  by_name.sort_by(at => lines[at].name[..])
+  var movable: List<Size> = List.filled_by(lines.size, at => at)
+  movable.retain(at => lines[at].fixed_cut is none)
+  movable.sort_by(at => lines[at].name[..])
 
   materials = material_numbers(design)
-  Rounding { problem, step: step.units, ideal_cuts, ideal_sums, by_name, materials }
+  Rounding { problem, step: step.units, ideal_cuts, ideal_sums, movable, materials }
 }
 
 // Lets lines have their `needed` cuts, with some room to share them, if they hang on the same line

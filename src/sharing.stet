@@ -113,7 +113,7 @@ data Move { line: Size, length: Int, joining: List<Int> }
 
 fn Trial.random_move(self, rounding: Rounding, edit rng: Rng) -> Move? {
   // If lines were drawn by their positions, sorting the sheet would change the cuts.
-  line = rounding.by_name[rng.below(@picks.size)]
+  line = rounding.movable[rng.below(rounding.movable.size)]
   had = @picks[line]
   material = rounding.materials[line]
   choice = rounding.problem.choices[line]
@@ -165,7 +165,7 @@ pub fn share_lengths(rounding: Rounding, start: [Int]) -> List<Int> {
 
   if start.is_empty() { return [] }
 
-  trials = min(trials_per_line * start.size, max_lines_solved / start.size)
+  trials = min(trials_per_line * rounding.movable.size, max_lines_solved / start.size)
   var rng = random.new(seed), best = Trial(rounding, start)
   spec at_start = best.score.batches
 

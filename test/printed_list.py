@@ -300,6 +300,11 @@ for name in rng.sample(sorted(made), 6):
     design = with_fixed_cuts(mixed, {name: made[name] + rng.choice([-60, 35])})
     assert check(design, "5", shuffled(design, rng)) == check(design, "5"), name
 
+# However many lines are fixed, the search is spent on the one that isn't, and it joins a batch.
+crowd = HEADER + "".join(f"L{at},,{1000 + 10 * at},0,0,4,yes\n" for at in range(50_000))
+crowd_cuts = {f"L{at}": 1000 + 10 * at for at in range(50_000)}
+assert check(with_fixed_cuts(crowd + "new,,1001,0,0,1,yes\n", crowd_cuts), "1")[2]["new"] == 1000
+
 check(with_fixed_cuts(bushy, {"L0": 1000, "L99999": 4700}), "5")
 check(with_fixed_cuts(longest_chain(100_000, allowance=0), {"L7": 10}), "0.001")
 
