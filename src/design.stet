@@ -158,6 +158,15 @@ pub spec fn Design.suits_branch(
   }
 }
 
+// No cuts within the usual limits meet some branch that's on the same line from the harness as
+// this.
+pub spec fn Design.needs_lifted_limits(self, step: Length, at: Int) -> Bool {
+  any start in 0..@lines.size {
+    @tree.root(start) == @tree.root(at)
+      and every steps: List<Int> { not @suits_branch(step, :usual, steps, start, []) }
+  }
+}
+
 // No cuts on the step meet this point, however far they move its lines.
 pub spec fn Design.is_out_of_reach(self, step: Length, at: Int) -> Bool {
   every steps: List<Int> {
@@ -175,6 +184,13 @@ pub spec fn Design.is_best_deviation(self, step: Length, at: Int, error: Int) ->
         error.abs() <= @deviation(step, steps, at).abs()
       }
     }
+}
+
+pub proof fn lifting_allows_more(design: Design, step: Length, at: Int, finished: Int) {
+  about design.allows_length(step, :usual, at, finished)
+  claim if design.allows_length(step, :usual, at, finished) {
+    design.allows_length(step, :lifted, at, finished)
+  }
 }
 
 pub proof fn skipping_asks_less(

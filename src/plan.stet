@@ -1,5 +1,5 @@
 // Chooses a cut for every line of a design, and works out what the cuts come to.
-import ./design { Design, Length, Mm, shortest_ideal }
+import ./design { Design, Length, Limits, Mm, shortest_ideal }
 import ./rounding { Rounding, are_material_numbers, blocked_is_out_of_reach }
 import ./sharing { batch_keys, distinct }
 import ./solver { Blocked }
@@ -105,6 +105,22 @@ fn closest_cuts(rounding: Rounding) -> List<Int> {
   rounding.problem.solve(turn => rounding.closest_cut(turn))
 }
 
+// A line is blamed just if it would still be impossible without the blamed branches above it.
+spec fn are_to_blame(design: Design, step: Length, limits: Limits, nodes: [Size]) -> Bool {
+  every start in 0..design.lines.size {
+    nodes.has(start)
+      == every steps: List<Int> { not design.suits_branch(step, limits, steps, start, nodes) }
+  }
+}
+
+proof fn blamed_cannot_be_cut(design: Design, step: Length, limits: Limits, nodes: [Size]) {
+  require are_to_blame(design, step, limits, nodes)
+  require every start in nodes { start < design.lines.size }
+  claim every start in nodes {
+    every steps: List<Int> { not design.suits_branch(step, limits, steps, start, []) }
+  }
+}
+
 // For a design whose `stuck` branches can't be cut within the usual limits. It fails with those
 // that can't be cut at all.
 fn make_up_for_fixed_cuts(
@@ -113,7 +129,21 @@ fn make_up_for_fixed_cuts(
   edit rounding: Rounding,
   stuck: [Size],
 ) -> List<Int> {
-  needed = closest_cuts(Rounding(design, step, :lifted))
+  proved require rounding.states(design, step, :usual)
+  proved require every at in stuck { at < design.lines.size }
+  proved require every choice in rounding.problem.choices {
+    0 <= choice.low and choice.high <= 4_000_000_000
+  }
+
+  claim if fails Blocked { nodes } {
+    not nodes.is_empty() and are_to_blame(design, step, :lifted, nodes)
+  }
+
+  needed = closest_cuts(Rounding(design, step, :lifted)) catch blocked {
+    proof blamed_cannot_be_cut(design, step, :lifted, blocked.nodes)
+    fail blocked
+  }
+
   rounding.stretch(design, step, stuck, needed)
   closest_cuts(rounding) catch _ { panic("each line that was stuck may now have what it needs") }
 }
@@ -171,15 +201,11 @@ pub fn Plan.new(design: Design, step: Length) -> Plan {
     }
   }
 
-  // A line only goes past its usual limit if no cuts within those limits could meet some branch
-  // that's on the same line from the harness.
+  // A line only goes past its usual limit if there's no other way to cut all that's on its main.
   claim if succeeds {
     every at, cut in result.cuts {
       design.allows_length(step, :usual, at, cut.finished.units)
-        or any start in 0..design.lines.size {
-          design.tree.root(start) == design.tree.root(at)
-            and every steps: List<Int> { not design.suits_branch(step, :usual, steps, start, []) }
-        }
+        or design.needs_lifted_limits(step, at)
     }
   }
 
@@ -204,13 +230,7 @@ pub fn Plan.new(design: Design, step: Length) -> Plan {
     batch_count(design, result.cuts.map(cut => cut.length.units)) <= result.batches_before_sharing
   }
 
-  // A line is blamed just if it would still be impossible without the blamed branches above it.
-  claim if fails Blocked { nodes } {
-    every start in 0..design.lines.size {
-      nodes.has(start)
-        == every steps: List<Int> { not design.suits_branch(step, limits, steps, start, nodes) }
-    }
-  }
+  claim if fails Blocked { nodes } { are_to_blame(design, step, limits, nodes) }
 
   claim if fails Blocked { nodes } {
     not nodes.is_empty()
@@ -244,6 +264,7 @@ pub fn Plan.new(design: Design, step: Length) -> Plan {
   check_lines(design, step)
   var rounding = Rounding(design, step, :usual)
   closest = closest_cuts(rounding) catch blocked {
+    proof blamed_cannot_be_cut(design, step, :usual, blocked.nodes)
     if not design.has_fixed_cuts() {
       proof blocked_is_out_of_reach(design, step, blocked.nodes)
       fail blocked
@@ -252,10 +273,24 @@ pub fn Plan.new(design: Design, step: Length) -> Plan {
     make_up_for_fixed_cuts(design, step, edit rounding, blocked.nodes)
   }
 
+  prove every at, choice in rounding.problem.choices {
+    every n: Int {
+      if choice.has(n) {
+        design.allows_length(step, :usual, at, design.lines[at].finished(n * step.units))
+          or design.needs_lifted_limits(step, at)
+      }
+    }
+  }
+
   picks = sharing.share_lengths(rounding, closest)
   cuts = measure(design, step, picks)
   prove every at, cut in cuts {
     cut.finished_path.units - cut.ideal_path.units == design.deviation(step, picks, at)
+  }
+
+  prove every at, cut in cuts {
+    rounding.problem.choices[at].has(picks[at])
+      and cut.finished.units == design.lines[at].finished(picks[at] * step.units)
   }
 
   spec lengths = cuts.map(cut => cut.length.units)

@@ -240,6 +240,28 @@ pub fn Rounding.new(design: Design, step: Length, limits: Limits) -> Rounding {
 // Lets lines have their `needed` cuts, with some room to share them, if they hang on the same line
 // from the harness as one that's `stuck`. Any other line keeps its usual limit.
 pub fn Rounding.stretch(edit self, design: Design, step: Length, stuck: [Size], needed: [Int]) {
+  proved require @states(design, step, :usual) and needed.size == design.lines.size
+  proved require design.allows_cuts(step, :lifted, needed)
+  proved require every at in stuck { at < design.lines.size }
+  proved require every choice in @problem.choices {
+    0 <= choice.low and choice.high <= 4_000_000_000
+  }
+
+  claim identical(self, Rounding { ..old self, problem: @problem })
+  claim identical(@problem.tree, old @problem.tree)
+    and identical(@problem.targets, old @problem.targets)
+  claim every choice in @problem.choices { 0 <= choice.low and choice.high <= 4_000_000_000 }
+  claim every at, choice in @problem.choices {
+    every n: Int {
+      finished = design.lines[at].finished(n * step.units)
+      if choice.has(n) {
+        design.allows_length(step, :usual, at, finished)
+          or (design.allows_length(step, :lifted, at, finished)
+            and any start in stuck { design.tree.root(start) == design.tree.root(at) })
+      }
+    }
+  }
+
   roots = design.tree.roots()
   stuck_roots = Set.of(stuck.map(at => roots[at]))
   tightest = tightest_tolerances(design)
