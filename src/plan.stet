@@ -119,6 +119,10 @@ proof fn blamed_cannot_be_cut(design: Design, step: Length, limits: Limits, node
   claim every start in nodes {
     every steps: List<Int> { not design.suits_branch(step, limits, steps, start, []) }
   }
+
+  claim if limits is :usual {
+    every start in nodes { design.needs_lifted_limits(step, start) }
+  }
 }
 
 // For a design whose `stuck` branches can't be cut within the usual limits. It fails with those
@@ -129,10 +133,13 @@ fn make_up_for_fixed_cuts(
   edit rounding: Rounding,
   stuck: [Size],
 ) -> List<Int> {
-  proved require rounding.states(design, step, :usual)
-  proved require every at in stuck { at < design.lines.size }
-  proved require every choice in rounding.problem.choices {
-    0 <= choice.low and choice.high <= 4_000_000_000
+  proved require rounding.states(design, step, :usual) and rounding.has_short_choices()
+  proved require every at in stuck {
+    at < design.lines.size and design.needs_lifted_limits(step, at)
+  }
+
+  claim if succeeds {
+    rounding.is_stretched_from(old rounding, design, step) and rounding.problem.is_solved_by(result)
   }
 
   claim if fails Blocked { nodes } {
@@ -271,15 +278,6 @@ pub fn Plan.new(design: Design, step: Length) -> Plan {
     }
 
     make_up_for_fixed_cuts(design, step, edit rounding, blocked.nodes)
-  }
-
-  prove every at, choice in rounding.problem.choices {
-    every n: Int {
-      if choice.has(n) {
-        design.allows_length(step, :usual, at, design.lines[at].finished(n * step.units))
-          or design.needs_lifted_limits(step, at)
-      }
-    }
   }
 
   picks = sharing.share_lengths(rounding, closest)

@@ -158,6 +158,11 @@ pub spec fn Rounding.measures(self, design: Design, step: Length) -> Bool {
   }
 }
 
+// Sharing relies on this to keep the keys of different materials apart.
+pub spec fn Rounding.has_short_choices(self) -> Bool {
+  every choice in @problem.choices { 0 <= choice.low and choice.high <= 4_000_000_000 }
+}
+
 // Two lines have the same number just if they're of the same material.
 pub spec fn are_material_numbers(design: Design, numbers: [Size]) -> Bool {
   numbers.size == design.lines.size and every a in 0..numbers.size {
@@ -189,9 +194,7 @@ pub fn Rounding.new(design: Design, step: Length, limits: Limits) -> Rounding {
   claim are_material_numbers(design, result.materials)
   claim every sum in result.ideal_sums { sum >= 0 }
   claim every choice in result.problem.choices { choice.low <= choice.high }
-
-  // Sharing relies on this to keep the keys of different materials apart.
-  claim every choice in result.problem.choices { 0 <= choice.low and choice.high <= 4_000_000_000 }
+  claim result.has_short_choices()
 
   lines = design.lines
   ideal_cuts = lines.map(line => ideal_cut(line))
@@ -237,30 +240,39 @@ pub fn Rounding.new(design: Design, step: Length, limits: Limits) -> Rounding {
   Rounding { problem, step: step.units, ideal_cuts, ideal_sums, movable, materials }
 }
 
+// Only the choices have changed, and only lines that need it may go past their usual limits.
+pub spec fn Rounding.is_stretched_from(
+  self,
+  usual: Rounding,
+  design: Design,
+  step: Length,
+) -> Bool {
+  identical(self, Rounding { ..usual, problem: @problem })
+    and identical(@problem.tree, usual.problem.tree)
+    and identical(@problem.targets, usual.problem.targets)
+    and @has_short_choices()
+    and every at, choice in @problem.choices {
+      every n: Int {
+        if choice.has(n) and at < design.lines.size {
+          finished = design.lines[at].finished(n * step.units)
+          design.allows_length(step, :usual, at, finished)
+            or (design.allows_length(step, :lifted, at, finished)
+              and design.needs_lifted_limits(step, at))
+        }
+      }
+    }
+}
+
 // Lets lines have their `needed` cuts, with some room to share them, if they hang on the same line
 // from the harness as one that's `stuck`. Any other line keeps its usual limit.
 pub fn Rounding.stretch(edit self, design: Design, step: Length, stuck: [Size], needed: [Int]) {
-  proved require @states(design, step, :usual) and needed.size == design.lines.size
+  proved require @states(design, step, :usual) and @has_short_choices()
   proved require design.allows_cuts(step, :lifted, needed)
-  proved require every at in stuck { at < design.lines.size }
-  proved require every choice in @problem.choices {
-    0 <= choice.low and choice.high <= 4_000_000_000
+  proved require every at in stuck {
+    at < design.lines.size and design.needs_lifted_limits(step, at)
   }
 
-  claim identical(self, Rounding { ..old self, problem: @problem })
-  claim identical(@problem.tree, old @problem.tree)
-    and identical(@problem.targets, old @problem.targets)
-  claim every choice in @problem.choices { 0 <= choice.low and choice.high <= 4_000_000_000 }
-  claim every at, choice in @problem.choices {
-    every n: Int {
-      finished = design.lines[at].finished(n * step.units)
-      if choice.has(n) {
-        design.allows_length(step, :usual, at, finished)
-          or (design.allows_length(step, :lifted, at, finished)
-            and any start in stuck { design.tree.root(start) == design.tree.root(at) })
-      }
-    }
-  }
+  claim @is_stretched_from(old self, design, step)
 
   roots = design.tree.roots()
   stuck_roots = Set.of(stuck.map(at => roots[at]))
