@@ -26,10 +26,11 @@ A design is CSV, in millimetres, with a row for each line of half the wing. This
 | tolerance | For a line that ends at the wing, how much too long or short its whole path may be. Leave it empty for the others. |
 | mirrored | `yes` if the row stands for a left and a right line, or `no` for a single line. A line whose parent is mirrored has to be mirrored too. |
 | material | Optional: what the line is cut from. See [Materials](#materials). |
+| fixed_cut | Optional: a cut that you've already decided. See [Fixed cuts](#fixed-cuts). |
 
 A row is one line of the file. A sheet is refused if any cell holds a line break, even in a heading or a column of notes, since a stray quote could otherwise swallow rows. The message gives the line where the first such cell begins.
 
-Each cut, with its allowances, is a multiple of `--step`. A line is rounded down or up, or moved by at most the tightest tolerance of the points that it carries. No line ever finishes shorter than 10 mm, not counting its allowances.
+Each cut, with its allowances, is a multiple of `--step`. A line is rounded down or up, or moved by at most the tightest tolerance of the points that it carries. Only fixed cuts can take it further. No line ever finishes shorter than 10 mm, not counting its allowances.
 
     PROTOTYPE CUTTING LIST (mm, in steps of 5)
     12 pieces in 4 different lengths (5 before sharing)
@@ -123,13 +124,56 @@ Together they give this list:
 
 It's bad input if a line's material isn't in the sheet, if a material has two rows there, or if the sheet is given for a design with no materials.
 
+## Fixed cuts
+
+A number under `fixed_cut` is that line's cut in mm, with both allowances in it, just as `Cut` shows it on an earlier list. The line gets exactly that cut, and the lines with an empty cell are chosen around it. Sharing never moves it, but other lines of its material may join its batch. It's printed and counted like any other line.
+
+examples/retrim.csv makes a2 of the first design 15 mm longer, and keeps the lines that are already made:
+
+    name,parent,length,sew_bottom,sew_top,tolerance,mirrored,fixed_cut
+    A,,4203.4,120,100,,yes,4420
+    a1,A,1512.7,60,50,5,yes,1625
+    a2,A,1521.2,60,50,5,yes,
+    B,,4198.1,120,100,,yes,4420
+    b1,B,1511.4,60,50,5,yes,1620
+    b2,B,1431.9,60,50,3,yes,1540
+
+Only a2 gets a new cut:
+
+    $ out/linecut examples/retrim.csv --step 5
+    PROTOTYPE CUTTING LIST (mm, in steps of 5)
+    12 pieces in 5 different lengths (5 before sharing)
+
+     Cut  Pieces  Line  Sides  Sew bottom  Sew top  Finished   Ideal
+    4420       4  A     both          120      100      4200  4203.4
+                  B     both          120      100      4200  4198.1
+    1635       2  a2    both           60       50      1525  1521.2
+    1625       2  a1    both           60       50      1515  1512.7
+    1620       2  b1    both           60       50      1510  1511.4
+    1540       2  b2    both           60       50      1430  1431.9
+
+    ATTACHMENT POINTS (mm from the harness)
+
+    Point   Ideal  Finished  Deviation  Tolerance
+    a1     5716.1      5715       -1.1          5
+    a2     5724.6      5725       +0.4          5
+    b1     5709.5      5710       +0.5          5
+    b2       5630      5630          0          3
+
+Every point still has to be within its tolerance. If the usual limits don't allow that, other lines on the same main (a line that starts at the harness) are moved as far as it takes. So a main that's fixed 30 mm too long makes the lines on it about 30 mm short, with no warning: compare `Finished` with `Ideal`. If no cuts of the other lines would do, there's no list, and it exits with 1:
+
+    linecut: impossible branch A > a1: the closest cuts are off by +15 mm, and the tolerance is 5 mm (fixed: A, a1)
+    linecut: impossible branch B: the fixed cuts keep its points from all being met at once
+
+It's bad input if a fixed cut isn't a multiple of the step, or leaves under 10 mm once it's sewn. Each such line is named.
+
 ## What's proved
 
 These hold for every design, in every run that finishes.
 
 **Reading** (`parse` in src/sheet.stet and src/spools.stet). The proof starts once the text has been split into rows and its cells read as names and numbers.
 
-- In whatever order the rows come, each becomes exactly one line, with its own material and numbers, on the parent that it names.
+- In whatever order the rows come, each becomes exactly one line, with its own material, numbers and any fixed cut, on the parent that it names.
 - Each allowance is the one in the line's row, or if that cell is empty, its material's for the same end.
 - In a design that's accepted, no name is repeated, just the lines that carry no other have a tolerance, and whatever hangs on a mirrored pair is mirrored too.
 - Either all of its lines have a material or none has. With a sheet of materials, they all have one that's in the sheet, and no material has two rows there.
@@ -138,16 +182,19 @@ These hold for every design, in every run that finishes.
 
 - Every attachment point is within its tolerance, including after lengths have been shared.
 - Each cut is a multiple of the step, and is the finished length plus each allowance once, so it has no waste in it. A path adds up finished lengths alone.
-- Each finished length is at least 10 mm, before and after sharing. On the list, it's no further from its ideal than is described above.
+- A line with a fixed cut gets exactly that cut.
+- Each finished length is at least 10 mm, before and after sharing.
+- On the list, any other line is only rounded, or moved by at most the tightest tolerance of its points. The one exception is in a design with fixed cuts, on a main whose points no cuts within those limits could all meet.
 - Sharing never leaves more batches than it started with.
 
 A mirrored pair is stored as one line with one cut, so its sides can't differ. That doesn't cover a left and a right line that have a row each.
 
 **Refusals** (`Plan.new`, and `best_deviations` in src/rounding.stet).
 
-- A design is refused for short lines just if it has a line under 10 mm plus one step. All such lines are picked out, and no others, and no branch is blamed.
-- Any other design is refused just if it has a point that no cuts on the step could meet, however far its lines were moved. Each such point is blamed once, and nothing else is.
-- The figure for a point's closest cuts is one that some cuts give, and no cuts within the limits on each line come closer. For a blamed point, it's beyond the tolerance.
+- A design is refused for bad lines just if it has a line under 10 mm plus one step, or a fixed cut that's off the step or leaves under 10 mm. All such lines are picked out, and no others, and no branch is blamed.
+- Any other design with no fixed cuts is refused just if it has a point that no cuts on the step could meet, however far its lines were moved. Each such point is blamed once, and nothing else is.
+- With fixed cuts, it's refused just if no cuts of the other lines could meet every point, among all that leave 10 mm and are at most 4 km long. A branch is blamed just if no such cuts could meet it, even without the smaller branches in it that are blamed.
+- The figure for a point's closest cuts is one that some cuts give, and no cuts come closer within the usual limits, or with fixed cuts, within those wider ones. For a blamed point, it's beyond the tolerance.
 
 **Totals** (`usages` and `Usage.to_order` in src/usage.stet).
 
@@ -157,21 +204,23 @@ A mirrored pair is stored as one line with one cut, so its sides can't differ. T
 
 **Output** (`main` in src/main.stet, and `batches` in src/report.stet). The proof stops where lengths and names are written into tables and messages.
 
-- A design with a short line exits with 2, an impossible one exits with 1, and neither prints a list. A list is made from the cuts above, for the design that was read and the step that was asked for.
+- A design with a bad line exits with 2, an impossible one exits with 1, and neither prints a list. A list is made from the cuts above, for the design that was read and the step that was asked for.
 - Each line is in exactly one batch, whose lines all have the same material and the same cut. Materials come in order of name. The batches of each run from the longest to the shortest, and no two of them have the same length.
 
 ## What's only tested
 
 - Reading the files, and turning their text into rows of names and numbers, so also that no row is lost on the way. src/sheet.tests does that with each separator, among other columns and empty rows, and with stray quotes and line breaks in any cell. The sheet of materials is split by the same code, and src/spools.tests has its own cases.
 - That a sheet which makes sense is accepted, and the order of the points. src/sheet.tests compares the reader with a plain model, on shuffled designs with and without a slip.
-- Writing out the tables, the counts of pieces and of each material's lengths, and the messages, so also that a printed deviation or total is the one that the printed cuts give. test/printed_list.py rebuilds small and full-size wings from the printed cuts, and checks each printed length, count, deviation and total, and each message about an impossible point or a line that's too short.
+- Writing out the tables, the counts of pieces and of each material's lengths, and the messages, so also that a printed deviation or total is the one that the printed cuts give. test/printed_list.py rebuilds small and full-size wings from the printed cuts, and checks each printed length, count, deviation and total, and each message about an impossible point or a line that's too short. It also checks that each fixed cut is the one that's printed. The messages about fixed cuts have examples in src/main.tests.
 - That the order of the rows changes no cut, and no line that's blamed.
 - That waste, stock and the order of the sheet of materials change no cut, that an unused material isn't listed, and that a design of one material gets the same cuts as with none.
-- That the cuts which sharing starts with put the top of each line on its nearest step.
+- That a design with no fixed cuts gets the answer that it did before there were any. The earlier cases are still tests, and an empty column changes nothing.
+- Which lines make up for a fixed cut, and that they go no further than NOTES.md says.
+- That with no fixed cuts, the cuts which sharing starts with put the top of each line on its nearest step.
 - That sharing saves batches, and gives back tolerance that it didn't need. It's a search, and may miss the very fewest batches. With thousands of lines it runs out of trials, and does both jobs only in part.
-- That half a step of tolerance is always enough.
+- That with no fixed cuts, half a step of tolerance is always enough.
 - That the program finishes, and doesn't crash.
 
 ## What's checked as it runs
 
-Overflow, indexes, that no line under 10 mm reaches the rounding, that each material that's looked up is in its sheet, and that the reader has put each parent before the lines on it, which rules out a loop. If one of these checks failed, the program would stop with no list.
+Overflow, indexes, that no line under 10 mm and no fixed cut off the step reaches the rounding, that the lines which make up for fixed cuts were given enough room, that each material that's looked up is in its sheet, and that the reader has put each parent before the lines on it, which rules out a loop. If one of these checks failed, the program would stop with no list.

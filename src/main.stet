@@ -12,7 +12,9 @@ import ./spools { Spools }
 // Prints a cutting list for a paraglider's lines, with every attachment point within tolerance.
 //
 // The design is CSV, in millimetres, with a row for each line of half the wing and these columns:
-// name, parent, length, sew_bottom, sew_top, tolerance and mirrored. It may also have material.
+// name, parent, length, sew_bottom, sew_top, tolerance and mirrored. It may also have material, and
+// fixed_cut: a cut that the line has to get, with both allowances in it. Leave that empty for the
+// lines that are to be chosen.
 //
 // The sheet of materials is CSV too, with these columns: material, sew_bottom, sew_top, waste (the
 // millimetres lost with each piece) and stock (in metres).

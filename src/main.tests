@@ -882,3 +882,7 @@ test "lines go past their usual limits to make up for a fixed cut" with scenario
     ]
   })
 }
+
+test "the help mentions fixed cuts" with scenarios {
+  with_tool(() => { expect run_command("--help").stdout.contains("fixed_cut") })
+}
