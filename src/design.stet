@@ -48,10 +48,16 @@ pub data Design { lines: List<Line>, tree: Tree } where lines.size == tree.paren
 
 pub fn Design.has_materials(self) -> Bool { @lines.any(line => not line.material.is_empty()) }
 
-pub fn Design.has_fixed_cuts(self) -> Bool { @lines.any(line => line.fixed_cut is not none) }
+pub fn Design.has_fixed_cuts(self) -> Bool {
+  claim result == any line in @lines { line.fixed_cut is not none }
+
+  @lines.any(line => line.fixed_cut is not none)
+}
 
 // Without fixed cuts, lifting the limits would meet no more points: see proofs/rounding.stet.
 pub fn Design.widest_limits(self) -> Limits {
+  claim (result is :usual) == every line in @lines { line.fixed_cut is none }
+
   if @has_fixed_cuts() { :lifted } else { :usual }
 }
 

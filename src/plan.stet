@@ -146,6 +146,12 @@ fn make_up_for_fixed_cuts(
     not nodes.is_empty() and are_to_blame(design, step, :lifted, nodes)
   }
 
+  claim if fails Blocked { nodes } {
+    every start in nodes {
+      every steps: List<Int> { not design.suits_branch(step, :lifted, steps, start, []) }
+    }
+  }
+
   needed = closest_cuts(Rounding(design, step, :lifted)) catch blocked {
     proof blamed_cannot_be_cut(design, step, :lifted, blocked.nodes)
     fail blocked
