@@ -171,11 +171,11 @@ It's bad input if a fixed cut isn't a multiple of the step, or leaves under 10 m
 
 These hold for every design, in every run that finishes.
 
-**Reading** (`parse` in src/sheet.stet and src/spools.stet). The proof starts once the text has been split into rows and its cells read as names and numbers.
+**Reading** (`parse` in src/sheet.stet and src/spools.stet). The proof starts once the columns have been found, and the cells read as names and numbers. A column headed `Fixed cut` or `materials` is ignored with no warning, like any unknown one, so nothing below holds for what's in it.
 
 - In whatever order the rows come, each becomes exactly one line, with its own material, numbers and any fixed cut, on the parent that it names.
 - Each allowance is the one in the line's row, or if that cell is empty, its material's for the same end.
-- In a design that's accepted, no name is repeated, just the lines that carry no other have a tolerance, and whatever hangs on a mirrored pair is mirrored too.
+- In a design that's accepted, no name is repeated, every line that ends at the wing has a tolerance and no other does, and whatever hangs on a mirrored pair is mirrored too.
 - Either all of its lines have a material or none has. With a sheet of materials, they all have one that's in the sheet, and no material has two rows there.
 
 **Cuts** (`Plan.new` in src/plan.stet).
@@ -184,17 +184,19 @@ These hold for every design, in every run that finishes.
 - Each cut is a multiple of the step, and is the finished length plus each allowance once, so it has no waste in it. A path adds up finished lengths alone.
 - A line with a fixed cut gets exactly that cut.
 - Each finished length is at least 10 mm, before and after sharing.
-- On the list, any other line is only rounded, or moved by at most the tightest tolerance of its points. The one exception is in a design with fixed cuts, on a main whose points no cuts within those limits could all meet.
+- A line with no fixed cut keeps to its usual limit: it's only rounded, or moved by at most the tightest tolerance of its points.
+- That limit is lifted only where fixed cuts leave no other way to meet all the points on a main. It's then lifted for that main and every line on it. How far they move is only tested.
 - Sharing never leaves more batches than it started with.
 
 A mirrored pair is stored as one line with one cut, so its sides can't differ. That doesn't cover a left and a right line that have a row each.
 
 **Refusals** (`Plan.new`, and `best_deviations` in src/rounding.stet).
 
-- A design is refused for bad lines just if it has a line under 10 mm plus one step, or a fixed cut that's off the step or leaves under 10 mm. All such lines are picked out, and no others, and no branch is blamed.
-- Any other design with no fixed cuts is refused just if it has a point that no cuts on the step could meet, however far its lines were moved. Each such point is blamed once, and nothing else is.
-- With fixed cuts, it's refused just if no cuts of the other lines could meet every point, among all that leave 10 mm and are at most 4 km long. A branch is blamed just if no such cuts could meet it, even without the smaller branches in it that are blamed.
-- The figure for a point's closest cuts is one that some cuts give, and no cuts come closer within the usual limits, or with fixed cuts, within those wider ones. For a blamed point, it's beyond the tolerance.
+- A line is bad if its `length` is under 10 mm plus one step, or its fixed cut is off the step or leaves under 10 mm. A design with bad lines is refused. All of them are picked out, and no others, and no branch is called impossible.
+- With no fixed cuts, a design is impossible only if it has a point that no cuts on the step could meet, however far its lines were moved. Each such point is picked out once, and nothing else is.
+- With fixed cuts, a design is impossible only if no cuts of the other lines could meet every point, among all that leave 10 mm and are at most 4 km long. The smallest impossible branches are picked out, and a larger one only if it would still be impossible without them.
+- Any other design gets its cuts. Where lines have to make up for fixed cuts, that's checked on every run, and not proved.
+- The figure for an impossible point's closest cuts is beyond its tolerance, and is one that some cuts give. None come closer within the usual limits, or if there are fixed cuts, within those of 10 mm and 4 km.
 
 **Totals** (`usages` and `Usage.to_order` in src/usage.stet).
 
@@ -202,7 +204,7 @@ A mirrored pair is stored as one line with one cut, so its sides can't differ. T
 - The metres needed are enough for the cuts and the waste of all of its pieces, with less than a millimetre over.
 - What's to order is just what the stock falls short by, or 0.
 
-**Output** (`main` in src/main.stet, and `batches` in src/report.stet). The proof stops where lengths and names are written into tables and messages.
+**Output** (`main` in src/main.stet, and `batches` in src/report.stet). The proof stops before the tables and messages are filled in, so it doesn't say that each figure, such as a cut or a material's stock, is put in the right row.
 
 - A design with a bad line exits with 2, an impossible one exits with 1, and neither prints a list. A list is made from the cuts above, for the design that was read and the step that was asked for.
 - Each line is in exactly one batch, whose lines all have the same material and the same cut. Materials come in order of name. The batches of each run from the longest to the shortest, and no two of them have the same length.
@@ -217,7 +219,7 @@ A mirrored pair is stored as one line with one cut, so its sides can't differ. T
 - That a design with no fixed cuts gets the answer that it did before there were any. The earlier cases are still tests, and an empty column changes nothing.
 - Which lines make up for a fixed cut, and that they go no further than NOTES.md says.
 - That with no fixed cuts, the cuts which sharing starts with put the top of each line on its nearest step.
-- That sharing saves batches, and gives back tolerance that it didn't need. It's a search, and may miss the very fewest batches. With thousands of lines it runs out of trials, and does both jobs only in part.
+- That sharing saves batches, and gives back tolerance that it didn't need. It's a search, and may miss the very fewest batches, or the smallest deviations even in a design of a few lines. With thousands of lines it runs out of trials, and does both jobs only in part.
 - That with no fixed cuts, half a step of tolerance is always enough.
 - That the program finishes, and doesn't crash.
 
