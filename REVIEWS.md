@@ -1,5 +1,33 @@
 # Reviews
 
+## 2027-01-07, second review, at 7d6a84b (the same code)
+
+**No bug found.**
+
+### For the owner to decide
+
+These are in addition to the five of the first review, below. Each follows the tickets or NOTES.md, and gives a list with exit 0 and no warning. The worst is first.
+
+1. **Sharing can undo a small retrim, or triple it.** List examples/wing.csv at step 1, and fix every line but A7 at its cut. Make A7 5 mm longer. It gets its old cut of 1158 again, to join eight fixed lines, and its point is off by -4.7 mm where 1163 would give +0.3. Make A2 3 mm longer in the same way, and its cut grows by 9 mm. Taking the 48 uppers one at a time, 15 kept their old cut after a change of 5 mm, and 28 after one of 3 mm. All stay within tolerance, and the ticket lets a line join a fixed batch. But if that batch is already made, joining it saves no work. Tightening the point's tolerance avoids it. Should a batch of fixed lines alone count as a saving?
+2. **A `no` on a main leaves one side without it.** In examples/mixed.csv, change A's `mirrored` to `no`, with examples/spools.csv at step 5. The list has one A, and `Needed` for PPSL 200 falls from 17.76 to 13.32 m. It's read as a centre line that carries both sides' uppers, and the list shows `one` under `Sides`. The same slip on a line further up is refused. If your wings have no such centre lines, should this be refused too?
+3. **`To order` counts lines that are already made**, as the ticket asks. In examples/mixed.csv, make a2 15 mm longer and fix the rest at their cuts in README.md. It says to order 1.73 m of PPSL 120, though the two new pieces take 3.3 m and there are 8 in stock. Do you want a total for the new lines alone?
+
+Smaller things:
+
+- The advice to "try a finer step" is given even when every line on the impossible path is fixed, where no step can help. A finer step can also be refused: examples/retrim.csv at step 2 has a1's 1625 off the step.
+- A file that starts with two byte order marks loses its first column with no warning, if that's `fixed_cut` or `material`. This is another case of the first review's item 1.
+- At steps of 0.01 and 0.001, lines of 1000 and 1010 mm with tolerances of 5 don't share 1005. At 0.1, 0.5 and 1 they do.
+
+### What was tried
+
+- 1,500 retrims of the full wing, each with 10 to 90% of its lines fixed and up to four lengths changed. A separate model agreed on which 464 were impossible. In the rest, no fixed cut moved, every deviation was right and within tolerance, no line passed its usual limit on a main that didn't need it, and shuffling the rows changed no cut.
+- The full wing with a row for each side, at eight steps, and at four tolerances for two of them. The sides never differed.
+- Whether moving any one batch would lessen the deviations, on wings of 84 to 3,024 lines. The largest such move was 1 mm up to 1,008 lines, and 3 mm at 3,024.
+- 2,688 ways of saving the two sheets: each column first, four separators, all cells quoted, CRLF, a byte order mark, an empty first row and capital headings. All gave the same list. UTF-16, CR line endings, a `sep=` line and a row of totals are refused.
+- Thousands marks and decimal commas with each separator, which never gave a list with a wrong number. Names such as `null` and `=A1`, and names with control characters.
+- Twenty spellings of `--step`, repeated and empty options, closed standard streams, both sheets from pipes, a pipe that stalls for 35 s, and a file name that isn't UTF-8.
+- 16,384 columns, a million empty rows, 200,000 materials, 200,000 impossible points, and every limit at its greatest with step 0.001. None took over 3 s.
+
 ## 2027-01-07, at f091407 (after fixed cuts)
 
 **No bug found.**
