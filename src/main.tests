@@ -886,3 +886,72 @@ test "lines go past their usual limits to make up for a fixed cut" with scenario
 test "the help mentions fixed cuts" with scenarios {
   with_tool(() => { expect run_command("--help").stdout.contains("fixed_cut") })
 }
+
+fn misspelled(heading: Str, name: Str) -> CommandResult {
+  bad_input([
+    "the heading \"{heading}\" has to be spelled {name}, with nothing else in it, on line 1",
+  ])
+}
+
+test "a heading that's nearly fixed_cut doesn't lose the fixed cuts" with scenarios {
+  sheet = header.replace("\n", ",Fixed cut\n") + """
+    A,,4203.4,120,100,,yes,4420
+    a1,A,1512.7,60,50,5,yes,1625
+    a2,A,1521.2,60,50,5,yes,
+    B,,4198.1,120,100,,yes,4420
+    b1,B,1511.4,60,50,5,yes,1620
+    b2,B,1431.9,60,50,3,yes,1540
+
+    """
+
+  with_tool(() => {
+    expect run_command("- --step 5", input: sheet) == misspelled("Fixed cut", "fixed_cut")
+  })
+}
+
+test "a heading that's nearly material doesn't mix two in a batch" with scenarios {
+  sheet = header.replace("\n", ",Materials\n") + """
+    A,,4000,50,50,,yes,thick
+    a1,A,1000,50,50,5,yes,thick
+    a2,A,1000,50,50,5,yes,thin
+
+    """
+
+  with_tool(() => {
+    expect run_command("- --step 5", input: sheet) == misspelled("Materials", "material")
+    expect run_with_spools(sheet, spool_header) == misspelled("Materials", "material")
+  })
+}
+
+test "a heading that begins like one that's there is another column" with scenarios {
+  sheet = material_header.replace("\n", ",material colour,fixed by\n") + """
+    A,,4000,50,50,,yes,thick,red,
+    a1,A,1001,50,50,3,yes,thin,blue,knot
+
+    """
+
+  expected = """
+    PROTOTYPE CUTTING LIST (mm, in steps of 5)
+    4 pieces in 2 different lengths (2 before sharing)
+
+    Material   Cut  Pieces  Line  Sides  Sew bottom  Sew top  Finished  Ideal
+    thick     4100       2  A     both           50       50      4000   4000
+    thin      1100       2  a1    both           50       50      1000   1001
+
+    ATTACHMENT POINTS (mm from the harness)
+
+    Point  Ideal  Finished  Deviation  Tolerance
+    a1      5001      5000         -1          3
+
+    MATERIALS (metres)
+
+    Material  Pieces  Lengths  Needed
+    thick          2        1     8.2
+    thin           2        1     2.2
+
+    """
+
+  with_tool(() => {
+    expect run_command("- --step 5", input: sheet) == CommandResult { stdout: expected }
+  })
+}
