@@ -503,3 +503,72 @@ test "two columns of fixed cuts are refused, unless no line has anything in eith
   expect complaint(headings + each("900,,", ",900,", "900,900,", "keep,,") + one_row)
     == "two columns have the same name, on line 2"
 }
+
+const not_letters: List<Text> = [
+  "",
+  "",
+  " ",
+  "_",
+  "-",
+  "2",
+  "\"",
+  ",",
+  "é",
+  "\u{a0}",
+  "\u{200b}",
+  "\u{feff}",
+]
+
+const endings: List<Text> = ["", "", "s", " (mm)", " colour", "\u{a0}"]
+
+// These letters in any case, among other characters, and perhaps with more after them.
+fn loosely_typed(letters: Str, edit rng: random.Rng) -> Text {
+  var heading = ""
+  for letter in letters.chars {
+    if rng.chance(0.2) { heading.add(not_letters[rng.below(not_letters.size)]) }
+    heading.add(if rng.chance(0.3) { "{letter}".upper_ascii() } else { "{letter}" })
+  }
+
+  heading + endings[rng.below(endings.size)]
+}
+
+// A design of one line, with these columns after its name, and this cell under each of them.
+fn with_columns(headings: [Text], cell: Str, separator: csv.Separator) -> Text {
+  var text = "\n"
+  for at, cells in csv.rows(header + one_row, ',') {
+    added: List<Text> = headings.map(heading => if at == 0 { heading } else { "{cell}" })
+    csv.add_exact_row(edit text, cells[..1] + added + cells[1..], separator)
+  }
+
+  text
+}
+
+test "however an optional heading is typed, its column is read or the design is refused" (
+  seed: u32,
+) {
+  var rng = random.new(seed)
+  name: Text = each("material", "fixed_cut")
+  separator: csv.Separator = each(',', ';', '\t', '|')
+  cell = each("900", "")
+  heading = loosely_typed(if rng.chance(0.5) { name } else { name.replace("_", "") }, edit rng)
+  meant = parse(with_columns([name], cell, separator))
+  if heading.trim().lower_ascii() == name {
+    expect parse(with_columns([heading], cell, separator)) == meant
+  } else {
+    expect complaint(with_columns([heading], cell, separator))
+      == "the heading \"{heading}\" has to be spelled {name}, with nothing else in it, on line 2"
+    expect parse(with_columns([heading, name], cell, separator)) == meant
+  }
+}
+
+test "a heading whose letters begin in any other way is ignored" (seed: u32) {
+  var rng = random.new(seed)
+  letters = each("fixed", "fixedcu", "fixcut", "cut", "unfixedcut", "materia", "linematerial")
+  expect parse(with_columns([loosely_typed(letters, edit rng)], "900", ','))
+    == parse(header + one_row)
+}
+
+test "a second byte order mark doesn't lose the first column" {
+  expect complaint("\u{feff}\u{feff}fixed_cut," + header + "900," + one_row)
+    .starts_with("the heading \"\u{feff}fixed_cut\" has to be spelled fixed_cut")
+}
