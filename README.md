@@ -28,6 +28,12 @@ A design is CSV, in millimetres, with a row for each line of half the wing. This
 | material | Optional: what the line is cut from. See [Materials](#materials). |
 | fixed_cut | Optional: a cut that you've already decided. See [Fixed cuts](#fixed-cuts). |
 
+Other columns are ignored, unless a heading looks like a slip for one of the last two. A heading's letters a to z are taken, in any case, and all else is dropped, invisible characters too. The design is bad input if they begin with `fixedcut` and it has no `fixed_cut` column, or with `material` and it has no `material` column, whatever is in the cells:
+
+    linecut: the heading "Fixed cut" has to be spelled fixed_cut, with nothing else in it, on line 1
+
+No other slip is caught. `fixd_cut`, `Fixed` and `Line material` are ignored with no warning, and so is `Fixed cut` beside a `fixed_cut` column, even an empty one.
+
 A row is one line of the file. A sheet is refused if any cell holds a line break, even in a heading or a column of notes, since a stray quote could otherwise swallow rows. The message gives the line where the first such cell begins.
 
 Each cut, with its allowances, is a multiple of `--step`. A line is rounded down or up, or moved by at most the tightest tolerance of the points that it carries. Only fixed cuts can take it further. No line ever finishes shorter than 10 mm, not counting its allowances.
@@ -171,7 +177,7 @@ It's bad input if a fixed cut isn't a multiple of the step, or leaves under 10 m
 
 These hold for every design, in every run that finishes.
 
-**Reading** (`parse` in src/sheet.stet and src/spools.stet). The proof starts once the columns have been found, and the cells read as names and numbers. A column headed `Fixed cut` or `materials` is ignored with no warning, like any unknown one, so nothing below holds for what's in it.
+**Reading** (`parse` in src/sheet.stet and src/spools.stet). The proof starts once the columns have been found, and the cells read as names and numbers. Nothing below holds for what's in a column that's ignored, such as one headed `fixd_cut`.
 
 - In whatever order the rows come, each becomes exactly one line, with its own material, numbers and any fixed cut, on the parent that it names.
 - Each allowance is the one in the line's row, or if that cell is empty, its material's for the same end.
@@ -212,6 +218,7 @@ A mirrored pair is stored as one line with one cut, so its sides can't differ. T
 ## What's only tested
 
 - Reading the files, and turning their text into rows of names and numbers, so also that no row is lost on the way. src/sheet.tests does that with each separator, among other columns and empty rows, and with stray quotes and line breaks in any cell. The sheet of materials is split by the same code, and src/spools.tests has its own cases.
+- That a heading which is nearly `material` or `fixed_cut` is refused.
 - That a sheet which makes sense is accepted, and the order of the points. src/sheet.tests compares the reader with a plain model, on shuffled designs with and without a slip.
 - Writing out the tables, the counts of pieces and of each material's lengths, and the messages, so also that a printed deviation or total is the one that the printed cuts give. test/printed_list.py rebuilds small and full-size wings from the printed cuts, and checks each printed length, count, deviation and total, and each message about an impossible point or a line that's too short. It also checks that each fixed cut is the one that's printed. The messages about fixed cuts have examples in src/main.tests.
 - That the order of the rows changes no cut, and no line that's blamed.

@@ -116,9 +116,32 @@ pub fn Grid.decode<Row: csv.Csv + Owned>(self, reader: csv.Reader) -> Row {
 // Where to find a column that the sheet needn't have.
 pub type OptionalColumn { positions: List<Size>, headings_line: Size }
 
+type MisspelledHeading { heading: Text, name: Text, line_number: Int }
+
+MisspelledHeading is Shown {
+  fn text(self) -> Text {
+    "the heading \"{@heading}\" has to be spelled {@name}, with nothing else in it, "
+      + "on line {@line_number}"
+  }
+}
+
+// Just a to z, in lower case.
+fn letters_of(heading: Str) -> List<u8> {
+  heading.lower_ascii().bytes.filter(byte => byte.is_letter())
+}
+
+// If the column is missing, a heading that begins with its letters was likely meant for it. That's
+// refused, since all of its cells would be lost.
 pub fn Grid.optional_column(self, name: Str) -> OptionalColumn {
   all: List<Size> = List.filled_by(@headings.size, at => at)
   positions = all.filter(at => column_name(@headings[at]) == name)
+  if positions.is_empty() {
+    letters = letters_of(name)
+    if @headings.first_where(typed => letters_of(typed).starts_with(letters)) is some(heading) {
+      fail MisspelledHeading { heading, name, line_number: @headings_line }
+    }
+  }
+
   OptionalColumn { positions, headings_line: @headings_line }
 }
 
