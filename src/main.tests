@@ -955,3 +955,38 @@ test "a heading that begins like one that's there is another column" with scenar
     expect run_command("- --step 5", input: sheet) == CommandResult { stdout: expected }
   })
 }
+
+fn made_up(name: Str, change: Str) -> Text {
+  "linecut: warning: {name} finishes {change} mm from its ideal, to make up for a fixed cut\n"
+}
+
+test "each line that makes up for a mistyped fixed cut gets a warning" with scenarios {
+  rows = """
+    A,,4203.4,120,100,,yes,4200
+    a1,A,1512.7,60,50,5,yes,
+    a2,A,1521.2,60,50,5,yes,
+
+    """
+
+  expected = """
+    PROTOTYPE CUTTING LIST (mm, in steps of 5)
+    6 pieces in 2 different lengths (3 before sharing)
+
+     Cut  Pieces  Line  Sides  Sew bottom  Sew top  Finished   Ideal
+    4200       2  A     both          120      100      3980  4203.4
+    1850       4  a1    both           60       50      1740  1512.7
+                  a2    both           60       50      1740  1521.2
+
+    ATTACHMENT POINTS (mm from the harness)
+
+    Point   Ideal  Finished  Deviation  Tolerance
+    a1     5716.1      5720       +3.9          5
+    a2     5724.6      5720       -4.6          5
+
+    """
+
+  warnings = made_up("a1", "+227.3") + made_up("a2", "+218.8")
+  with_tool(() => {
+    expect run_fixed(rows) == CommandResult { stdout: expected, stderr: warnings }
+  })
+}
