@@ -874,7 +874,7 @@ test "lines go past their usual limits to make up for a fixed cut" with scenario
 
   with_tool(() => {
     result = run_fixed(rows)
-    expect result.exit_code == 0 and result.stderr == ""
+    expect result.exit_code == 0 and result.stderr == made_up("a1", "-30") + made_up("a2", "-27.5")
     expect result.stdout.lines()[4..7] == [
       "4130       2  A     both           50       50      4030    4000",
       "1570       2  a1    both           50       50      1470    1500",
@@ -988,5 +988,22 @@ test "each line that makes up for a mistyped fixed cut gets a warning" with scen
   warnings = made_up("a1", "+227.3") + made_up("a2", "+218.8")
   with_tool(() => {
     expect run_fixed(rows) == CommandResult { stdout: expected, stderr: warnings }
+  })
+}
+
+test "a line gets a warning just if it's moved by a step, and by more than its tolerance"
+    with scenarios {
+  // The upper can be cut to at most 995, which is just within its usual limit or just past it.
+  (main_ideal, ideal, tolerance, warning) = each(
+    ("4000.001", "999.999", "0", ""),
+    ("4000", "1000", "0", made_up("a1", "-5")),
+    ("3991", "1002", "7", ""),
+    ("3991", "1002.001", "7", made_up("a1", "-12.001")),
+  )
+
+  rows = "A,,{main_ideal},0,0,,yes,4005\na1,A,{ideal},0,0,{tolerance},yes,"
+  with_tool(() => {
+    result = run_fixed(rows)
+    expect result.exit_code == 0 and result.stderr == warning
   })
 }

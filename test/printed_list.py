@@ -54,13 +54,28 @@ def check_totals(table, pieces, usual):
             assert supply == [], material
 
 
+def limit_warnings(rows, step, changes):
+    """One for each free line whose finished length has changed by more than its usual limit."""
+    tightest = {row["name"]: Decimal(row["tolerance"] or "Infinity") for row in rows}
+    for row in reversed(rows):
+        name, parent = row["name"], row["parent"]
+        if parent:
+            tightest[parent] = min(tightest[parent], tightest[name])
+        moved = abs(changes[name])
+        if not row.get("fixed_cut") and moved >= step and moved > tightest[name]:
+            yield (
+                f"linecut: warning: {name} finishes {changes[name].normalize():+f} mm "
+                "from its ideal, to make up for a fixed cut"
+            )
+
+
 def check(design, step, sheet=None, spools=None):
     """Returns how many batches there are, the points' squared deviations added up, and the cuts.
 
     Parents have to come first in the design. The program is given `sheet`, if that's another order.
     """
     result = run(sheet or design, step, spools=spools)
-    assert (result.returncode, result.stderr) == (0, ""), result.stderr
+    assert result.returncode == 0, result.stderr
     heading, cut_table, _, point_table, *totals = result.stdout.split("\n\n")
     usual = {row["material"]: row for row in csv.DictReader(io.StringIO(spools or ""))}
     has_materials = "material" in design.partition("\n")[0].split(",")
@@ -78,12 +93,14 @@ def check(design, step, sheet=None, spools=None):
         cuts[name] = cut
         shown[name] = [material, sides, *map(Decimal, numbers)]
 
-    paths, points, needed = {"": (0, 0)}, {}, Counter()
-    for row in csv.DictReader(io.StringIO(design)):
+    rows = list(csv.DictReader(io.StringIO(design)))
+    paths, points, changes, needed = {"": (0, 0)}, {}, {}, Counter()
+    for row in rows:
         name, is_mirrored = row["name"], row["mirrored"] == "yes"
         material, ideal = row.get("material", ""), Decimal(row["length"])
         bottom, top = (Decimal(row[end] or usual[material][end]) for end in ("sew_bottom", "sew_top"))
         finished = cuts[name] - bottom - top
+        changes[name] = finished - ideal
         assert finished >= 10, name
         assert cuts[name] == Decimal(row.get("fixed_cut") or cuts[name]), name
         sides = "both" if is_mirrored else "one"
@@ -96,6 +113,9 @@ def check(design, step, sheet=None, spools=None):
             deviation, tolerance = paths[name][1] - paths[name][0], Decimal(row["tolerance"])
             assert abs(deviation) <= tolerance, name
             points[name] = [*paths[name], deviation, tolerance]
+
+    warnings = limit_warnings(rows, Decimal(step), changes)
+    assert sorted(result.stderr.splitlines()) == sorted(warnings), result.stderr
 
     point_rows = [row.split() for row in point_table.splitlines()[1:]]
     assert {cells[0]: list(map(Decimal, cells[1:])) for cells in point_rows} == points
@@ -299,6 +319,14 @@ for upper in uppers:
 for name in rng.sample(sorted(made), 6):
     design = with_fixed_cuts(mixed, {name: made[name] + rng.choice([-60, 35])})
     assert check(design, "5", shuffled(design, rng)) == check(design, "5"), name
+
+# These fixed cuts leave the other lines on either side of their usual limits.
+for _ in range(200):
+    design, step = small_design(rng), rng.choice(["0.001", "1", "5"])
+    if hopeless_points(design, Decimal(step)):
+        continue
+    for name in sorted({row["parent"] for row in csv.DictReader(io.StringIO(design))} - {""}):
+        check(with_fixed_cuts(design, {name: rng.randrange(1030, 1120, 5)}), step)
 
 # However many lines are fixed, the search is spent on the one that isn't, and it joins a batch.
 crowd = HEADER + "".join(f"L{at},,{1000 + 10 * at},0,0,4,yes\n" for at in range(50_000))
