@@ -1,7 +1,7 @@
 # Notes
 
 ## Open questions for the owner
-- **May a line be moved past its usual limit to make up for a fixed cut?** I took it that it has to be, as rule 2 lets no branch be called impossible that could be cut. So if a main is fixed 30 mm too long, the lines on it come out 30 mm short. A mistyped fixed cut is made up for in the same way, and only shows in `Finished` and `Ideal`. Would you rather have a warning, or a refusal?
+None.
 
 ## Rules that must always hold
 1. Every attachment point ends up within its tolerance of where I designed it.
@@ -14,7 +14,9 @@
 8. Every row that I wrote for a line is on the cutting list, or I get no list.
 9. The metres needed of a material are enough for all of its printed pieces and their waste, with less than a millimetre over.
 10. A line with a fixed cut is never listed with any other cut.
-11. A design with no fixed cuts gets exactly the answer that it got before there were any.
+11. A design with no fixed cuts gets exactly the answer that it got before there were any, apart from the refusal of a heading that's nearly right.
+12. No line is listed past its usual limit unless I fixed it there, or a warning names it.
+13. A warning never changes the list or the exit code.
 
 ## Other rules
 - It's the cut length, with both allowances in it, that falls on the step. The finished length is whatever that leaves.
@@ -31,6 +33,7 @@
 - Lines are only checked against the least length, and fixed cuts against the step, once both sheets have been read. So any other mistake in them is reported first, and by itself, starting with the sheet of materials.
 - A fixed cut that leaves under 10 mm once it's sewn is bad input. One run names all of those, all that are off the step and all the lines that are too short, and no impossible branch. A fixed line's `length` has the same least as any other's.
 - Lines keep to their usual limits wherever all that hangs on the same line from the harness can be cut within them. Otherwise the top of each line is put as near to its ideal as it can be, so a fixed cut is made up for by the lines next to it. Those that this takes past their limit may be moved from there by a step plus their tightest tolerance, to share a length or lessen a deviation.
+- Warnings are printed just before the list, so they're still given if it then can't be written.
 - No cut is ever over 4 km, which is the most that a length, two allowances and a tolerance come to. A branch that could only be met by a longer cut, or by a line under 10 mm, is impossible.
 - Every line that lacks a material is named in one run. Of the materials that aren't in their sheet, only the first in the design's file is.
 - An impossible point's "closest cuts" are the best for that point alone, with its fixed cuts kept, whatever they would do to the others. If too long and too short tie, the longer is given.

@@ -36,7 +36,7 @@ No other slip is caught. `fixd_cut`, `Fixed` and `Line material` are ignored wit
 
 A row is one line of the file. A sheet is refused if any cell holds a line break, even in a heading or a column of notes, since a stray quote could otherwise swallow rows. The message gives the line where the first such cell begins.
 
-Each cut, with its allowances, is a multiple of `--step`. A line is rounded down or up, or moved by at most the tightest tolerance of the points that it carries. Only fixed cuts can take it further. No line ever finishes shorter than 10 mm, not counting its allowances.
+Each cut, with its allowances, is a multiple of `--step`. A line is rounded down or up, or moved by at most the tightest tolerance of the points that it carries. That's its usual limit, and only fixed cuts can take it further. No line ever finishes shorter than 10 mm, not counting its allowances.
 
     PROTOTYPE CUTTING LIST (mm, in steps of 5)
     12 pieces in 4 different lengths (5 before sharing)
@@ -67,7 +67,7 @@ So that it can be rounded either way, a line's ideal length has to be at least 1
 
     linecut: link1 is too short: it's 4 mm, and the least that a step of 10 mm allows is 20 mm
 
-It exits with 0 for a list, 1 for an impossible design, 2 for bad input, and 3 if the list couldn't be written, or 141 if that's because a pipe was closed. A whole wing takes up to a few seconds, and a million lines about ten.
+It exits with 0 for a list, 1 for an impossible design, 2 for bad input, and 3 if the list couldn't be written, or 141 if that's because a pipe was closed. Warnings come only with a list, and change neither it nor the exit code. A whole wing takes up to a few seconds, and a million lines about ten.
 
 ## Materials
 
@@ -132,7 +132,7 @@ It's bad input if a line's material isn't in the sheet, if a material has two ro
 
 ## Fixed cuts
 
-A number under `fixed_cut` is that line's cut in mm, with both allowances in it, just as `Cut` shows it on an earlier list. The line gets exactly that cut, and the lines with an empty cell are chosen around it. Sharing never moves it, but other lines of its material may join its batch. It's printed and counted like any other line.
+A number under `fixed_cut` is that line's cut in mm, with both allowances in it, just as `Cut` shows it on an earlier list. The line gets exactly that cut, and the free lines, whose cells are empty, are chosen around it. Sharing never moves it, but other lines of its material may join its batch. It's printed and counted like any other line.
 
 examples/retrim.csv makes a2 of the first design 15 mm longer, and keeps the lines that are already made:
 
@@ -166,7 +166,11 @@ Only a2 gets a new cut:
     b1     5709.5      5710       +0.5          5
     b2       5630      5630          0          3
 
-Every point still has to be within its tolerance. If the usual limits don't allow that, other lines on the same main (a line that starts at the harness) are moved as far as it takes. So a main that's fixed 30 mm too long makes the lines on it about 30 mm short, with no warning: compare `Finished` with `Ideal`. If no cuts of the other lines would do, there's no list, and it exits with 1:
+Every point still has to be within its tolerance. If the usual limits don't allow that, other lines on the same main (a line that starts at the harness) are moved as far as it takes. So a main that's fixed 30 mm too long makes the lines on it about 30 mm short. A mistyped fixed cut is made up for in the same way. So each free line that ends up past its usual limit gets a warning on standard error, with its `Finished` less its `Ideal`:
+
+    linecut: warning: a1 finishes +227.3 mm from its ideal, to make up for a fixed cut
+
+If no cuts of the other lines would do, there's no list, and it exits with 1:
 
     linecut: impossible branch A > a1: the closest cuts are off by +15 mm, and the tolerance is 5 mm (fixed: A, a1)
     linecut: impossible branch B: the fixed cuts keep its points from all being met at once

@@ -126,6 +126,11 @@ pub spec fn Design.branch_tolerates(self, start: Int, error: Int) -> Bool {
     }
 }
 
+// Whether a line that's this far from its ideal is only rounded, or moved within its tolerances.
+pub spec fn Design.keeps_usual_limit(self, step: Length, at: Int, error: Int) -> Bool {
+  -step.units < error < step.units or @branch_tolerates(at, error)
+}
+
 // Whether a line, taken alone, may have this finished length.
 pub spec fn Design.allows_length(
   self,
@@ -140,8 +145,7 @@ pub spec fn Design.allows_length(
     return 10_000 <= finished <= @lines[at].finished(4_000_000_000)
   }
 
-  error = finished - @lines[at].ideal.units
-  finished >= 10_000 and (-step.units < error < step.units or @branch_tolerates(at, error))
+  finished >= 10_000 and @keeps_usual_limit(step, at, finished - @lines[at].ideal.units)
 }
 
 pub spec fn Design.allows_cuts(self, step: Length, limits: Limits, steps: [Int]) -> Bool {

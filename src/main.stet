@@ -39,6 +39,10 @@ fn complain(message: Str) {
   io.print_error("linecut: {printf.replace_control_chars(message)}")
 }
 
+fn warn(messages: [Text]) {
+  for message in messages { complain("warning: {message}") }
+}
+
 fn stop(exit: Exit, message: Str) -> u8 {
   complain(message)
   exit.code
@@ -55,6 +59,21 @@ fn main() -> u8 {
   claim before io.with_stdout { Plan.new returned _ }
   claim every Plan.new(_, _) failed refusal {
     io.printed() == [] and result == if refusal is BadLines(_) { 2 } else { 1 }
+  }
+
+  // It gets no warning either.
+  claim before warn(_) { Plan.new returned _ }
+
+  // No line is listed past its usual limit unless it's fixed there, or a warning has named it.
+  claim before io.with_stdout {
+    every Plan.new(design, step) returned plan {
+      any warn(given) returned _ {
+        every at, cut in plan.cuts {
+          design.allows_length(step, :usual, at, cut.finished.units)
+            or given.has(report.limit_warning(design.lines[at], cut))
+        }
+      }
+    }
   }
 
   // The list is of the plan for the design that was read, in the steps that were asked for.
@@ -97,6 +116,9 @@ fn main() -> u8 {
       }
     }
   }
+
+  // These come first, so that they're given even if only a part of the list gets out.
+  warn(report.warnings(design, options.step, plan))
 
   output = report.cutting_list(design, options.step, plan, spools)
   io.with_stdout(add => add(output)) catch e {

@@ -3,6 +3,7 @@ import unicode
 import ./design { Design, Length, Line, Metres, Mm, shortest_ideal }
 import ./plan { BadLines, Cut, Plan }
 import ./rounding
+import ./slips { lines_past_limit }
 import ./solver { Blocked }
 import ./spools { Spools }
 import ./usage { usages }
@@ -174,6 +175,22 @@ pub fn cutting_list(design: Design, step: Length, plan: Plan, spools: Spools?) -
 
     {point_table(design, plan)}{totals}
     """
+}
+
+pub fn limit_warning(line: Line, cut: Cut) -> Text {
+  change = signed(cut.finished - line.ideal)
+  "{line.name} finishes {change} mm from its ideal, to make up for a fixed cut"
+}
+
+pub fn warnings(design: Design, step: Length, plan: Plan) -> List<Text> {
+  claim every at, cut in plan.cuts {
+    if slips.is_past_limit(design, step, plan.cuts, at) {
+      result.has(limit_warning(design.lines[at], cut))
+    }
+  }
+
+  lines_past_limit(design, step, plan.cuts)
+    .map(at => limit_warning(design.lines[at], plan.cuts[at]))
 }
 
 fn fixed_at(line: Line) -> Text {

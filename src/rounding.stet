@@ -26,7 +26,7 @@ fn steps_near(length: Int, margin: Int, step: Int) -> Span {
 }
 
 // For each line, the tightest tolerance of the points that it carries, if it carries any.
-fn tightest_tolerances(design: Design) -> List<Int?> {
+pub fn tightest_tolerances(design: Design) -> List<Int?> {
   claim result.size == design.lines.size
   claim every limit in result { (limit else 0) <= 1_000_000_000 }
   claim every at in 0..result.size {

@@ -15,16 +15,14 @@ HEADER = "name,parent,length,sew_bottom,sew_top,tolerance,mirrored\n"
 SPOOL_HEADER = "material,sew_bottom,sew_top,waste,stock\n"
 
 
-def run(design, step, stdout=subprocess.PIPE, spools=None):
+def run(design, step, stdout=subprocess.PIPE, stderr=subprocess.PIPE, spools=None):
     command = [os.environ["PROGRAM"], "-", "--step", step]
     with tempfile.NamedTemporaryFile("w") as file:
         if spools:
             file.write(spools)
             file.flush()
             command += ["--materials", file.name]
-        return subprocess.run(
-            command, input=design, stdout=stdout, stderr=subprocess.PIPE, text=True
-        )
+        return subprocess.run(command, input=design, stdout=stdout, stderr=stderr, text=True)
 
 
 def shuffled(design, rng):
@@ -338,3 +336,12 @@ check(with_fixed_cuts(longest_chain(100_000, allowance=0), {"L7": 10}), "0.001")
 
 with open("/dev/full", "w") as full_disk:
     assert run(wing, "5", stdout=full_disk).returncode == 3
+
+# A warning that can't be written changes neither the list nor the exit code.
+mistyped = with_fixed_cuts(HEADER + "A,,4000,50,50,,yes\na1,A,1000,50,50,5,yes\n", {"A": 4000})
+unread, closed_pipe = os.pipe()
+os.close(unread)
+with open("/dev/full", "w") as full_disk:
+    for stderr in (full_disk, closed_pipe):
+        result = run(mistyped, "5", stderr=stderr)
+        assert (result.returncode, result.stdout) == (0, run(mistyped, "5").stdout)

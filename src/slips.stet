@@ -1,0 +1,24 @@
+// Finds the lines that may show a slip in a design, though it can be cut.
+import ./design { Design, Length }
+import ./plan { Cut }
+import ./rounding { tightest_tolerances }
+
+pub spec fn is_past_limit(design: Design, step: Length, cuts: [Cut], at: Int) -> Bool {
+  if not 0 <= at < min(design.lines.size, cuts.size) { return false }
+  error = cuts[at].finished.units - design.lines[at].ideal.units
+  design.lines[at].fixed_cut is none and not design.keeps_usual_limit(step, at, error)
+}
+
+// The lines with no fixed cut that have ended up past their usual limits.
+pub fn lines_past_limit(design: Design, step: Length, cuts: [Cut]) -> List<Size> {
+  require cuts.size == design.lines.size
+  claim result == range_list(0, cuts.size).filter(at => is_past_limit(design, step, cuts, at))
+
+  tightest = tightest_tolerances(design)
+  all: List<Size> = List.filled_by(cuts.size, at => at)
+  all.filter(at => {
+    line = design.lines[at]
+    moved = (cuts[at].finished - line.ideal).units.abs()
+    line.fixed_cut is none and moved >= step.units and moved > (tightest[at] else 0)
+  })
+}
