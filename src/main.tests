@@ -1007,3 +1007,38 @@ test "a line gets a warning just if it's moved by a step, and by more than its t
     expect result.exit_code == 0 and result.stderr == warning
   })
 }
+
+fn single(name: Str) -> Text {
+  "linecut: warning: {name} is a single line, but carries mirrored lines\n"
+}
+
+test "a single main with mirrored uppers gets its list, and one warning" with scenarios {
+  sheet = header + """
+    A,,4000,50,50,,no
+    a1,A,1001,50,50,3,yes
+    a2,A,1199,50,50,3,yes
+
+    """
+
+  expected = """
+    PROTOTYPE CUTTING LIST (mm, in steps of 5)
+    5 pieces in 3 different lengths (3 before sharing)
+
+     Cut  Pieces  Line  Sides  Sew bottom  Sew top  Finished  Ideal
+    4100       1  A     one            50       50      4000   4000
+    1300       2  a2    both           50       50      1200   1199
+    1100       2  a1    both           50       50      1000   1001
+
+    ATTACHMENT POINTS (mm from the harness)
+
+    Point  Ideal  Finished  Deviation  Tolerance
+    a1      5001      5000         -1          3
+    a2      5199      5200         +1          3
+
+    """
+
+  with_tool(() => {
+    expect run_command("- --step 5", input: sheet)
+      == CommandResult { stdout: expected, stderr: single("A") }
+  })
+}
