@@ -1042,3 +1042,14 @@ test "a single main with mirrored uppers gets its list, and one warning" with sc
       == CommandResult { stdout: expected, stderr: single("A") }
   })
 }
+
+test "a line may get both warnings, but only with a list" with scenarios {
+  rows = "R,,500,0,0,,no,500\nA,R,4000,0,0,,no,\na1,A,1000,0,0,2,yes,1030\n"
+  (other_row, exit_code) = each(("b,,1002,0,0,1,yes,", 1), ("b,,14,0,0,1,yes,", 2))
+  with_tool(() => {
+    expect run_fixed(rows).stderr == made_up("A", "-30") + single("A")
+
+    refusal = run_fixed(rows + other_row)
+    expect refusal.exit_code == exit_code and not refusal.stderr.contains("warning")
+  })
+}

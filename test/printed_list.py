@@ -67,6 +67,13 @@ def limit_warnings(rows, step, changes):
             )
 
 
+def side_warnings(rows):
+    """One for each single line that's the parent of a mirrored one."""
+    singles = {row["name"] for row in rows if row["mirrored"] == "no"}
+    for name in singles & {row["parent"] for row in rows if row["mirrored"] == "yes"}:
+        yield f"linecut: warning: {name} is a single line, but carries mirrored lines"
+
+
 def check(design, step, sheet=None, spools=None):
     """Returns how many batches there are, the points' squared deviations added up, and the cuts.
 
@@ -112,7 +119,7 @@ def check(design, step, sheet=None, spools=None):
             assert abs(deviation) <= tolerance, name
             points[name] = [*paths[name], deviation, tolerance]
 
-    warnings = limit_warnings(rows, Decimal(step), changes)
+    warnings = [*limit_warnings(rows, Decimal(step), changes), *side_warnings(rows)]
     assert sorted(result.stderr.splitlines()) == sorted(warnings), result.stderr
 
     point_rows = [row.split() for row in point_table.splitlines()[1:]]
