@@ -14,7 +14,7 @@ None.
 8. Every row that I wrote for a line is on the cutting list, or I get no list.
 9. The metres needed of a material are enough for all of its printed pieces and their waste, with less than a millimetre over.
 10. A line with a fixed cut is never listed with any other cut.
-11. A design with no fixed cuts gets exactly the answer that it got before there were any, apart from the refusal of a heading that's nearly right.
+11. A design with no fixed cuts gets exactly the answer that it got before there were any, apart from the refusal of a heading that's nearly right, and the warning about a single line.
 12. No line is listed past its usual limit unless I fixed it there, or a warning names it.
 13. A warning never changes the list or the exit code.
 

@@ -67,6 +67,10 @@ So that it can be rounded either way, a line's ideal length has to be at least 1
 
     linecut: link1 is too short: it's 4 mm, and the least that a step of 10 mm allows is 20 mm
 
+A single line that's the parent of a mirrored one may be a true centre line, so it gets its list. But a stray `no` would leave one side without it, so each gets a warning on standard error:
+
+    linecut: warning: A is a single line, but carries mirrored lines
+
 It exits with 0 for a list, 1 for an impossible design, 2 for bad input, and 3 if the list couldn't be written, or 141 if that's because a pipe was closed. Warnings come only with a list, and change neither it nor the exit code. A whole wing takes up to a few seconds, and a million lines about ten.
 
 ## Materials
@@ -214,6 +218,12 @@ A mirrored pair is stored as one line with one cut, so its sides can't differ. T
 - The metres needed are enough for the cuts and the waste of all of its pieces, with less than a millimetre over.
 - What's to order is just what the stock falls short by, or 0.
 
+**Warnings** (src/slips.stet, and `main` in src/main.stet). Their words and figures, and writing them out, are only tested.
+
+- The free lines that end up past their usual limits are each picked out once, and no others. So are the single lines that are parents of mirrored ones.
+- No list is printed until each line that's past its usual limit, and isn't fixed, has had its warning passed on to be written.
+- A design with a bad line or an impossible branch gets no warning.
+
 **Output** (`main` in src/main.stet, and `batches` in src/report.stet). The proof stops before the tables and messages are filled in, so it doesn't say that each figure, such as a cut or a material's stock, is put in the right row.
 
 - A design with a bad line exits with 2, an impossible one exits with 1, and neither prints a list. A list is made from the cuts above, for the design that was read and the step that was asked for.
@@ -224,7 +234,7 @@ A mirrored pair is stored as one line with one cut, so its sides can't differ. T
 - Reading the files, and turning their text into rows of names and numbers, so also that no row is lost on the way. src/sheet.tests does that with each separator, among other columns and empty rows, and with stray quotes and line breaks in any cell. The sheet of materials is split by the same code, and src/spools.tests has its own cases.
 - That a heading which is nearly `material` or `fixed_cut` is refused.
 - That a sheet which makes sense is accepted, and the order of the points. src/sheet.tests compares the reader with a plain model, on shuffled designs with and without a slip.
-- Writing out the tables, the counts of pieces and of each material's lengths, and the messages, so also that a printed deviation or total is the one that the printed cuts give. test/printed_list.py rebuilds small and full-size wings from the printed cuts, and checks each printed length, count, deviation and total, and each message about an impossible point or a line that's too short. It also checks that each fixed cut is the one that's printed. The messages about fixed cuts have examples in src/main.tests.
+- Writing out the tables, the counts of pieces and of each material's lengths, and the messages, so also that a printed deviation or total is the one that the printed cuts give. test/printed_list.py rebuilds small and full-size wings from the printed cuts, and checks each printed length, count, deviation and total, and each message about an impossible point or a line that's too short. It also checks that each fixed cut is the one that's printed, that each list has just the warnings that it should, and that one which can't be written changes nothing. The messages about fixed cuts have examples in src/main.tests.
 - That the order of the rows changes no cut, and no line that's blamed.
 - That waste, stock and the order of the sheet of materials change no cut, that an unused material isn't listed, and that a design of one material gets the same cuts as with none.
 - That a design with no fixed cuts gets the answer that it did before there were any. The earlier cases are still tests, and an empty column changes nothing.

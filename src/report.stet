@@ -3,7 +3,7 @@ import unicode
 import ./design { Design, Length, Line, Metres, Mm, shortest_ideal }
 import ./plan { BadLines, Cut, Plan }
 import ./rounding
-import ./slips { lines_past_limit }
+import ./slips { lines_past_limit, single_lines_with_pairs }
 import ./solver { Blocked }
 import ./spools { Spools }
 import ./usage { usages }
@@ -189,8 +189,11 @@ pub fn warnings(design: Design, step: Length, plan: Plan) -> List<Text> {
     }
   }
 
-  lines_past_limit(design, step, plan.cuts)
+  past_limit = lines_past_limit(design, step, plan.cuts)
     .map(at => limit_warning(design.lines[at], plan.cuts[at]))
+  single = single_lines_with_pairs(design)
+    .map(at => "{design.lines[at].name} is a single line, but carries mirrored lines")
+  past_limit + single
 }
 
 fn fixed_at(line: Line) -> Text {

@@ -22,3 +22,22 @@ pub fn lines_past_limit(design: Design, step: Length, cuts: [Cut]) -> List<Size>
     line.fixed_cut is none and moved >= step.units and moved > (tightest[at] else 0)
   })
 }
+
+// Each of these is either a centre line, or is missing from one side of the wing.
+pub fn single_lines_with_pairs(design: Design) -> List<Size> {
+  claim result.all_distinct(at => at) and every at in result { at < design.lines.size }
+  claim every at, line in design.lines {
+    result.has(at)
+      == (not line.is_mirrored and any child in 0..design.lines.size {
+        design.tree.parents[child] == at and design.lines[child].is_mirrored
+      })
+  }
+
+  all: List<Size> = List.filled_by(design.lines.size, at => at)
+  var carries_pair = List.filled(all.size, false)
+  for at, line in design.lines {
+    if line.is_mirrored and design.tree.parents[at] is some(parent) { carries_pair[parent] = true }
+  }
+
+  all.filter(at => carries_pair[at] and not design.lines[at].is_mirrored)
+}
