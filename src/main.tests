@@ -1053,3 +1053,14 @@ test "a line may get both warnings, but only with a list" with scenarios {
     expect refusal.exit_code == exit_code and not refusal.stderr.contains("warning")
   })
 }
+
+test "a missing column is reported on the headings' line, in either sheet" with scenarios {
+  spools = "material,sew_bottom,sew_top,waste\nthick,50,50,10\n"
+  sheet = "\n\nname,parent,length,sew_bottom,sew_top,tolerance\n\nA,,4000,50,50,5\n"
+  with_tool(() => {
+    expect run_with_spools(material_header + "A,,4000,,,5,yes,thick\n", spools)
+      == bad_input(["spools.csv: stock: there's no column with this name, on line 1"])
+    expect run_command("- --step 5", input: sheet)
+      == bad_input(["mirrored: there's no column with this name, on line 3"])
+  })
+}

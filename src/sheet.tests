@@ -118,7 +118,7 @@ test "a cell that makes no sense is refused" {
   expect complaint(header + "A,,1,0,0,1")
     == "a row has a different number of cells than the header, on line 2"
   expect complaint("name,length,sew_bottom,sew_top,tolerance,mirrored\nA,1,0,0,1,yes")
-    == "parent: there's no column with this name, on line 2"
+    == "parent: there's no column with this name, on line 1"
   expect parse([u8(0xff)]) fails BadSheet { message: "the design isn't UTF-8 text" }
 }
 

@@ -56,7 +56,7 @@ test "a sheet that can't be read is named" {
     == "spools.csv: a cell holds a line break, and a stray quote may be the cause, on line 2"
   expect complaint("Waste," + header) == "spools.csv: two columns have the same name, on line 1"
   expect complaint("material,sew_bottom,sew_top,waste\nred,1,2,3")
-    == "spools.csv: stock: there's no column with this name, on line 2"
+    == "spools.csv: stock: there's no column with this name, on line 1"
   expect complaint(header + "red,1,2,3")
     == "spools.csv: a row has a different number of cells than the header, on line 2"
   expect parse("x", [u8(0xff)]) fails BadSheet { message: "x: the sheet isn't UTF-8 text" }
