@@ -572,3 +572,22 @@ test "a second byte order mark doesn't lose the first column" {
   expect complaint("\u{feff}\u{feff}fixed_cut," + header + "900," + one_row)
     .starts_with("the heading \"\u{feff}fixed_cut\" has to be spelled fixed_cut")
 }
+
+test "among other columns and empty rows, a mistake in the headings is on their line" (
+  size: RowCount,
+  seed: u32,
+) {
+  var rng = random.new(seed)
+  separator: csv.Separator = each(',', ';', '\t', '|')
+  cells = cells_of(shuffled_rows(size, seed), separator)
+  at = rng.below(7)
+  missing = cells.map(row => row[..at] + row[at + 1..])
+  repeated = cells.map(row => row + [row[at]])
+  var mistyped = copy cells
+  mistyped[0][at].add("x")
+
+  for mistaken in [missing, repeated, mistyped] {
+    parts = cluttered(mistaken, separator, edit rng)
+    expect complaint(text_of(parts)).ends_with(", on line {parts[0].0.count("\n") + 1}")
+  }
+}

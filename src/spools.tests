@@ -61,3 +61,10 @@ test "a sheet that can't be read is named" {
     == "spools.csv: a row has a different number of cells than the header, on line 2"
   expect parse("x", [u8(0xff)]) fails BadSheet { message: "x: the sheet isn't UTF-8 text" }
 }
+
+test "any missing column is reported on the headings' line" {
+  (missing, above, below) = (columns[each(0..5)], each(0..3), each(0..3))
+  headings = columns.filter(name => name != missing).join(",")
+  expect complaint("{"\n".repeat(above)}{headings}\n{"\n".repeat(below)}1,2,3,4")
+    == "spools.csv: {missing}: there's no column with this name, on line {above + 1}"
+}
