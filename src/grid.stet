@@ -110,7 +110,12 @@ pub fn Grid.decode<Row: csv.Csv + Owned>(self, reader: csv.Reader) -> Row {
   reader.decode<Row>(csv.RecordOptions {
     trim_cells: true,
     decimal_mark: if @separator == ';' { :comma } else { :point },
-  })
+  }) catch e {
+    if reader.names.has(e.column) { fail e }
+
+    // The library blames this row for a missing column.
+    fail csv.RecordError { ..e, line: @headings_line }
+  }
 }
 
 // Where to find a column that the sheet needn't have.
