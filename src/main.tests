@@ -592,7 +592,9 @@ test "the sheet of materials may have its own separator" with scenarios {
 
 const fixed_header = "name,parent,length,sew_bottom,sew_top,tolerance,mirrored,fixed_cut\n"
 
-fn run_fixed(rows: Str) -> CommandResult { run_command("- --step 5", input: fixed_header + rows) }
+fn run_fixed(rows: Str, step: Str = "5") -> CommandResult {
+  run_command("- --step {step}", input: fixed_header + rows)
+}
 
 test "a fixed cut has to be a number, and a multiple of the step" with scenarios {
   with_tool(() => {
@@ -660,7 +662,7 @@ test "a fixed main keeps its cut, and the lines on it are chosen around it" with
   with_tool(() => { expect run_fixed(rows) == CommandResult { stdout: expected } })
 }
 
-test "a line joins a fixed line's batch, and no fixed line moves to share" with scenarios {
+test "no line moves to join a fixed line's batch, and no fixed line moves to share" with scenarios {
   rows = """
     A,,4000,50,50,,yes,4100
     a1,A,1002,50,50,8,yes,1100
@@ -671,12 +673,12 @@ test "a line joins a fixed line's batch, and no fixed line moves to share" with 
 
   expected = """
     PROTOTYPE CUTTING LIST (mm, in steps of 5)
-    8 pieces in 3 different lengths (4 before sharing)
+    8 pieces in 4 different lengths (4 before sharing)
 
      Cut  Pieces  Line  Sides  Sew bottom  Sew top  Finished  Ideal
     4100       2  A     both           50       50      4000   4000
-    1105       4  a2    both           50       50      1005   1003
-                  a3    both           50       50      1005   1011
+    1110       2  a3    both           50       50      1010   1011
+    1105       2  a2    both           50       50      1005   1003
     1100       2  a1    both           50       50      1000   1002
 
     ATTACHMENT POINTS (mm from the harness)
@@ -684,7 +686,7 @@ test "a line joins a fixed line's batch, and no fixed line moves to share" with 
     Point  Ideal  Finished  Deviation  Tolerance
     a1      5002      5000         -2          8
     a2      5003      5005         +2          8
-    a3      5011      5005         -6          8
+    a3      5011      5010         -1          8
 
     """
 
@@ -753,7 +755,8 @@ test "all lines may be fixed, however far from their ideals" with scenarios {
   })
 }
 
-test "a fixed line counts toward the metres, and only its own material joins it" with scenarios {
+test "a fixed line counts toward the metres, and its own material doesn't move to join it"
+    with scenarios {
   sheet = material_header.replace("\n", ",fixed_cut\n") + """
     A,,4203.4,,,,yes,PPSL 200,4425
     a1,A,1512.7,,,7,yes,PPSL 120,1615
@@ -771,11 +774,11 @@ test "a fixed line counts toward the metres, and only its own material joins it"
 
   expected = """
     PROTOTYPE CUTTING LIST (mm, in steps of 5)
-    8 pieces in 3 different lengths (4 before sharing)
+    8 pieces in 4 different lengths (4 before sharing)
 
     Material   Cut  Pieces  Line  Sides  Sew bottom  Sew top  Finished   Ideal
-    PPSL 120  1615       4  a1    both           60       50      1505  1512.7
-                            a2    both           60       50      1505  1509.2
+    PPSL 120  1620       2  a2    both           60       50      1510  1509.2
+    PPSL 120  1615       2  a1    both           60       50      1505  1512.7
     PPSL 200  4425       2  A     both          120      100      4205  4203.4
     PPSL 70   1620       2  a3    both           60       50      1510  1509.2
 
@@ -783,13 +786,13 @@ test "a fixed line counts toward the metres, and only its own material joins it"
 
     Point   Ideal  Finished  Deviation  Tolerance
     a1     5716.1      5710       -6.1          7
-    a2     5712.6      5710       -2.6          7
+    a2     5712.6      5715       +2.4          7
     a3     5712.6      5715       +2.4          7
 
     MATERIALS (metres)
 
     Material  Pieces  Lengths  Needed  Stock  To order
-    PPSL 120       4        1    6.52      6      0.52
+    PPSL 120       4        2    6.53      6      0.53
     PPSL 200       2        1    8.89    250         0
     PPSL 70        2        1    3.27   40.5         0
 
@@ -1063,4 +1066,74 @@ test "a missing column is reported on the headings' line, in either sheet" with 
     expect run_command("- --step 5", input: sheet)
       == bad_input(["mirrored: there's no column with this name, on line 3"])
   })
+}
+
+test "sharing doesn't undo a small retrim, and free lines still share" with scenarios {
+  rows = """
+    A,,4000,50,50,,yes,4100
+    a1,A,1000,50,50,5,yes,1100
+    a2,A,1005,50,50,5,yes,
+    a3,A,1200,50,50,5,yes,
+    a4,A,1204,50,50,5,yes,
+
+    """
+
+  expected = """
+    PROTOTYPE CUTTING LIST (mm, in steps of 1)
+    10 pieces in 4 different lengths (5 before sharing)
+
+     Cut  Pieces  Line  Sides  Sew bottom  Sew top  Finished  Ideal
+    4100       2  A     both           50       50      4000   4000
+    1302       4  a3    both           50       50      1202   1200
+                  a4    both           50       50      1202   1204
+    1105       2  a2    both           50       50      1005   1005
+    1100       2  a1    both           50       50      1000   1000
+
+    ATTACHMENT POINTS (mm from the harness)
+
+    Point  Ideal  Finished  Deviation  Tolerance
+    a1      5000      5000          0          5
+    a2      5005      5005          0          5
+    a3      5200      5202         +2          5
+    a4      5204      5202         -2          5
+
+    """
+
+  with_tool(() => {
+    expect run_fixed(rows, step: "1") == CommandResult { stdout: expected }
+  })
+}
+
+test "free lines don't leave fixed lines' batches if that would add a length" with scenarios {
+  rows = """
+    A,,4000,50,50,,yes,4100
+    a1,A,1000,50,50,5,yes,1100
+    a2,A,1010,50,50,5,yes,1110
+    a3,A,1000,50,50,5,yes,
+    a4,A,1010,50,50,5,yes,
+
+    """
+
+  expected = """
+    PROTOTYPE CUTTING LIST (mm, in steps of 5)
+    10 pieces in 3 different lengths (3 before sharing)
+
+     Cut  Pieces  Line  Sides  Sew bottom  Sew top  Finished  Ideal
+    4100       2  A     both           50       50      4000   4000
+    1110       4  a2    both           50       50      1010   1010
+                  a4    both           50       50      1010   1010
+    1100       4  a1    both           50       50      1000   1000
+                  a3    both           50       50      1000   1000
+
+    ATTACHMENT POINTS (mm from the harness)
+
+    Point  Ideal  Finished  Deviation  Tolerance
+    a1      5000      5000          0          5
+    a2      5010      5010          0          5
+    a3      5000      5000          0          5
+    a4      5010      5010          0          5
+
+    """
+
+  with_tool(() => { expect run_fixed(rows) == CommandResult { stdout: expected } })
 }
