@@ -530,3 +530,44 @@ test "any of a list's cuts can be fixed, and the rest then keep their usual limi
   expect suits_all(sketches, cuts)
   expect every main in 0..sketches.size { keeps_limits(sketches, none_fixed, step, cuts, main) }
 }
+
+// What sharing is to lessen, in order: the batches that hold a free line, the deviations, and the
+// changes to lines.
+fn cost(sketches: [Sketch], fixed_cuts: [Int?], cuts: [Int]) -> (Size, Int, Int) {
+  all: List<Size> = List.filled_by(cuts.size, at => at)
+  free = all.filter(at => fixed_cuts[at] is none)
+  points = all.filter(at => points_carried(sketches, at) == [at])
+  (
+    Set.of(free.map(at => (sketches[at].material, cuts[at]))).size,
+    points.sum(at => deviation_at(sketches, cuts, at).pow(2)),
+    all.sum(at => (cuts[at] - sketches[at].bottom - sketches[at].top - sketches[at].ideal).pow(2)),
+  )
+}
+
+test "sharing spends tolerance only to save a batch that holds a free line" (seed: u32) {
+  var rng = random.new(seed)
+  step = rng.between(2, 5)
+  sketches = long_enough(random_sketches(edit rng).first_items(5), step)
+    .map(sketch => Sketch { ..sketch, tolerance: max(sketch.tolerance, 3) })
+  workable = all_cuts(sketches, step).filter(cuts => suits_all(sketches, cuts))
+  made = workable[rng.below(workable.size)]
+  fixed_cuts: List<Int?> = made.map(cut => if rng.chance(0.5) { cut } else { none })
+  design = with_fixed_cuts(sketched_design(sketches), fixed_cuts.map(cut => cut.map(mm => Mm(mm))))
+
+  before = closest_cuts(Rounding(design, Mm(step), :usual)).map(steps => steps * step)
+  after = lengths(Plan(design, Mm(step))).map(cut => cut.units / 1000)
+  candidates = workable.filter(cuts => {
+    count_batches(sketches, cuts) <= count_batches(sketches, before)
+      and every at, cut in fixed_cuts { cut is none or cut == cuts[at] }
+  })
+
+  found = cost(sketches, fixed_cuts, after)
+  expect candidates.has(after) and found <= cost(sketches, fixed_cuts, before)
+  expect candidates.all(cuts => found.0 <= cost(sketches, fixed_cuts, cuts).0)
+
+  // The search may miss the smallest deviations, but not if moving one line would give them.
+  for cuts in candidates {
+    moved = List.filled_by(cuts.size, at => cuts[at] != after[at]).count(is_moved => is_moved)
+    if moved == 1 { expect found <= cost(sketches, fixed_cuts, cuts) }
+  }
+}

@@ -320,6 +320,14 @@ for upper in uppers:
     others = {name: cut for name, cut in made.items() if name != upper}
     check(with_fixed_cuts(lengthened(wing, upper, 15), others), "5")
 
+# A small retrim isn't undone, or made larger, to join a line that's already made.
+finely_made = check(wing, "1")[2]
+for upper in uppers:
+    others = {name: cut for name, cut in finely_made.items() if name != upper}
+    retrims = [with_fixed_cuts(lengthened(wing, upper, extra), others) for extra in (0, 3, 5)]
+    first, *longer = (check(design, "1")[2][upper] for design in retrims)
+    assert longer == [first + 3, first + 5], upper
+
 # Any one line can be fixed far from its ideal, since the others make up for it.
 for name in rng.sample(sorted(made), 6):
     design = with_fixed_cuts(mixed, {name: made[name] + rng.choice([-60, 35])})
@@ -333,10 +341,12 @@ for _ in range(200):
     for name in sorted({row["parent"] for row in csv.DictReader(io.StringIO(design))} - {""}):
         check(with_fixed_cuts(design, {name: rng.randrange(1030, 1120, 5)}), step)
 
-# However many lines are fixed, the search is spent on the one that isn't, and it joins a batch.
+# However many lines are fixed, the search is spent on the free ones, which only join each other.
 crowd = HEADER + "".join(f"L{at},,{1000 + 10 * at},0,0,4,yes\n" for at in range(50_000))
 crowd_cuts = {f"L{at}": 1000 + 10 * at for at in range(50_000)}
-assert check(with_fixed_cuts(crowd + "new,,1001,0,0,1,yes\n", crowd_cuts), "1")[2]["new"] == 1000
+crowd += "x,,1001,0,0,30,yes\ny,,1045,0,0,30,yes\nalone,,2001,0,0,1,yes\n"
+cuts = check(with_fixed_cuts(crowd, crowd_cuts), "1")[2]
+assert (cuts["x"], cuts["y"], cuts["alone"]) == (1023, 1023, 2001)
 
 check(with_fixed_cuts(bushy, {"L0": 1000, "L99999": 4700}), "5")
 check(with_fixed_cuts(longest_chain(100_000, allowance=0), {"L7": 10}), "0.001")
