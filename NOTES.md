@@ -1,7 +1,7 @@
 # Notes
 
 ## Open questions for the owner
-None.
+- **Should a free line ever be moved onto a fixed line's cut?** It still can be, in one way. Two free lines may only leave fixed batches for a new one if the count of lengths doesn't rise. So a third may be put on a fixed line's cut to make room, within its tolerance, even if that undoes its retrim. I kept to your order, with the fewest free batches first. A tighter tolerance on that point, or fixing its new cut, prevents it.
 
 ## Rules that must always hold
 1. Every attachment point ends up within its tolerance of where I designed it.
@@ -26,7 +26,7 @@ None.
 - Lengths, allowances, tolerances and the step have at most three decimal places, and are at most 1,000,000 mm. Anything finer is refused, and not rounded. The same goes for fixed cuts and waste, and for stock in metres.
 - A length of 0 or less is refused as a bad cell, with its line of the file, and isn't named along with the lines that are too short.
 - A point that's off by exactly its tolerance is within it.
-- Fewer batches come first, then smaller deviations at the points, and then smaller changes to single lines. So a point's whole tolerance may be spent to save one batch, even one of another material. Equal cuts of different materials count for nothing, so sharing may part them.
+- Fewer batches that hold a free line come first, then smaller deviations at the points, and then smaller changes to single lines. So a point's whole tolerance may be spent to save one such batch, even one of another material. Equal cuts of different materials count for nothing, so sharing may part them.
 - A design that's all of one material gets the same cuts as with none.
 - The same design, allowances and step always give the same cuts, whatever the waste, the stock and the order of either sheet's rows. Any other edit, even to a name, may change the cuts of other lines, so a line from an earlier list may only be kept by fixing its cut.
 - Every impossible point is named in one run. Only fixed cuts can keep points that could each be met from being met together. Then the line where their paths part is named, and a conflict further toward the harness may only show once that one is mended.

@@ -136,7 +136,11 @@ It's bad input if a line's material isn't in the sheet, if a material has two ro
 
 ## Fixed cuts
 
-A number under `fixed_cut` is that line's cut in mm, with both allowances in it, just as `Cut` shows it on an earlier list. The line gets exactly that cut, and the free lines, whose cells are empty, are chosen around it. Sharing never moves it, but other lines of its material may join its batch. It's printed and counted like any other line.
+A number under `fixed_cut` is that line's cut in mm, with both allowances in it, just as `Cut` shows it on an earlier list. The line gets exactly that cut, and the free lines, whose cells are empty, are chosen around it. It's printed and counted like any other line, so `Needed` and `To order` include fixed lines, even those that are already made.
+
+If a line is already made, and its material's allowances have since changed, write the ones that it was sewn with in its own row. Otherwise its finished length is worked out from the new ones.
+
+Sharing never moves a fixed line, and joining one counts as no saving. It seeks the fewest batches that hold a free line, then smaller deviations, and then smaller changes to lines. A free line that lands on a fixed line's cut and material is still printed in its batch. Both counts of lengths under the title count every batch, and sharing never raises that count.
 
 examples/retrim.csv makes a2 of the first design 15 mm longer, and keeps the lines that are already made:
 
@@ -200,7 +204,7 @@ These hold for every design, in every run that finishes.
 - Each finished length is at least 10 mm, before and after sharing.
 - A line with no fixed cut keeps to its usual limit: it's only rounded, or moved by at most the tightest tolerance of its points.
 - That limit is lifted only where fixed cuts leave no other way to meet all the points on a main. It's then lifted for that main and every line on it. How far they move is only tested.
-- Sharing never leaves more batches than it started with.
+- Sharing never leaves more batches than it started with, counting those of fixed lines.
 
 A mirrored pair is stored as one line with one cut, so its sides can't differ. That doesn't cover a left and a right line that have a row each.
 
@@ -240,7 +244,7 @@ A mirrored pair is stored as one line with one cut, so its sides can't differ. T
 - That a design with no fixed cuts gets the answer that it did before there were any. The earlier cases are still tests, and an empty column changes nothing.
 - Which lines make up for a fixed cut, and that they go no further than NOTES.md says.
 - That with no fixed cuts, the cuts which sharing starts with put the top of each line on its nearest step.
-- That sharing saves batches, and gives back tolerance that it didn't need. It's a search, and may miss the very fewest batches, or the smallest deviations even in a design of a few lines. With thousands of lines it runs out of trials, and does both jobs only in part.
+- That sharing saves batches that hold a free line, and gives back tolerance that it didn't need. It's a search, and may miss the very fewest batches, or the smallest deviations even in a design of a few lines. With thousands of lines it runs out of trials, and does both jobs only in part.
 - That with no fixed cuts, half a step of tolerance is always enough.
 - That the program finishes, and doesn't crash.
 

@@ -571,3 +571,17 @@ test "sharing spends tolerance only to save a batch that holds a free line" (see
     if moved == 1 { expect found <= cost(sketches, fixed_cuts, cuts) }
   }
 }
+
+test "free lines meet at a fixed line's cut, if anywhere else would add a batch" {
+  made: List<Line> = [1000, 1004, 1010].map(cut => fixed(line(Mm(cut), 0), Mm(cut)))
+  lines = made + [line(1000, 7), line(1010, 7)]
+  design = Design { lines, tree: Tree { parents: List.filled(5, none) } }
+  expect lengths(Plan(design, each(1, 0.001)))[3..] == [1004, 1004]
+}
+
+test "a free line may take a fixed line's cut, so that two others can have a new one" {
+  made: List<Line> = [1000, 1010, 2000].map(cut => fixed(line(Mm(cut), 0), Mm(cut)))
+  lines = made + [line(1000, 5), line(1010, 5), line(2005, 5)]
+  design = Design { lines, tree: Tree { parents: List.filled(6, none) } }
+  expect lengths(Plan(design, each(5, 1)))[3..] == [1005, 1005, 2000]
+}

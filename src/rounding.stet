@@ -15,6 +15,8 @@ pub data Rounding {
   materials: List<Size>,  // A number for each line's material, as names are slow to compare.
 }
 
+pub fn Rounding.has_fixed_cuts(self) -> Bool { @movable.size < @ideal_cuts.size }
+
 fn ideal_cut(line: Line) -> Int { (line.ideal + line.sew_bottom + line.sew_top).units }
 
 // The numbers of steps that come within `margin` of `length`.

@@ -1,4 +1,7 @@
 // Looks for cuts with fewer batches, where a batch is the lines of one material and one length.
+// Fixed lines are mostly made already, so only a *free* batch, which holds a line with no fixed
+// cut, is worth saving.
+//
 // There's no quick way to find the very fewest, so this is a local search. Each of its trials comes
 // from the solver, and so is within tolerance.
 import random { Rng }
@@ -49,15 +52,23 @@ pub fn different_batches(materials: [Size], picks: [Int]) -> List<Int> {
   keys
 }
 
+// The same, for just the batches that hold one of these lines.
+fn batches_holding(lines: [Size], materials: [Size], picks: [Int]) -> List<Int> {
+  var keys = lines.map(at => batch_key(materials[at], picks[at]))
+  keys.sort()
+  keys.dedup()
+  keys
+}
+
 // Lower is better, and an earlier field outweighs a later one.
-data Score { batches: Size, point_error: i128, line_error: i128 }
+data Score { free_batches: Size, point_error: i128, line_error: i128 }
 
 Score is Ordered
 
-type Trial { picks: List<Int>, batches: List<Int>, score: Score }
+type Trial { picks: List<Int>, batches: List<Int>, free_batches: List<Int>, score: Score }
 
 spec fn Trial.is_counted(self, rounding: Rounding) -> Bool {
-  @score.batches == distinct(batch_keys(rounding.materials, @picks)).size
+  @batches.size == distinct(batch_keys(rounding.materials, @picks)).size
 }
 
 fn squared(n: Int) -> i128 { i128(n) * n }
@@ -74,17 +85,24 @@ fn Trial.new(rounding: Rounding, take picks: List<Int>) -> Trial {
   }
 
   batches = different_batches(rounding.materials, picks)
-  Trial { picks, score: Score { batches: batches.size, point_error, line_error }, batches }
+  free_batches = if rounding.has_fixed_cuts() {
+    batches_holding(rounding.movable, rounding.materials, picks)
+  } else {
+    batches
+  }
+
+  score = Score { free_batches: free_batches.size, point_error, line_error }
+  Trial { picks, batches, free_batches, score }
 }
 
-// The first length that this material is cut to beyond `length`, going up if `direction` is 1, or
-// down if it's -1.
-fn Trial.next_length(self, material: Size, length: Int, direction: Int) -> Int? {
+// The first length that this material has in `batches` beyond `length`, going up if `direction` is
+// 1, or down if it's -1.
+fn next_length(batches: [Int], material: Size, length: Int, direction: Int) -> Int? {
   key = batch_key(material, length)
   next = try if direction > 0 {
-    @batches.get(@batches.partition_point(other => other <= key))
+    batches.get(batches.partition_point(other => other <= key))
   } else {
-    @batches.get(@batches.partition_point(other => other < key) - 1)
+    batches.get(batches.partition_point(other => other < key) - 1)
   }
 
   if next / keys_per_material == material { next % keys_per_material } else { none }
@@ -99,9 +117,9 @@ fn Trial.preference(self, rounding: Rounding, turn: Turn) -> Int {
 
   material = rounding.materials[turn.node]
   in_use = if had < options.low {
-    @next_length(material, options.low - 1, 1)
+    next_length(@free_batches, material, options.low - 1, 1)
   } else {
-    @next_length(material, options.high + 1, -1)
+    next_length(@free_batches, material, options.high + 1, -1)
   }
 
   if in_use is some(length) and options.has(length) { length } else { had }
@@ -118,10 +136,14 @@ fn Trial.random_move(self, rounding: Rounding, edit rng: Rng) -> Move? {
   material = rounding.materials[line]
   choice = rounding.problem.choices[line]
   direction = if rng.chance(0.5) { 1 } else { -1 }
-  length = match rng.below(3) {
-    0 => try @next_length(material, had, direction)
+
+  // The last way may find a fixed line's length, where free lines can meet without adding a batch.
+  ways = if rounding.has_fixed_cuts() { 4 } else { 3 }
+  length = match rng.below(ways) {
+    0 => try next_length(@free_batches, material, had, direction)
     1 => had + direction
-    else => rng.between(choice.low, choice.high)
+    2 => rng.between(choice.low, choice.high)
+    else => try next_length(@batches, material, rng.between(choice.low, choice.high), direction)
   }
 
   if length == had or not choice.has(length) { return none }
@@ -130,7 +152,7 @@ fn Trial.random_move(self, rounding: Rounding, edit rng: Rng) -> Move? {
   joining: List<Int> = match rng.below(3) {
     0 => []
     1 => [had]
-    else => [had, try @next_length(material, had, (length - had).sign())]
+    else => [had, try next_length(@free_batches, material, had, (length - had).sign())]
   }
 
   Move { line, length, joining }
@@ -158,6 +180,7 @@ fn Trial.vary(self, rounding: Rounding, edit rng: Rng) -> Trial? {
   Trial(rounding, picks)
 }
 
+// Saving a free batch can add to the total, if its lines leave fixed ones, so the total is capped.
 pub fn share_lengths(rounding: Rounding, start: [Int]) -> List<Int> {
   claim if rounding.problem.is_solved_by(start) { rounding.problem.is_solved_by(result) }
   claim distinct(batch_keys(rounding.materials, result)).size
@@ -167,22 +190,23 @@ pub fn share_lengths(rounding: Rounding, start: [Int]) -> List<Int> {
 
   trials = min(trials_per_line * rounding.movable.size, max_lines_solved / start.size)
   var rng = random.new(seed), best = Trial(rounding, start)
-  spec at_start = best.score.batches
+  most_batches = best.batches.size
 
-  // First wander among lists with no more batches, whatever their errors, to find ones with fewer.
+  // First wander among lists with no more free batches, whatever their errors, to find fewer.
   var current = best
   for _ in 0..trials / 2 {
     trial = current.vary(rounding, edit rng) else continue
+    if trial.batches.size > most_batches { continue }
     if trial.score < best.score { best = trial }
-    if trial.score.batches <= current.score.batches { current = trial }
+    if trial.score.free_batches <= current.score.free_batches { current = trial }
   }
 
   // Then give back whatever tolerance wasn't needed for that.
   for _ in 0..trials / 2 {
-    invariant best.is_counted(rounding) and best.score.batches <= at_start
+    invariant best.is_counted(rounding) and best.batches.size <= most_batches
 
     trial = best.vary(rounding, edit rng) else continue
-    if trial.score < best.score { best = trial }
+    if trial.score < best.score and trial.batches.size <= most_batches { best = trial }
   }
 
   best.picks
