@@ -37,7 +37,7 @@
 - No cut is ever over 4 km, which is the most that a length, two allowances and a tolerance come to. A branch that could only be met by a longer cut, or by a line under 10 mm, is impossible.
 - Every line that lacks a material is named in one run. Of the materials that aren't in their sheet, only the first in the design's file is.
 - An impossible point's "closest cuts" are the best for that point alone, with its fixed cuts kept, whatever they would do to the others. If too long and too short tie, the longer is given.
-- Rows and columns may come in any order. Headings may be in any case, and other columns and empty rows are ignored, as is a row that only has something in other columns. The first row that isn't empty has the headings, so there can be no title.
+- Rows and columns may come in any order. Headings may be in any case, and other columns (but for the near misses in README.md) and empty rows are ignored, as is a row that only has something in other columns. The first row that isn't empty has the headings, so there can be no title.
 - In either sheet, a missing column is reported on the headings' line. It's only noticed at the first row, so a design with no rows is said to have no lines.
 - Only one heading that's nearly right is named in a run, one for `material` before one for `fixed_cut`. It's reported ahead of a missing column or a bad number.
 - A row with only a material is an empty row in a design, but a mistake in the sheet of materials. That sheet's rows are all checked, even those that no line uses.

@@ -241,7 +241,7 @@ A mirrored pair is stored as one line with one cut, so its sides can't differ. T
 - Writing out the tables, the counts of pieces and of each material's lengths, and the messages, so also that a printed deviation or total is the one that the printed cuts give. test/printed_list.py rebuilds small and full-size wings from the printed cuts, and checks each printed length, count, deviation and total, and each message about an impossible point or a line that's too short. It also checks that each fixed cut is the one that's printed, that each list has just the warnings that it should, and that one which can't be written changes nothing. The messages about fixed cuts have examples in src/main.tests.
 - That the order of the rows changes no cut, and no line that's blamed.
 - That waste, stock and the order of the sheet of materials change no cut, that an unused material isn't listed, and that a design of one material gets the same cuts as with none.
-- That a design with no fixed cuts gets the answer that it did before there were any. The earlier cases are still tests, and an empty column changes nothing.
+- That a design with no fixed cuts gets the answer that it did before there were any, apart from a refused heading or a warning about a single line. The earlier cases are still tests, and an empty column changes nothing.
 - Which lines make up for a fixed cut, and that they go no further than NOTES.md says.
 - That with no fixed cuts, the cuts which sharing starts with put the top of each line on its nearest step.
 - That sharing saves batches that hold a free line, and gives back tolerance that it didn't need. It's a search, and may miss the very fewest batches, or the smallest deviations even in a design of a few lines. With thousands of lines it runs out of trials, and does both jobs only in part.
