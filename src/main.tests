@@ -135,6 +135,39 @@ test "the help mentions fixed cuts" with scenarios {
 
 // ## Reading the sheets
 
+test "semicolons, decimal commas and rows from the wing down are read" with scenarios {
+  sheet = """
+    name;parent;length;sew_bottom;sew_top;tolerance;mirrored
+    a2;M;903,5;40;40;4;yes
+    a1;M;1104;40;40;4;yes
+    M;A;2004,5;50;50;;yes
+    A;;4003;120;100;;yes
+
+    """
+
+  expected = """
+    PROTOTYPE CUTTING LIST (mm, in steps of 10)
+    8 pieces in 4 different lengths (4 before sharing)
+
+     Cut  Pieces  Line  Sides  Sew bottom  Sew top  Finished   Ideal
+    4220       2  A     both          120      100      4000    4003
+    2110       2  M     both           50       50      2010  2004.5
+    1180       2  a1    both           40       40      1100    1104
+     980       2  a2    both           40       40       900   903.5
+
+    ATTACHMENT POINTS (mm from the harness)
+
+    Point   Ideal  Finished  Deviation  Tolerance
+    a2       6911      6910         -1          4
+    a1     7111.5      7110       -1.5          4
+
+    """
+
+  with_tool(() => {
+    expect run_command("- --step 10", input: sheet) == CommandResult { stdout: expected }
+  })
+}
+
 test "ditto marks don't swallow a row" with scenarios {
   sheet = noted_header + """
     A,,4000,50,50,,yes,main
@@ -312,6 +345,35 @@ test "a heading that begins like one that's there is another column" with scenar
   })
 }
 
+test "a single line on a mirrored pair is bad input" with scenarios {
+  sheet = header + """
+    A,,4000,50,50,,yes
+    a1,A,1000,50,50,5,yes
+    a2,A,1100,50,50,5,no
+
+    """
+
+  with_tool(() => {
+    expect run_command("- --step 5", input: sheet)
+      == bad_input(["a2 has to be mirrored, as it hangs on the pair A, on line 4"])
+  })
+}
+
+test "a loop is bad input, though another line leads to the harness" with scenarios {
+  sheet = header + """
+    B,,4000,50,50,5,yes
+    A,M,4000,50,50,,yes
+    M,A,2000,50,50,,yes
+    a1,M,1000,50,50,5,yes
+
+    """
+
+  with_tool(() => {
+    expect run_command("- --step 5", input: sheet)
+      == bad_input(["A doesn't lead to the harness, as its parents form a loop, on line 3"])
+  })
+}
+
 // ## Short lines
 
 test "a link that's shorter than the step is bad input, and isn't called impossible"
@@ -412,6 +474,22 @@ test "each impossible point is named, with how close it can get" with scenarios 
   })
 }
 
+test "a point that's missed by a thousandth is named, with its whole path" with scenarios {
+  sheet = header + """
+    A,,4000,50,50,,yes
+    M,A,2000,50,50,,yes
+    a1,M,1005,50,50,4.999,yes
+    a2,M,1105,50,50,5,yes
+
+    """
+
+  with_tool(() => {
+    expect run_command("- --step 10", input: sheet) == refusal_of([
+      "A > M > a1: the closest cuts are off by +5 mm, and the tolerance is 4.999 mm",
+    ])
+  })
+}
+
 test "a branch that its fixed cuts make impossible is named" with scenarios {
   rows = """
     A,,4000,50,50,,yes,4100
@@ -432,6 +510,25 @@ test "a branch that its fixed cuts make impossible is named" with scenarios {
     linecut: impossible branch B > M: the fixed cuts keep its points from all being met at once
     linecut: impossible branch C: the fixed cuts keep its points from all being met at once
     linecut: impossible branch tow: the closest cuts are off by -2 mm, and the tolerance is 1 mm
+    linecut: there's no cutting list; try a finer step, a wider tolerance or fewer fixed cuts
+
+    """
+
+  with_tool(() => {
+    expect run_fixed(rows) == CommandResult { exit_code: 1, stderr: expected }
+  })
+}
+
+test "a free main is named if its fixed uppers need different lengths of it" with scenarios {
+  rows = """
+    A,,4000,50,50,,yes,
+    a1,A,1000,50,50,4,yes,1095
+    a2,A,1200,50,50,4,yes,1305
+
+    """
+
+  expected = """
+    linecut: impossible branch A: the fixed cuts keep its points from all being met at once
     linecut: there's no cutting list; try a finer step, a wider tolerance or fewer fixed cuts
 
     """
@@ -821,6 +918,14 @@ test "a fixed cut has to be a number, and a multiple of the step" with scenarios
   })
 }
 
+test "a fixed cut that leaves half a millimetre too little is bad input" with scenarios {
+  with_tool(() => {
+    expect run_fixed("A,,4000,50,50,,yes,\nlink1,A,20,50,50.5,15,yes,110\n") == bad_input([
+      "link1 has a fixed cut of 110 mm, and the least that its allowances allow is 110.5 mm",
+    ])
+  })
+}
+
 test "a fixed cut has to leave 10 mm, whichever sheet gave its allowances" with scenarios {
   sheet = material_header.replace("\n", ",fixed_cut\n") + "link,,20,,50,15,yes,red,110"
   with_tool(() => {
@@ -1050,6 +1155,46 @@ test "free lines don't leave fixed lines' batches if that would add a length" wi
   with_tool(() => { expect run_fixed(rows) == CommandResult { stdout: expected } })
 }
 
+test "a free line takes a fixed line's cut, so that two others can share" with scenarios {
+  rows = """
+    A,,4000,50,50,,yes,4100
+    a1,A,1000,50,50,5,yes,1100
+    a2,A,1010,50,50,5,yes,1110
+    a3,A,1200,50,50,5,yes,1300
+    a4,A,1000,50,50,5,yes,
+    a5,A,1010,50,50,5,yes,
+    a6,A,1205,50,50,5,yes,
+
+    """
+
+  expected = """
+    PROTOTYPE CUTTING LIST (mm, in steps of 5)
+    14 pieces in 5 different lengths (5 before sharing)
+
+     Cut  Pieces  Line  Sides  Sew bottom  Sew top  Finished  Ideal
+    4100       2  A     both           50       50      4000   4000
+    1300       4  a3    both           50       50      1200   1200
+                  a6    both           50       50      1200   1205
+    1110       2  a2    both           50       50      1010   1010
+    1105       4  a4    both           50       50      1005   1000
+                  a5    both           50       50      1005   1010
+    1100       2  a1    both           50       50      1000   1000
+
+    ATTACHMENT POINTS (mm from the harness)
+
+    Point  Ideal  Finished  Deviation  Tolerance
+    a1      5000      5000          0          5
+    a2      5010      5010          0          5
+    a3      5200      5200          0          5
+    a4      5000      5005         +5          5
+    a5      5010      5005         -5          5
+    a6      5205      5200         -5          5
+
+    """
+
+  with_tool(() => { expect run_fixed(rows) == CommandResult { stdout: expected } })
+}
+
 // ## Lifted limits, and warnings
 
 test "lines go past their usual limits to make up for a fixed cut" with scenarios {
@@ -1068,6 +1213,36 @@ test "lines go past their usual limits to make up for a fixed cut" with scenario
       "1570       2  a1    both           50       50      1470    1500",
       "1475       2  a2    both           50       50      1375  1402.5",
     ]
+  })
+}
+
+test "a main goes past its usual limit to make up for its fixed uppers" with scenarios {
+  rows = """
+    A,,4040,120,100,,yes,
+    a1,A,1000,50,50,2,yes,1130
+    a2,A,1201,50,50,2,yes,1330
+
+    """
+
+  expected = """
+    PROTOTYPE CUTTING LIST (mm, in steps of 5)
+    6 pieces in 3 different lengths (3 before sharing)
+
+     Cut  Pieces  Line  Sides  Sew bottom  Sew top  Finished  Ideal
+    4230       2  A     both          120      100      4010   4040
+    1330       2  a2    both           50       50      1230   1201
+    1130       2  a1    both           50       50      1030   1000
+
+    ATTACHMENT POINTS (mm from the harness)
+
+    Point  Ideal  Finished  Deviation  Tolerance
+    a1      5040      5040          0          2
+    a2      5241      5240         -1          2
+
+    """
+
+  with_tool(() => {
+    expect run_fixed(rows) == CommandResult { stdout: expected, stderr: limit_warning("A", "-30") }
   })
 }
 
