@@ -1,7 +1,8 @@
 // Chooses a cut for every line of a design, and works out what the cuts come to.
+import ./batches { Batches, batch_keys, distinct, keys_per_material }
 import ./design { Design, Length, Limits, Mm, shortest_ideal }
 import ./rounding { Rounding, are_material_numbers, blocked_is_out_of_reach }
-import ./sharing { batch_keys, distinct }
+import ./sharing
 import ./solver { Blocked }
 
 pub data Cut {
@@ -89,7 +90,7 @@ proof fn counts_batches(
   step: Int,
 ) {
   require are_material_numbers(design, materials), picks.size == materials.size
-  require every pick in picks { 0 <= pick < sharing.keys_per_material }
+  require every pick in picks { 0 <= pick < keys_per_material }
   require step > 0, lengths.size == picks.size
   require every at, length in lengths { length == picks[at] * step }
   claim batch_count(design, lengths) == distinct(batch_keys(materials, picks)).size
@@ -301,5 +302,5 @@ pub fn Plan.new(design: Design, step: Length) -> Plan {
   proof counts_batches(design, rounding.materials, picks, lengths, step.units)
   proof counts_batches(design, rounding.materials, closest, closest, 1)
 
-  Plan { cuts, batches_before_sharing: sharing.different_batches(rounding.materials, closest).size }
+  Plan { cuts, batches_before_sharing: Batches(rounding, closest).all.size }
 }

@@ -11,11 +11,21 @@ pub data Rounding {
   step: Int,
   ideal_cuts: List<Int>,  // What each line would be cut to if there were no step.
   ideal_sums: List<Int>,  // Those, added up along the path to each line.
-  movable: List<Size>,    // The lines with no fixed cut, by name, whatever the order of the rows.
   materials: List<Size>,  // A number for each line's material, as names are slow to compare.
+
+  // The lines with a fixed cut, and those without. They're in the design's order, which is the
+  // quickest to go through.
+  fixed_lines: List<Size>,
+  free_lines: List<Size>,
+
+  free_by_name: List<Size>,  // The free lines again, in an order that the rows' can't change.
 }
 
-pub fn Rounding.has_fixed_cuts(self) -> Bool { @movable.size < @ideal_cuts.size }
+pub spec fn Rounding.lists_every_line(self) -> Bool {
+  (every at in @fixed_lines { at < @materials.size })
+    and (every at in @free_lines { at < @materials.size })
+    and every at in 0..@materials.size { @fixed_lines.has(at) or @free_lines.has(at) }
+}
 
 fn ideal_cut(line: Line) -> Int { (line.ideal + line.sew_bottom + line.sew_top).units }
 
@@ -197,6 +207,7 @@ pub fn Rounding.new(design: Design, step: Length, limits: Limits) -> Rounding {
   claim every sum in result.ideal_sums { sum >= 0 }
   claim every choice in result.problem.choices { choice.low <= choice.high }
   claim result.has_short_choices()
+  claim result.lists_every_line()
 
   lines = design.lines
   ideal_cuts = lines.map(line => ideal_cut(line))
@@ -234,12 +245,18 @@ pub fn Rounding.new(design: Design, step: Length, limits: Limits) -> Rounding {
     }
   }
 
-  var movable: List<Size> = List.filled_by(lines.size, at => at)
-  movable.retain(at => lines[at].fixed_cut is none)
-  movable.sort_by(at => lines[at].name[..])
-
-  materials = material_numbers(design)
-  Rounding { problem, step: step.units, ideal_cuts, ideal_sums, movable, materials }
+  all: List<Size> = List.filled_by(lines.size, at => at)
+  free_lines = all.filter(at => lines[at].fixed_cut is none)
+  Rounding {
+    problem,
+    step: step.units,
+    ideal_cuts,
+    ideal_sums,
+    materials: material_numbers(design),
+    fixed_lines: all.filter(at => lines[at].fixed_cut is not none),
+    free_lines,
+    free_by_name: free_lines.sorted_by(at => lines[at].name[..]),
+  }
 }
 
 // Only the choices have changed, and only lines that need it may go past their usual limits.

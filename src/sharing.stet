@@ -1,10 +1,10 @@
-// Looks for cuts with fewer batches, where a batch is the lines of one material and one length.
-// Fixed lines are mostly made already, so only a *free* batch, which holds a line with no fixed
-// cut, is worth saving.
+// Looks for cuts with fewer batches. Fixed lines are mostly made already, so only a free batch is
+// worth saving.
 //
 // There's no quick way to find the very fewest, so this is a local search. Each of its trials comes
 // from the solver, and so is within tolerance.
 import random { Rng }
+import ./batches { Batches, batch_keys, distinct, next_length }
 import ./rounding { Rounding }
 import ./solver { Problem, Span, Turn }
 
@@ -14,66 +14,21 @@ const seed = 1
 const trials_per_line = 1000
 const max_lines_solved = 100_000_000
 
-// Each of these items once.
-pub spec fn distinct<T: Equal + Exact>(items: [T]) -> [T] {
-  claim result.all_distinct(item => item)
-  claim every item in items { result.has(item) }
-  claim every item in result { items.has(item) }
-
-  last = items.last() else return []
-  before = distinct(items[..items.size - 1])
-  if before.has(last) { before } else { before + [last] }
-}
-
-// A batch's key holds its material and its length in one number, since sorting pairs makes the
-// search half as slow again. No cut is this many steps long: an ideal length, two allowances and a
-// tolerance come to at most 4 km, and a step is at least 0.001 mm.
-pub const keys_per_material = 1 << 32
-
-fn batch_key(material: Size, length: Int) -> Int { material * keys_per_material + length }
-
-pub spec fn batch_keys(materials: [Size], picks: [Int]) -> [Int] {
-  lines = range_list(0, min(materials.size, picks.size))
-  lines.map(at => materials[at] * keys_per_material + picks[at])
-}
-
-// The key of each batch, in rising order.
-pub fn different_batches(materials: [Size], picks: [Int]) -> List<Int> {
-  require materials.size == picks.size
-  claim result.size == distinct(batch_keys(materials, picks)).size
-
-  var keys = List.filled_by(picks.size, at => batch_key(materials[at], picks[at]))
-  prove keys == batch_keys(materials, picks)
-  keys.sort()
-  keys.dedup()
-  proof pigeonhole(keys, key => key, distinct(batch_keys(materials, picks)))
-  proof pigeonhole(distinct(batch_keys(materials, picks)), key => key, keys)
-
-  keys
-}
-
-// The same, for just the batches that hold one of these lines.
-fn batches_holding(lines: [Size], materials: [Size], picks: [Int]) -> List<Int> {
-  var keys = lines.map(at => batch_key(materials[at], picks[at]))
-  keys.sort()
-  keys.dedup()
-  keys
-}
-
 // Lower is better, and an earlier field outweighs a later one.
-data Score { free_batches: Size, point_error: i128, line_error: i128 }
+data Score { free_batch_count: Size, point_error: i128, line_error: i128 }
 
 Score is Ordered
 
-type Trial { picks: List<Int>, batches: List<Int>, free_batches: List<Int>, score: Score }
+type Trial { picks: List<Int>, batches: Batches, score: Score }
 
 spec fn Trial.is_counted(self, rounding: Rounding) -> Bool {
-  @batches.size == distinct(batch_keys(rounding.materials, @picks)).size
+  @batches.all.size == distinct(batch_keys(rounding.materials, @picks)).size
 }
 
 fn squared(n: Int) -> i128 { i128(n) * n }
 
 fn Trial.new(rounding: Rounding, take picks: List<Int>) -> Trial {
+  proved require rounding.lists_every_line()
   claim result.picks == picks and result.is_counted(rounding)
 
   var point_error: i128 = 0, line_error: i128 = 0
@@ -84,32 +39,13 @@ fn Trial.new(rounding: Rounding, take picks: List<Int>) -> Trial {
     }
   }
 
-  batches = different_batches(rounding.materials, picks)
-  free_batches = if rounding.has_fixed_cuts() {
-    batches_holding(rounding.movable, rounding.materials, picks)
-  } else {
-    batches
-  }
-
-  score = Score { free_batches: free_batches.size, point_error, line_error }
-  Trial { picks, batches, free_batches, score }
+  batches = Batches(rounding, picks)
+  score = Score { free_batch_count: batches.free.size, point_error, line_error }
+  Trial { picks, batches, score }
 }
 
-// The first length that this material has in `batches` beyond `length`, going up if `direction` is
-// 1, or down if it's -1.
-fn next_length(batches: [Int], material: Size, length: Int, direction: Int) -> Int? {
-  key = batch_key(material, length)
-  next = try if direction > 0 {
-    batches.get(batches.partition_point(other => other <= key))
-  } else {
-    batches.get(batches.partition_point(other => other < key) - 1)
-  }
-
-  if next / keys_per_material == material { next % keys_per_material } else { none }
-}
-
-// A line keeps its length if it can, or else takes the nearest option that its material is already
-// cut to.
+// A line keeps its length if it can, or else joins the nearest free batch of its material that's
+// among its options. If there's none, the solver moves it as little as it can.
 fn Trial.preference(self, rounding: Rounding, turn: Turn) -> Int {
   had = @picks[turn.node]
   options = turn.options
@@ -117,9 +53,9 @@ fn Trial.preference(self, rounding: Rounding, turn: Turn) -> Int {
 
   material = rounding.materials[turn.node]
   in_use = if had < options.low {
-    next_length(@free_batches, material, options.low - 1, 1)
+    next_length(@batches.free, material, options.low - 1, 1)
   } else {
-    next_length(@free_batches, material, options.high + 1, -1)
+    next_length(@batches.free, material, options.high + 1, -1)
   }
 
   if in_use is some(length) and options.has(length) { length } else { had }
@@ -129,21 +65,35 @@ fn Trial.preference(self, rounding: Rounding, turn: Turn) -> Int {
 // the `joining`.
 data Move { line: Size, length: Int, joining: List<Int> }
 
+// How a move finds the new length.
+type Way = next_free_batch | next_step | any_length | any_batch
+
+const ways_without_fixed_cuts: List<Way> = [:next_free_batch, :next_step, :any_length]
+
+// `any_batch` is there to find a fixed line's length, where free lines can meet without adding a
+// batch. A design with no fixed cuts mustn't draw it. That would change what the seed gives for
+// each later trial, so a designer who ran such a design again could get other cuts.
+fn random_way(rounding: Rounding, edit rng: Rng) -> Way {
+  ways: [Way] = if rounding.fixed_lines.is_empty() { ways_without_fixed_cuts } else { Way.all }
+  ways[rng.below(ways.size)]
+}
+
 fn Trial.random_move(self, rounding: Rounding, edit rng: Rng) -> Move? {
   // If lines were drawn by their positions, sorting the sheet would change the cuts.
-  line = rounding.movable[rng.below(rounding.movable.size)]
+  line = rounding.free_by_name[rng.below(rounding.free_by_name.size)]
   had = @picks[line]
   material = rounding.materials[line]
   choice = rounding.problem.choices[line]
   direction = if rng.chance(0.5) { 1 } else { -1 }
 
-  // The last way may find a fixed line's length, where free lines can meet without adding a batch.
-  ways = if rounding.has_fixed_cuts() { 4 } else { 3 }
-  length = match rng.below(ways) {
-    0 => try next_length(@free_batches, material, had, direction)
-    1 => had + direction
-    2 => rng.between(choice.low, choice.high)
-    else => try next_length(@batches, material, rng.between(choice.low, choice.high), direction)
+  length = match random_way(rounding, edit rng) {
+    :next_free_batch => try next_length(@batches.free, material, had, direction)
+    :next_step => had + direction
+    :any_length => rng.between(choice.low, choice.high)
+    :any_batch => {
+      from = rng.between(choice.low, choice.high)
+      try next_length(@batches.all, material, from, direction)
+    }
   }
 
   if length == had or not choice.has(length) { return none }
@@ -152,7 +102,7 @@ fn Trial.random_move(self, rounding: Rounding, edit rng: Rng) -> Move? {
   joining: List<Int> = match rng.below(3) {
     0 => []
     1 => [had]
-    else => [had, try next_length(@free_batches, material, had, (length - had).sign())]
+    else => [had, try next_length(@batches.free, material, had, (length - had).sign())]
   }
 
   Move { line, length, joining }
@@ -160,6 +110,7 @@ fn Trial.random_move(self, rounding: Rounding, edit rng: Rng) -> Move? {
 
 // Makes a random move, and has the other lines give way. It's none if they can't.
 fn Trial.vary(self, rounding: Rounding, edit rng: Rng) -> Trial? {
+  proved require rounding.lists_every_line()
   claim if result is some(trial) { rounding.problem.is_solved_by(trial.picks) }
   claim if result is some(trial) { trial.is_counted(rounding) }
 
@@ -182,31 +133,32 @@ fn Trial.vary(self, rounding: Rounding, edit rng: Rng) -> Trial? {
 
 // Saving a free batch can add to the total, if its lines leave fixed ones, so the total is capped.
 pub fn share_lengths(rounding: Rounding, start: [Int]) -> List<Int> {
+  proved require rounding.lists_every_line()
   claim if rounding.problem.is_solved_by(start) { rounding.problem.is_solved_by(result) }
   claim distinct(batch_keys(rounding.materials, result)).size
     <= distinct(batch_keys(rounding.materials, start)).size
 
   if start.is_empty() { return [] }
 
-  trials = min(trials_per_line * rounding.movable.size, max_lines_solved / start.size)
+  trials = min(trials_per_line * rounding.free_lines.size, max_lines_solved / start.size)
   var rng = random.new(seed), best = Trial(rounding, start)
-  most_batches = best.batches.size
+  most_batches = best.batches.all.size
 
   // First wander among lists with no more free batches, whatever their errors, to find fewer.
   var current = best
   for _ in 0..trials / 2 {
     trial = current.vary(rounding, edit rng) else continue
-    if trial.batches.size > most_batches { continue }
+    if trial.batches.all.size > most_batches { continue }
     if trial.score < best.score { best = trial }
-    if trial.score.free_batches <= current.score.free_batches { current = trial }
+    if trial.score.free_batch_count <= current.score.free_batch_count { current = trial }
   }
 
   // Then give back whatever tolerance wasn't needed for that.
   for _ in 0..trials / 2 {
-    invariant best.is_counted(rounding) and best.batches.size <= most_batches
+    invariant best.is_counted(rounding) and best.batches.all.size <= most_batches
 
     trial = best.vary(rounding, edit rng) else continue
-    if trial.score < best.score and trial.batches.size <= most_batches { best = trial }
+    if trial.score < best.score and trial.batches.all.size <= most_batches { best = trial }
   }
 
   best.picks
