@@ -208,7 +208,7 @@ These hold for every design, in every run that finishes.
 
 A mirrored pair is stored as one line with one cut, so its sides can't differ. That doesn't cover a left and a right line that have a row each.
 
-**Refusals** (`Plan.new`, and `best_deviations` in src/rounding.stet).
+**Refusals** (`Plan.new`, and `closest_deviations` in src/rounding.stet).
 
 - A line is bad if its `length` is under 10 mm plus one step, or its fixed cut is off the step or leaves under 10 mm. A design with bad lines is refused. All of them are picked out, and no others, and no branch is called impossible.
 - With no fixed cuts, a design is impossible only if it has a point that no cuts on the step could meet, however far its lines were moved. Each such point is picked out once, and nothing else is.

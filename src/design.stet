@@ -1,5 +1,5 @@
 // What the designer supplies: the lines of half a wing, and how they hang together.
-import ./tree { Tree }
+import ./tree { Tree, carried_by_parent }
 
 pub type Mm = Decimal(3)
 pub type Metres = Decimal(3)
@@ -8,6 +8,9 @@ pub type Metres = Decimal(3)
 // overflowing.
 pub type Length = Mm where 0 < it <= 1_000_000, "has to be above 0, and at most 1000000"
 pub type Margin = Mm where 0 <= it <= 1_000_000, "has to be from 0 to 1000000"
+
+// That kilometre, in thousandths of a millimetre.
+pub const largest_margin_units = 1_000_000_000
 
 // Nothing shorter can be sewn.
 pub const shortest_finished: Mm = 10
@@ -61,6 +64,60 @@ pub fn Design.widest_limits(self) -> Limits {
   if @has_fixed_cuts() { :lifted } else { :usual }
 }
 
+// For each line, the tightest tolerance of the points that it carries, if it carries any. It's in
+// thousandths of a millimetre.
+pub fn Design.tightest_tolerances(self) -> List<Int?> {
+  claim result.size == @lines.size
+  claim every limit in result { (limit else 0) <= largest_margin_units }
+  claim every at in 0..result.size {
+    every error: Int {
+      @branch_tolerates(at, error) == (result[at] is some(limit) and -limit <= error <= limit)
+    }
+  }
+
+  var tightest = @lines.map(line => line.tolerance.map(tolerance => tolerance.units))
+  for node in reverse 0..tightest.size {
+    invariant tightest.size == @lines.size
+    invariant every at in 0..tightest.size {
+      if @lines[at].tolerance is some(own) { tightest[at] is some(limit) and limit <= own.units }
+    }
+
+    invariant every at in node..tightest.size {
+      if @tree.parents[at] is some(up) and tightest[at] is some(own) {
+        tightest[up] is some(limit) and limit <= own
+      }
+    }
+
+    invariant every at in 0..tightest.size {
+      if tightest[at] is some(limit) {
+        any point in 0..tightest.size {
+          @tree.carries(at, point) and @lines[point].tolerance is some(own) and own.units == limit
+        }
+      }
+    }
+
+    prove every at in 0..tightest.size {
+      if @tree.parents[node] is some(up) and @tree.carries(node, at) { @tree.carries(up, at) }
+    } by {
+      carried_by_parent(@tree, node, at)
+    }
+
+    parent = @tree.parents[node] else continue
+    own = tightest[node] else continue
+    tightest[parent] = min(own, tightest[parent] else own)
+  }
+
+  prove every point in 0..tightest.size {
+    every at in 0..tightest.size {
+      if @tree.carries(at, point) and tightest[point] is some(own) {
+        tightest[at] is some(limit) and limit <= own
+      }
+    }
+  }
+
+  tightest
+}
+
 pub spec fn Design.has_all_materials_or_none(self) -> Bool {
   (every line in @lines { line.material != "" }) or every line in @lines { line.material == "" }
 }
@@ -82,16 +139,23 @@ pub spec fn Design.has_matching_sides(self) -> Bool {
 // The rest says what a design asks of its cuts. Its lengths are in thousandths of a millimetre, and
 // `steps` has each line's cut length as a number of steps.
 
+// These repeat `shortest_finished` and `longest_cut`, so that the claims don't take their limits
+// from the code that they judge.
+pub const ten_millimetres = 10_000
+const four_kilometres = 4_000_000_000
+
 pub spec fn Line.finished(self, cut: Int) -> Int { cut - @sew_bottom.units - @sew_top.units }
 
-pub spec fn Line.is_too_short(self, step: Length) -> Bool { @ideal.units < 10_000 + step.units }
+pub spec fn Line.is_too_short(self, step: Length) -> Bool {
+  @ideal.units < ten_millimetres + step.units
+}
 
 pub spec fn Line.is_fixed_off_step(self, step: Length) -> Bool {
   @fixed_cut is some(cut) and cut.units % step.units != 0
 }
 
 pub spec fn Line.is_fixed_too_short(self) -> Bool {
-  @fixed_cut is some(cut) and @finished(cut.units) < 10_000
+  @fixed_cut is some(cut) and @finished(cut.units) < ten_millimetres
 }
 
 pub spec fn Line.is_bad(self, step: Length) -> Bool {
@@ -142,10 +206,10 @@ pub spec fn Design.allows_length(
   if not 0 <= at < @lines.size { return false }
   if @lines[at].fixed_cut is some(cut) { return finished == @lines[at].finished(cut.units) }
   if limits is :lifted {
-    return 10_000 <= finished <= @lines[at].finished(4_000_000_000)
+    return ten_millimetres <= finished <= @lines[at].finished(four_kilometres)
   }
 
-  finished >= 10_000 and @keeps_usual_limit(step, at, finished - @lines[at].ideal.units)
+  finished >= ten_millimetres and @keeps_usual_limit(step, at, finished - @lines[at].ideal.units)
 }
 
 pub spec fn Design.allows_cuts(self, step: Length, limits: Limits, steps: [Int]) -> Bool {
@@ -185,7 +249,7 @@ pub spec fn Design.is_out_of_reach(self, step: Length, at: Int) -> Bool {
 }
 
 // Some cuts leave the top of this line off by `error`, and none leave it off by less.
-pub spec fn Design.is_best_deviation(self, step: Length, at: Int, error: Int) -> Bool {
+pub spec fn Design.is_closest_deviation(self, step: Length, at: Int, error: Int) -> Bool {
   (any steps: List<Int> {
     @allows_cuts(step, @widest_limits(), steps) and @deviation(step, steps, at) == error
   })
@@ -218,7 +282,12 @@ pub proof fn skipping_asks_less(
 }
 
 // A refusal never says that a point is impossible and then gives a figure that's within tolerance.
-pub proof fn impossible_point_is_off_by_too_much(design: Design, step: Length, at: Int, best: Int) {
+pub proof fn impossible_point_is_off_by_too_much(
+  design: Design,
+  step: Length,
+  at: Int,
+  closest: Int,
+) {
   require design.ends_at_points(),
     0 <= at < design.lines.size,
     design.lines[at].tolerance is not none
@@ -226,8 +295,8 @@ pub proof fn impossible_point_is_off_by_too_much(design: Design, step: Length, a
     not design.suits_branch(step, design.widest_limits(), steps, at, [])
   }
 
-  require design.is_best_deviation(step, at, best)
-  claim not design.tolerates(at, best)
+  require design.is_closest_deviation(step, at, closest)
+  claim not design.tolerates(at, closest)
 
   prove every other in 0..design.lines.size {
     if design.tree.carries(at, other) { other == at }

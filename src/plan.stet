@@ -1,6 +1,6 @@
 // Chooses a cut for every line of a design, and works out what the cuts come to.
 import ./batches { Batches, batch_keys, distinct, keys_per_material }
-import ./design { Design, Length, Limits, Mm, shortest_ideal }
+import ./design { Design, Length, Limits, Mm, shortest_ideal, ten_millimetres }
 import ./rounding { Rounding, are_material_numbers, blocked_is_out_of_reach }
 import ./sharing
 import ./solver { Blocked }
@@ -102,8 +102,8 @@ proof fn counts_batches(
 }
 
 // The cuts before any sharing, which bring the top of each line as near to its ideal as they can.
-fn closest_cuts(rounding: Rounding) -> List<Int> {
-  rounding.problem.solve(turn => rounding.closest_cut(turn))
+fn unshared_cuts(rounding: Rounding) -> List<Int> {
+  rounding.problem.solve(turn => rounding.unshared_cut(turn))
 }
 
 // A line is blamed just if it would still be impossible without the blamed branches above it.
@@ -140,7 +140,7 @@ fn make_up_for_fixed_cuts(
   }
 
   claim if succeeds {
-    rounding.is_stretched_from(old rounding, design, step) and rounding.problem.is_solved_by(result)
+    rounding.is_lifted_from(old rounding, design, step) and rounding.problem.is_solved_by(result)
   }
 
   claim if fails Blocked { nodes } {
@@ -153,13 +153,13 @@ fn make_up_for_fixed_cuts(
     }
   }
 
-  needed = closest_cuts(Rounding(design, step, :lifted)) catch blocked {
+  needed = unshared_cuts(Rounding(design, step, :lifted)) catch blocked {
     proof blamed_cannot_be_cut(design, step, :lifted, blocked.nodes)
     fail blocked
   }
 
-  rounding.stretch(design, step, stuck, needed)
-  closest_cuts(rounding) catch _ { panic("each line that was stuck may now have what it needs") }
+  rounding.lift_limits(design, step, stuck, needed)
+  unshared_cuts(rounding) catch _ { panic("each line that was stuck may now have what it needs") }
 }
 
 pub data BadLines {
@@ -224,9 +224,9 @@ pub fn Plan.new(design: Design, step: Length) -> Plan {
   }
 
   // No line is too short to sew, before sharing or after it.
-  claim every closest_cuts(_) returned closest {
+  claim every unshared_cuts(_) returned unshared {
     every at, line in design.lines {
-      at < closest.size and line.finished(closest[at] * step.units) >= 10_000
+      at < unshared.size and line.finished(unshared[at] * step.units) >= ten_millimetres
     }
   }
 
@@ -235,8 +235,8 @@ pub fn Plan.new(design: Design, step: Length) -> Plan {
   }
 
   claim if succeeds {
-    any closest_cuts(_) returned closest {
-      result.batches_before_sharing == batch_count(design, closest)
+    any unshared_cuts(_) returned unshared {
+      result.batches_before_sharing == batch_count(design, unshared)
     }
   }
 
@@ -277,7 +277,7 @@ pub fn Plan.new(design: Design, step: Length) -> Plan {
 
   check_lines(design, step)
   var rounding = Rounding(design, step, :usual)
-  closest = closest_cuts(rounding) catch blocked {
+  unshared = unshared_cuts(rounding) catch blocked {
     proof blamed_cannot_be_cut(design, step, :usual, blocked.nodes)
     if not design.has_fixed_cuts() {
       proof blocked_is_out_of_reach(design, step, blocked.nodes)
@@ -287,7 +287,7 @@ pub fn Plan.new(design: Design, step: Length) -> Plan {
     make_up_for_fixed_cuts(design, step, edit rounding, blocked.nodes)
   }
 
-  picks = sharing.share_lengths(rounding, closest)
+  picks = sharing.share_lengths(rounding, unshared)
   cuts = measure(design, step, picks)
   prove every at, cut in cuts {
     cut.finished_path.units - cut.ideal_path.units == design.deviation(step, picks, at)
@@ -300,7 +300,7 @@ pub fn Plan.new(design: Design, step: Length) -> Plan {
 
   spec lengths = cuts.map(cut => cut.length.units)
   proof counts_batches(design, rounding.materials, picks, lengths, step.units)
-  proof counts_batches(design, rounding.materials, closest, closest, 1)
+  proof counts_batches(design, rounding.materials, unshared, unshared, 1)
 
-  Plan { cuts, batches_before_sharing: Batches(rounding, closest).all.size }
+  Plan { cuts, batches_before_sharing: Batches(rounding, unshared).all.size }
 }

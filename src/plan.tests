@@ -258,7 +258,7 @@ test "agrees with trying every cut" (drawn: Sketches, step: SmallStep) {
 
 test "the closest cuts are the best of all cuts" (sketches: Sketches, step: SmallStep) {
   candidates = all_cuts(sketches, step)
-  for at, best in rounding.best_deviations(sketched_design(sketches), Mm(step)) {
+  for at, best in rounding.closest_deviations(sketched_design(sketches), Mm(step)) {
     deviations = candidates.map(cuts => Mm(deviation_at(sketches, cuts, at)))
     expect deviations.has(best) and deviations.all(other => best.abs() <= other.abs())
   }
@@ -411,7 +411,7 @@ test "a line makes up for a fixed cut down to 10 mm, and no further" {
 
   design = design_of([(none, fixed(line(1000), 1096)), (0, line(100, 5))])
   expect Plan(design, 1) fails Blocked { nodes: [1] }
-  expect rounding.best_deviations(design, 1)[1] == 6
+  expect rounding.closest_deviations(design, 1)[1] == 6
 }
 
 test "a line makes up for fixed cuts up to 4 km, and no further" {
@@ -490,7 +490,7 @@ test "with fixed cuts, agrees with trying every cut of the other lines" (seed: u
   candidates = all_cuts_around(sketches, fixed_cuts, step)
   plan = Plan(design, Mm(step)) catch Blocked(blocked) {
     expect not blocked.nodes.is_empty() and blocked.nodes == lines_to_blame(sketches, candidates)
-    for at, best in rounding.best_deviations(design, Mm(step)) {
+    for at, best in rounding.closest_deviations(design, Mm(step)) {
       deviations = candidates.map(cuts => Mm(deviation_at(sketches, cuts, at)))
       expect deviations.has(best) and deviations.all(other => best.abs() <= other.abs())
     }
@@ -554,7 +554,7 @@ test "sharing spends tolerance only to save a batch that holds a free line" (see
   fixed_cuts: List<Int?> = made.map(cut => if rng.chance(0.5) { cut } else { none })
   design = with_fixed_cuts(sketched_design(sketches), fixed_cuts.map(cut => cut.map(mm => Mm(mm))))
 
-  before = closest_cuts(Rounding(design, Mm(step), :usual)).map(steps => steps * step)
+  before = unshared_cuts(Rounding(design, Mm(step), :usual)).map(steps => steps * step)
   after = lengths(Plan(design, Mm(step))).map(cut => cut.units / 1000)
   candidates = workable.filter(cuts => {
     count_batches(sketches, cuts) <= count_batches(sketches, before)

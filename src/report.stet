@@ -223,11 +223,11 @@ pub fn bad_lines(design: Design, step: Length, bad: BadLines) -> List<Text> {
 
 // A message for each impossible branch.
 pub fn impossible_branches(design: Design, step: Length, blocked: Blocked) -> List<Text> {
-  best = rounding.best_deviations(design, step)
+  closest = rounding.closest_deviations(design, step)
   blocked.nodes.map(at => {
     path = design.tree.path_to(at)
     reason = if design.lines[at].tolerance is some(tolerance) {
-      "the closest cuts are off by {signed(best[at])} mm, "
+      "the closest cuts are off by {signed(closest[at])} mm, "
         + "and the tolerance is {shown(tolerance)} mm{fixed_among(design, path)}"
     } else {
       "the fixed cuts keep its points from all being met at once"

@@ -1,10 +1,14 @@
 // States a design as a problem for the solver, whose picks are cut lengths in whole steps.
 // Lengths that are Ints here are in thousandths of a millimetre, so all of the arithmetic is exact.
-import ./design { Design, Length, Limits, Line, Mm, longest_cut, shortest_finished }
+import ./design {
+  Design, Length, Limits, Line, Mm, largest_margin_units, longest_cut, shortest_finished,
+}
 import ./solver { Problem, Span, Turn }
-import ./tree
 
 part proofs/rounding
+
+// The longest cut, of 4 km, in the finest steps, of 0.001 mm.
+const most_steps_in_a_cut = 4_000_000_000
 
 pub data Rounding {
   problem: Problem,
@@ -37,72 +41,13 @@ fn steps_near(length: Int, margin: Int, step: Int) -> Span {
   Span { low: (length - margin).ceil_div(step), high: (length + margin).floor_div(step) }
 }
 
-// For each line, the tightest tolerance of the points that it carries, if it carries any.
-pub fn tightest_tolerances(design: Design) -> List<Int?> {
-  claim result.size == design.lines.size
-  claim every limit in result { (limit else 0) <= 1_000_000_000 }
-  claim every at in 0..result.size {
-    every error: Int {
-      design.branch_tolerates(at, error) == (result[at] is some(limit) and -limit <= error <= limit)
-    }
-  }
-
-  var tightest = design.lines.map(line => line.tolerance.map(tolerance => tolerance.units))
-  for node in reverse 0..tightest.size {
-    invariant tightest.size == design.lines.size
-    invariant every at in 0..tightest.size {
-      if design.lines[at].tolerance is some(own) {
-        tightest[at] is some(limit) and limit <= own.units
-      }
-    }
-
-    invariant every at in node..tightest.size {
-      if design.tree.parents[at] is some(up) and tightest[at] is some(own) {
-        tightest[up] is some(limit) and limit <= own
-      }
-    }
-
-    invariant every at in 0..tightest.size {
-      if tightest[at] is some(limit) {
-        any point in 0..tightest.size {
-          design.tree.carries(at, point)
-            and design.lines[point].tolerance is some(own)
-            and own.units == limit
-        }
-      }
-    }
-
-    prove every at in 0..tightest.size {
-      if design.tree.parents[node] is some(up) and design.tree.carries(node, at) {
-        design.tree.carries(up, at)
-      }
-    } by {
-      tree.carried_by_parent(design.tree, node, at)
-    }
-
-    parent = design.tree.parents[node] else continue
-    own = tightest[node] else continue
-    tightest[parent] = min(own, tightest[parent] else own)
-  }
-
-  prove every point in 0..tightest.size {
-    every at in 0..tightest.size {
-      if design.tree.carries(at, point) and tightest[point] is some(own) {
-        tightest[at] is some(limit) and limit <= own
-      }
-    }
-  }
-
-  tightest
-}
-
 // A line may always be rounded either way, and may move as far as `tolerance`. But it can't be
 // left too short to sew.
 fn allowed_cuts(line: Line, tolerance: Int?, step: Int) -> Span {
   require step > 0, line.ideal >= shortest_finished
   claim result.low <= result.high
-  claim if (tolerance else 0) <= 1_000_000_000 and step <= 1_000_000_000 {
-    0 <= result.low and result.high <= 4_000_000_000
+  claim if (tolerance else 0) <= largest_margin_units and step <= largest_margin_units {
+    0 <= result.low and result.high <= most_steps_in_a_cut
   }
 
   claim every n: Int {
@@ -172,7 +117,7 @@ pub spec fn Rounding.measures(self, design: Design, step: Length) -> Bool {
 
 // Sharing relies on this to keep the keys of different materials apart.
 pub spec fn Rounding.has_short_choices(self) -> Bool {
-  every choice in @problem.choices { 0 <= choice.low and choice.high <= 4_000_000_000 }
+  every choice in @problem.choices { 0 <= choice.low and choice.high <= most_steps_in_a_cut }
 }
 
 // Two lines have the same number just if they're of the same material.
@@ -212,7 +157,7 @@ pub fn Rounding.new(design: Design, step: Length, limits: Limits) -> Rounding {
   lines = design.lines
   ideal_cuts = lines.map(line => ideal_cut(line))
   ideal_sums = design.tree.path_sums(ideal_cuts)
-  tightest = tightest_tolerances(design)
+  tightest = design.tightest_tolerances()
 
   problem = Problem {
     tree: design.tree,
@@ -260,12 +205,7 @@ pub fn Rounding.new(design: Design, step: Length, limits: Limits) -> Rounding {
 }
 
 // Only the choices have changed, and only lines that need it may go past their usual limits.
-pub spec fn Rounding.is_stretched_from(
-  self,
-  usual: Rounding,
-  design: Design,
-  step: Length,
-) -> Bool {
+pub spec fn Rounding.is_lifted_from(self, usual: Rounding, design: Design, step: Length) -> Bool {
   identical(self, Rounding { ..usual, problem: @problem })
     and identical(@problem.tree, usual.problem.tree)
     and identical(@problem.targets, usual.problem.targets)
@@ -284,18 +224,18 @@ pub spec fn Rounding.is_stretched_from(
 
 // Lets lines have their `needed` cuts, with some room to share them, if they hang on the same line
 // from the harness as one that's `stuck`. Any other line keeps its usual limit.
-pub fn Rounding.stretch(edit self, design: Design, step: Length, stuck: [Size], needed: [Int]) {
+pub fn Rounding.lift_limits(edit self, design: Design, step: Length, stuck: [Size], needed: [Int]) {
   proved require @states(design, step, :usual) and @has_short_choices()
   proved require design.allows_cuts(step, :lifted, needed)
   proved require every at in stuck {
     at < design.lines.size and design.needs_lifted_limits(step, at)
   }
 
-  claim @is_stretched_from(old self, design, step)
+  claim @is_lifted_from(old self, design, step)
 
   roots = design.tree.roots()
   stuck_roots = Set.of(stuck.map(at => roots[at]))
-  tightest = tightest_tolerances(design)
+  tightest = design.tightest_tolerances()
   @problem.choices = List.filled_by(needed.size, at => {
     usual = @problem.choices[at]
     if usual.has(needed[at]) or not stuck_roots.has(roots[at]) { return usual }
@@ -305,10 +245,11 @@ pub fn Rounding.stretch(edit self, design: Design, step: Length, stuck: [Size], 
   })
 }
 
-fn Rounding.closest_sum(self, node: Size) -> Int { (@ideal_sums[node] + @step / 2) / @step }
+// The whole number of steps that's nearest to a line's ideal sum.
+fn Rounding.rounded_sum(self, node: Size) -> Int { (@ideal_sums[node] + @step / 2) / @step }
 
 // The cut that best makes up for the errors of the lines below it. With these, errors don't add up.
-pub fn Rounding.closest_cut(self, turn: Turn) -> Int { @closest_sum(turn.node) - turn.sum_before }
+pub fn Rounding.unshared_cut(self, turn: Turn) -> Int { @rounded_sum(turn.node) - turn.sum_before }
 
 // Of the numbers of steps in `reach`, the one that's nearest to a line's ideal sum.
 fn Rounding.closest_sum_in(self, reach: Span, node: Size) -> Int {
@@ -320,13 +261,14 @@ fn Rounding.closest_sum_in(self, reach: Span, node: Size) -> Int {
     }
   }
 
-  @closest_sum(node).clamp(reach.low, reach.high)
+  @rounded_sum(node).clamp(reach.low, reach.high)
 }
 
-// For each line, the smallest deviation that its top could have if no other point mattered.
-pub fn best_deviations(design: Design, step: Length) -> List<Mm> {
+// For each line, the smallest deviation that its top could have if no other point mattered. A
+// refusal gives these as how far off the "closest cuts" are.
+pub fn closest_deviations(design: Design, step: Length) -> List<Mm> {
   claim result.size == design.lines.size
-  claim every at, best in result { design.is_best_deviation(step, at, best.units) }
+  claim every at, closest in result { design.is_closest_deviation(step, at, closest.units) }
 
   limits = design.widest_limits()
   rounding = Rounding(design, step, limits)
@@ -337,16 +279,16 @@ pub fn best_deviations(design: Design, step: Length) -> List<Mm> {
 
   List.filled_by(reach.size, at => {
     sum = rounding.closest_sum_in(reach[at], at)
-    best = sum * step.units - rounding.ideal_sums[at]
+    closest = sum * step.units - rounding.ideal_sums[at]
     proof solver.reach_has_no_gaps(rounding.problem, reach, at, sum)
     prove every steps: List<Int> {
       if design.allows_cuts(step, limits, steps) {
-        best.abs() <= design.deviation(step, steps, at).abs()
+        closest.abs() <= design.deviation(step, steps, at).abs()
       }
     } by {
       solver.stays_in_reach(rounding.problem, reach, steps, at)
     }
 
-    Mm.units(best)
+    Mm.units(closest)
   })
 }

@@ -1,7 +1,6 @@
 // Finds the lines that may show a slip in a design, though it can be cut.
 import ./design { Design, Length }
 import ./plan { Cut }
-import ./rounding { tightest_tolerances }
 
 pub spec fn is_past_limit(design: Design, step: Length, cuts: [Cut], at: Int) -> Bool {
   if not 0 <= at < min(design.lines.size, cuts.size) { return false }
@@ -14,7 +13,7 @@ pub fn lines_past_limit(design: Design, step: Length, cuts: [Cut]) -> List<Size>
   require cuts.size == design.lines.size
   claim result == range_list(0, cuts.size).filter(at => is_past_limit(design, step, cuts, at))
 
-  tightest = tightest_tolerances(design)
+  tightest = design.tightest_tolerances()
   all: List<Size> = List.filled_by(cuts.size, at => at)
   all.filter(at => {
     line = design.lines[at]
