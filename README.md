@@ -239,7 +239,7 @@ A mirrored pair is stored as one line with one cut, so its sides can't differ. T
 - That a heading which is nearly `material` or `fixed_cut` is refused.
 - That a sheet which makes sense is accepted, and the order of the points. src/sheet.tests compares the reader with a plain model, on shuffled designs with and without a slip.
 - Writing out the tables, the counts of pieces and of each material's lengths, and the messages, so also that a printed deviation or total is the one that the printed cuts give. test/printed_list.py rebuilds small and full-size wings from the printed cuts, and checks each printed length, count, deviation and total, and each message about an impossible point or a line that's too short. It also checks that each fixed cut is the one that's printed, that each list has just the warnings that it should, and that one which can't be written changes nothing. The messages about fixed cuts have examples in src/main.tests.
-- That the order of the rows changes no cut, and no line that's blamed.
+- That the order of the rows changes no cut, and no line that a refusal names.
 - That waste, stock and the order of the sheet of materials change no cut, that an unused material isn't listed, and that a design of one material gets the same cuts as with none.
 - That a design with no fixed cuts gets the answer that it did before there were any, apart from a refused heading or a warning about a single line. The earlier cases are still tests, and an empty column changes nothing.
 - Which lines make up for a fixed cut, and that they go no further than NOTES.md says.

@@ -232,12 +232,40 @@ pub spec fn Design.suits_branch(
   }
 }
 
-// No cuts within the usual limits meet some branch that's on the same line from the harness as
-// this.
+// A branch is *blocked* within some limits if no cuts within them suit it. That alone is no reason
+// to refuse a design, since the usual limits may yet be lifted.
+pub spec fn Design.is_blocked(
+  self,
+  step: Length,
+  limits: Limits,
+  start: Int,
+  skipped: [Size],
+) -> Bool {
+  every steps: List<Int> { not @suits_branch(step, limits, steps, start, skipped) }
+}
+
+// A branch is *impossible* if it's blocked even within the design's widest limits.
+pub spec fn Design.is_impossible(self, step: Length, start: Int) -> Bool {
+  @is_blocked(step, @widest_limits(), start, [])
+}
+
+// A blocked branch blocks all that carry it, so only the smallest are worth naming. A line is one
+// of `starts` just if its branch would still be blocked without the others above it.
+pub spec fn Design.are_smallest_blocked(
+  self,
+  step: Length,
+  limits: Limits,
+  starts: [Size],
+) -> Bool {
+  every start in 0..@lines.size {
+    starts.has(start) == @is_blocked(step, limits, start, starts)
+  }
+}
+
+// Some branch on the same main as this line is blocked within the usual limits.
 pub spec fn Design.needs_lifted_limits(self, step: Length, at: Int) -> Bool {
   any start in 0..@lines.size {
-    @tree.root(start) == @tree.root(at)
-      and every steps: List<Int> { not @suits_branch(step, :usual, steps, start, []) }
+    @tree.root(start) == @tree.root(at) and @is_blocked(step, :usual, start, [])
   }
 }
 
@@ -291,10 +319,7 @@ pub proof fn impossible_point_is_off_by_too_much(
   require design.ends_at_points(),
     0 <= at < design.lines.size,
     design.lines[at].tolerance is not none
-  require every steps: List<Int> {
-    not design.suits_branch(step, design.widest_limits(), steps, at, [])
-  }
-
+  require design.is_impossible(step, at)
   require design.is_closest_deviation(step, at, closest)
   claim not design.tolerates(at, closest)
 

@@ -106,36 +106,26 @@ fn unshared_cuts(rounding: Rounding) -> List<Int> {
   rounding.problem.solve(turn => rounding.unshared_cut(turn))
 }
 
-// A line is blamed just if it would still be impossible without the blamed branches above it.
-spec fn are_to_blame(design: Design, step: Length, limits: Limits, nodes: [Size]) -> Bool {
-  every start in 0..design.lines.size {
-    nodes.has(start)
-      == every steps: List<Int> { not design.suits_branch(step, limits, steps, start, nodes) }
-  }
-}
-
-proof fn blamed_cannot_be_cut(design: Design, step: Length, limits: Limits, nodes: [Size]) {
-  require are_to_blame(design, step, limits, nodes)
+proof fn smallest_are_blocked(design: Design, step: Length, limits: Limits, nodes: [Size]) {
+  require design.are_smallest_blocked(step, limits, nodes)
   require every start in nodes { start < design.lines.size }
-  claim every start in nodes {
-    every steps: List<Int> { not design.suits_branch(step, limits, steps, start, []) }
-  }
+  claim every start in nodes { design.is_blocked(step, limits, start, []) }
 
   claim if limits is :usual {
     every start in nodes { design.needs_lifted_limits(step, start) }
   }
 }
 
-// For a design whose `stuck` branches can't be cut within the usual limits. It fails with those
-// that can't be cut at all.
+// For a design with branches that are `blocked` within the usual limits. It fails with those that
+// are impossible.
 fn make_up_for_fixed_cuts(
   design: Design,
   step: Length,
   edit rounding: Rounding,
-  stuck: [Size],
+  blocked: [Size],
 ) -> List<Int> {
   proved require rounding.states(design, step, :usual) and rounding.has_short_choices()
-  proved require every at in stuck {
+  proved require every at in blocked {
     at < design.lines.size and design.needs_lifted_limits(step, at)
   }
 
@@ -144,22 +134,22 @@ fn make_up_for_fixed_cuts(
   }
 
   claim if fails Blocked { nodes } {
-    not nodes.is_empty() and are_to_blame(design, step, :lifted, nodes)
+    not nodes.is_empty() and design.are_smallest_blocked(step, :lifted, nodes)
   }
 
   claim if fails Blocked { nodes } {
-    every start in nodes {
-      every steps: List<Int> { not design.suits_branch(step, :lifted, steps, start, []) }
-    }
+    every start in nodes { design.is_blocked(step, :lifted, start, []) }
   }
 
-  needed = unshared_cuts(Rounding(design, step, :lifted)) catch blocked {
-    proof blamed_cannot_be_cut(design, step, :lifted, blocked.nodes)
-    fail blocked
+  needed = unshared_cuts(Rounding(design, step, :lifted)) catch impossible {
+    proof smallest_are_blocked(design, step, :lifted, impossible.nodes)
+    fail impossible
   }
 
-  rounding.lift_limits(design, step, stuck, needed)
-  unshared_cuts(rounding) catch _ { panic("each line that was stuck may now have what it needs") }
+  rounding.lift_limits(design, step, blocked, needed)
+  unshared_cuts(rounding) catch _ {
+    panic("each line that was blocked may now have what it needs")
+  }
 }
 
 pub data BadLines {
@@ -194,7 +184,8 @@ fn check_lines(design: Design, step: Length) {
   if bad != BadLines {} { fail bad }
 }
 
-// It fails with any BadLines, or if there are none, with the branches that are Blocked.
+// It fails with any BadLines, or if there are none, with the smallest impossible branches as
+// Blocked.
 pub fn Plan.new(design: Design, step: Length) -> Plan {
   claim (fails BadLines) == any line in design.lines { line.is_bad(step) }
   claim if fails BadLines(bad) { bad.are_those_of(design, step) }
@@ -244,7 +235,7 @@ pub fn Plan.new(design: Design, step: Length) -> Plan {
     batch_count(design, result.cuts.map(cut => cut.length.units)) <= result.batches_before_sharing
   }
 
-  claim if fails Blocked { nodes } { are_to_blame(design, step, limits, nodes) }
+  claim if fails Blocked { nodes } { design.are_smallest_blocked(step, limits, nodes) }
 
   claim if fails Blocked { nodes } {
     not nodes.is_empty()
@@ -252,11 +243,9 @@ pub fn Plan.new(design: Design, step: Length) -> Plan {
       and every start in nodes { start < design.lines.size }
   }
 
-  // No branch that could be cut is blamed.
+  // No branch that could be cut is named.
   claim if fails Blocked { nodes } {
-    every start in nodes {
-      every steps: List<Int> { not design.suits_branch(step, limits, steps, start, []) }
-    }
+    every start in nodes { design.is_impossible(step, start) }
   }
 
   // The usual limits are never what makes a branch impossible. With fixed cuts, they're lifted
@@ -278,7 +267,7 @@ pub fn Plan.new(design: Design, step: Length) -> Plan {
   check_lines(design, step)
   var rounding = Rounding(design, step, :usual)
   unshared = unshared_cuts(rounding) catch blocked {
-    proof blamed_cannot_be_cut(design, step, :usual, blocked.nodes)
+    proof smallest_are_blocked(design, step, :usual, blocked.nodes)
     if not design.has_fixed_cuts() {
       proof blocked_is_out_of_reach(design, step, blocked.nodes)
       fail blocked

@@ -57,7 +57,7 @@ test "two points can share a trunk once their lines are long enough" {
     == [1010, 20, 20]
 }
 
-test "an impossible point doesn't get its trunk blamed" {
+test "an impossible point doesn't get its trunk named" {
   design = design_of([(none, line(1009)), (0, line(21, 0)), (0, line(20, 1)), (0, line(505, 0))])
   expect Plan(design, 10) fails Blocked { nodes: [3] }
 }
@@ -209,19 +209,19 @@ fn suits_all(sketches: [Sketch], cuts: [Int]) -> Bool {
   every at in 0..sketches.size { suits_branch(sketches, cuts, at) }
 }
 
-// From the wing down, each line whose points can't all be met, apart from those already blamed.
-fn lines_to_blame(sketches: [Sketch], candidates: [List<Int>]) -> List<Size> {
-  var blamed = List<Size>()
+// From the wing down, each line whose points can't all be met, apart from those already named.
+fn smallest_impossible(sketches: [Sketch], candidates: [List<Int>]) -> List<Size> {
+  var named = List<Size>()
   for line in reverse 0..sketches.size {
     points = points_carried(sketches, line)
-      .filter(point => { not path_to(sketches, point).any(at => blamed.has(at)) })
+      .filter(point => { not path_to(sketches, point).any(at => named.has(at)) })
 
     if not candidates.any(cuts => points.all(point => suits_branch(sketches, cuts, point))) {
-      blamed.push(line)
+      named.push(line)
     }
   }
 
-  blamed.reversed()
+  named.reversed()
 }
 
 fn count_batches(sketches: [Sketch], cuts: [Int]) -> Size {
@@ -239,7 +239,7 @@ test "agrees with trying every cut" (drawn: Sketches, step: SmallStep) {
   candidates = all_cuts(sketches, step)
   plan = Plan(sketched_design(sketches), Mm(step)) catch Blocked(blocked) {
     expect not blocked.nodes.is_empty()
-    expect blocked.nodes == lines_to_blame(sketches, candidates)
+    expect blocked.nodes == smallest_impossible(sketches, candidates)
     for line in blocked.nodes {
       expect not candidates.any(cuts => suits_branch(sketches, cuts, line))
     }
@@ -316,7 +316,7 @@ fn sheet_rows(design: Design) -> List<Text> {
 }
 
 // What the designer is told of each line, by its name.
-type Verdict = cut(Cut) | blamed | too_short
+type Verdict = cut(Cut) | impossible | too_short
 
 fn verdicts(rows: [Text], step: Length) -> Map<Text, Verdict> {
   header = "name,parent,length,sew_bottom,sew_top,tolerance,mirrored,material\n"
@@ -324,7 +324,7 @@ fn verdicts(rows: [Text], step: Length) -> Map<Text, Verdict> {
   plan = Plan(design, step) catch e {
     return match e {
       BadLines(bad) => Map.of(bad.too_short, at => (design.lines[at].name, Verdict.too_short))
-      Blocked(blocked) => Map.of(blocked.nodes, at => (design.lines[at].name, Verdict.blamed))
+      Blocked(blocked) => Map.of(blocked.nodes, at => (design.lines[at].name, Verdict.impossible))
     }
   }
 
@@ -346,7 +346,7 @@ fn random_sketches(edit rng: random.Rng) -> List<Sketch> {
   })
 }
 
-test "the order of the rows changes no cut and no blame" (seed: u32, step: SmallStep) {
+test "the order of the rows changes no cut, and no line that's named" (seed: u32, step: SmallStep) {
   var rng = random.new(seed)
   drawn = random_sketches(edit rng)
   rows =
@@ -489,7 +489,8 @@ test "with fixed cuts, agrees with trying every cut of the other lines" (seed: u
   design = with_fixed_cuts(sketched_design(sketches), fixed_cuts.map(cut => cut.map(mm => Mm(mm))))
   candidates = all_cuts_around(sketches, fixed_cuts, step)
   plan = Plan(design, Mm(step)) catch Blocked(blocked) {
-    expect not blocked.nodes.is_empty() and blocked.nodes == lines_to_blame(sketches, candidates)
+    expect not blocked.nodes.is_empty()
+      and blocked.nodes == smallest_impossible(sketches, candidates)
     for at, best in rounding.closest_deviations(design, Mm(step)) {
       deviations = candidates.map(cuts => Mm(deviation_at(sketches, cuts, at)))
       expect deviations.has(best) and deviations.all(other => best.abs() <= other.abs())

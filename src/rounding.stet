@@ -222,23 +222,29 @@ pub spec fn Rounding.is_lifted_from(self, usual: Rounding, design: Design, step:
     }
 }
 
-// Lets lines have their `needed` cuts, with some room to share them, if they hang on the same line
-// from the harness as one that's `stuck`. Any other line keeps its usual limit.
-pub fn Rounding.lift_limits(edit self, design: Design, step: Length, stuck: [Size], needed: [Int]) {
+// Lets lines have their `needed` cuts, with some room to share them, if they're on the same main as
+// a branch that's `blocked` within the usual limits. Any other line keeps its usual limit.
+pub fn Rounding.lift_limits(
+  edit self,
+  design: Design,
+  step: Length,
+  blocked: [Size],
+  needed: [Int],
+) {
   proved require @states(design, step, :usual) and @has_short_choices()
   proved require design.allows_cuts(step, :lifted, needed)
-  proved require every at in stuck {
+  proved require every at in blocked {
     at < design.lines.size and design.needs_lifted_limits(step, at)
   }
 
   claim @is_lifted_from(old self, design, step)
 
   roots = design.tree.roots()
-  stuck_roots = Set.of(stuck.map(at => roots[at]))
+  blocked_roots = Set.of(blocked.map(at => roots[at]))
   tightest = design.tightest_tolerances()
   @problem.choices = List.filled_by(needed.size, at => {
     usual = @problem.choices[at]
-    if usual.has(needed[at]) or not stuck_roots.has(roots[at]) { return usual }
+    if usual.has(needed[at]) or not blocked_roots.has(roots[at]) { return usual }
 
     near = steps_near(needed[at] * step.units, step.units + (tightest[at] else 0), step.units)
     near.overlap(any_cut(design.lines[at], step))

@@ -119,7 +119,7 @@ fn Problem.workable_sums(self) -> List<Span> {
 
     own = sums[node]
     if own.is_empty() {
-      // Its parent isn't narrowed, so that the blame stays on the smallest branch.
+      // Its parent isn't narrowed, so that only the smallest branch is named.
       blocked.push(node)
     } else if @tree.parents[node] is some(parent) {
       choice = @choices[node]

@@ -62,11 +62,7 @@ proof fn no_cuts_are_closer(design: Design, step: Length, steps: [Int], at: Int)
 pub proof fn blocked_is_out_of_reach(design: Design, step: Length, blocked: [Size]) {
   require every line in design.lines { not line.is_too_short(step) }
   require not design.has_fixed_cuts()
-  require every start in 0..design.lines.size {
-    blocked.has(start)
-      == every steps: List<Int> { not design.suits_branch(step, :usual, steps, start, blocked) }
-  }
-
+  require design.are_smallest_blocked(step, :usual, blocked)
   claim every at in 0..design.lines.size { blocked.has(at) == design.is_out_of_reach(step, at) }
 
   nearest = nearest_cuts(design, step)
