@@ -5,6 +5,8 @@ import ./rounding { Rounding, are_material_numbers, blocked_is_out_of_reach }
 import ./sharing
 import ./solver { Blocked }
 
+part proofs/plan
+
 pub data Cut {
   length: Mm,    // With both allowances.
   finished: Mm,  // Once it's sewn.
@@ -67,53 +69,9 @@ pub spec fn batch_count(design: Design, lengths: [Int]) -> Int {
   distinct(lines.map(at => (design.lines[at].material, lengths[at]))).size
 }
 
-proof fn as_many_when_renamed<A: Equal + Exact, B: Equal + Exact>(items: [A], renamed: [B]) {
-  require items.size == renamed.size
-  require every a in 0..items.size {
-    every b in 0..items.size { (items[a] == items[b]) == (renamed[a] == renamed[b]) }
-  }
-
-  decreases items.size
-  claim distinct(items).size == distinct(renamed).size
-
-  if items.size > 0 {
-    as_many_when_renamed(items[..items.size - 1], renamed[..items.size - 1])
-  }
-}
-
-// Sharing counts the batches right, though it knows materials by number and lengths in steps.
-proof fn counts_batches(
-  design: Design,
-  materials: [Size],
-  picks: [Int],
-  lengths: [Int],
-  step: Int,
-) {
-  require are_material_numbers(design, materials), picks.size == materials.size
-  require every pick in picks { 0 <= pick < keys_per_material }
-  require step > 0, lengths.size == picks.size
-  require every at, length in lengths { length == picks[at] * step }
-  claim batch_count(design, lengths) == distinct(batch_keys(materials, picks)).size
-
-  as_many_when_renamed(
-    batch_keys(materials, picks),
-    range_list(0, picks.size).map(at => (design.lines[at].material, lengths[at])),
-  )
-}
-
 // The cuts before any sharing, which bring the top of each line as near to its ideal as they can.
 fn unshared_cuts(rounding: Rounding) -> List<Int> {
   rounding.problem.solve(turn => rounding.unshared_cut(turn))
-}
-
-proof fn smallest_are_blocked(design: Design, step: Length, limits: Limits, nodes: [Size]) {
-  require design.are_smallest_blocked(step, limits, nodes)
-  require every start in nodes { start < design.lines.size }
-  claim every start in nodes { design.is_blocked(step, limits, start, []) }
-
-  claim if limits is :usual {
-    every start in nodes { design.needs_lifted_limits(step, start) }
-  }
 }
 
 // For a design with branches that are `blocked` within the usual limits. It fails with those that
@@ -137,6 +95,7 @@ fn make_up_for_fixed_cuts(
     not nodes.is_empty() and design.are_smallest_blocked(step, :lifted, nodes)
   }
 
+  // This follows from the last, and spares `Plan.new` a long search for why.
   claim if fails Blocked { nodes } {
     every start in nodes { design.is_blocked(step, :lifted, start, []) }
   }
@@ -186,23 +145,28 @@ fn check_lines(design: Design, step: Length) {
 
 // It fails with any BadLines, or if there are none, with the smallest impossible branches as
 // Blocked.
+//
+// The claims are grouped by the rule that they serve. One that's marked as a harm follows from the
+// others, and is there on purpose: it says what must never happen without the spec function that
+// states the rule, so a slip in that function can't go unnoticed.
 pub fn Plan.new(design: Design, step: Length) -> Plan {
+  spec limits = design.widest_limits()
+
+  // ## Bad lines
+  // A design is bad input just if it has any, and all of them are named.
   claim (fails BadLines) == any line in design.lines { line.is_bad(step) }
   claim if fails BadLines(bad) { bad.are_those_of(design, step) }
 
-  spec limits = design.widest_limits()
+  // ## The cuts
+  // Each allowance is cut once, and never counts toward a path.
   claim if succeeds { are_measured(design, result.cuts) }
+
+  // Each cut is on the step and within its line's limits, and each point is within its tolerance.
   claim if succeeds {
     every at, cut in result.cuts {
       cut.length % step == 0
         and design.allows_length(step, limits, at, cut.finished.units)
         and design.tolerates(at, cut.finished_path.units - cut.ideal_path.units)
-    }
-  }
-
-  claim if succeeds {
-    every at, line in design.lines {
-      line.fixed_cut is not some(cut) or result.cuts[at].length == cut
     }
   }
 
@@ -214,17 +178,20 @@ pub fn Plan.new(design: Design, step: Length) -> Plan {
     }
   }
 
-  // No line is too short to sew, before sharing or after it.
-  claim every unshared_cuts(_) returned unshared {
+  // A harm, beside `allows_length`: a fixed line is never given another cut.
+  claim if succeeds {
     every at, line in design.lines {
-      at < unshared.size and line.finished(unshared[at] * step.units) >= ten_millimetres
+      line.fixed_cut is not some(cut) or result.cuts[at].length == cut
     }
   }
 
+  // A harm, beside `allows_length`: no line is too short to sew.
   claim if succeeds {
     every cut in result.cuts { cut.finished >= 10 }
   }
 
+  // ## Sharing
+  // The count before sharing is that of the unshared cuts, and sharing never raises it.
   claim if succeeds {
     any unshared_cuts(_) returned unshared {
       result.batches_before_sharing == batch_count(design, unshared)
@@ -235,26 +202,36 @@ pub fn Plan.new(design: Design, step: Length) -> Plan {
     batch_count(design, result.cuts.map(cut => cut.length.units)) <= result.batches_before_sharing
   }
 
-  claim if fails Blocked { nodes } { design.are_smallest_blocked(step, limits, nodes) }
+  // That count isn't of lines that are too short to sew. Other claims only cover the final cuts.
+  claim every unshared_cuts(_) returned unshared {
+    every at, line in design.lines {
+      at < unshared.size and line.finished(unshared[at] * step.units) >= ten_millimetres
+    }
+  }
 
+  // ## Impossible branches
+  // A refusal names at least one line of the design, and none twice.
   claim if fails Blocked { nodes } {
     not nodes.is_empty()
       and nodes.all_distinct(start => start)
       and every start in nodes { start < design.lines.size }
   }
 
-  // No branch that could be cut is named.
-  claim if fails Blocked { nodes } {
-    every start in nodes { design.is_impossible(step, start) }
-  }
+  // It names just the smallest impossible branches.
+  claim if fails Blocked { nodes } { design.are_smallest_blocked(step, limits, nodes) }
 
-  // The usual limits are never what makes a branch impossible. With fixed cuts, they're lifted
-  // above.
+  // The usual limits are never what makes a branch impossible. With fixed cuts, `limits` are the
+  // lifted ones. With none, no cuts at all could meet a point that's named.
   claim if fails Blocked { nodes } and not design.has_fixed_cuts() {
     every at in 0..design.lines.size { nodes.has(at) == design.is_out_of_reach(step, at) }
   }
 
-  // No point that's impossible by itself goes unnamed.
+  // A harm, beside `are_smallest_blocked`: no branch that could be cut is named.
+  claim if fails Blocked { nodes } {
+    every start in nodes { design.is_impossible(step, start) }
+  }
+
+  // A harm, beside `are_smallest_blocked`: no point that's impossible by itself goes unnamed.
   claim if fails Blocked { nodes } {
     every at in 0..design.lines.size {
       nodes.has(at) or any steps: List<Int> {
@@ -289,6 +266,8 @@ pub fn Plan.new(design: Design, step: Length) -> Plan {
 
   spec lengths = cuts.map(cut => cut.length.units)
   proof counts_batches(design, rounding.materials, picks, lengths, step.units)
+
+  // The claim counts the unshared cuts in whole steps, so in their unit a step is 1.
   proof counts_batches(design, rounding.materials, unshared, unshared, 1)
 
   Plan { cuts, batches_before_sharing: Batches(rounding, unshared).all.size }

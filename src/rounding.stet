@@ -79,14 +79,6 @@ fn only_cut(cut: Length, step: Length) -> Span {
   Span.only(cut.units / step.units)
 }
 
-// A path's allowances are in both its cuts and its ideal cuts, so they cancel in its deviation.
-proof fn deviation_of_cuts(design: Design, step: Length, ideal_cuts: [Int], steps: [Int], at: Int) {
-  require ideal_cuts.size == design.lines.size, steps.size == design.lines.size
-  require every each, line in design.lines { line.finished(ideal_cuts[each]) == line.ideal.units }
-  claim design.deviation(step, steps, at)
-    == design.tree.path_sum(steps, at) * step.units - design.tree.path_sum(ideal_cuts, at)
-}
-
 // The problem asks for just what the design does, and no more.
 pub spec fn Rounding.states(self, design: Design, step: Length, limits: Limits) -> Bool {
   @problem.tree == design.tree and every at in 0..design.lines.size {

@@ -3,6 +3,14 @@
 // point closer than that.
 part of rounding
 
+// A path's allowances are in both its cuts and its ideal cuts, so they cancel in its deviation.
+proof fn deviation_of_cuts(design: Design, step: Length, ideal_cuts: [Int], steps: [Int], at: Int) {
+  require ideal_cuts.size == design.lines.size, steps.size == design.lines.size
+  require every each, line in design.lines { line.finished(ideal_cuts[each]) == line.ideal.units }
+  claim design.deviation(step, steps, at)
+    == design.tree.path_sum(steps, at) * step.units - design.tree.path_sum(ideal_cuts, at)
+}
+
 spec fn ideal_cuts_of(design: Design) -> [Int] {
   design.lines.map(line => line.ideal.units + line.sew_bottom.units + line.sew_top.units)
 }
