@@ -5,12 +5,10 @@ import csv
 // What's wrong with a sheet, in words for the designer.
 pub data BadSheet { message: Text }
 
-pub type Grid {
-  tidy: Text,
-  separator: csv.Separator,
-  headings: List<Text>,  // As they were typed.
-  headings_line: Size,
-}
+pub type Grid { tidy: Text, separator: csv.Separator, headings: Headings }
+
+// The cells of the first row that isn't empty, as they were typed.
+type Headings { cells: List<Text>, line_number: Size }
 
 const separators: List<csv.Separator> = [',', ';', '\t', '|']
 
@@ -39,23 +37,26 @@ fn split_row(line: Str, line_number: Size, separator: csv.Separator) -> List<Tex
   reader.row
 }
 
+// A sheet that's all empty has no headings, and so they have no cells.
+fn find_headings(lines: [Str], separator: csv.Separator) -> Headings {
+  for at, line in lines {
+    cells = split_row(line, at + 1, separator)
+    if not is_empty_row(cells) { return Headings { cells, line_number: at + 1 } }
+  }
+
+  Headings { cells: [], line_number: 0 }
+}
+
 // How many of the columns the headings name, if they're split at this separator. A broken
 // heading is refused here, since no other separator could read it either.
 fn columns_found(lines: [Str], separator: csv.Separator, columns: [Text]) -> Size {
-  for at, line in lines {
-    cells = split_row(line, at + 1, separator) catch csv.ParseError(_) { return 0 }
-    if not is_empty_row(cells) {
-      return cells.count(heading => columns.has(column_name(heading)))
-    }
-  }
-
-  0
+  headings = find_headings(lines, separator) catch csv.ParseError(_) { return 0 }
+  headings.cells.count(heading => columns.has(column_name(heading)))
 }
 
 // The library's guess can be swayed by other columns and empty rows, so it only settles a tie.
-fn find_separator(text: Str, columns: [Text]) -> csv.Separator {
-  lines = text.lines()
-  var best = csv.guess_separator(text)
+fn find_separator(lines: [Str], guess: csv.Separator, columns: [Text]) -> csv.Separator {
+  var best = guess
   for other in separators {
     if columns_found(lines, other, columns) > columns_found(lines, best, columns) { best = other }
   }
@@ -63,26 +64,25 @@ fn find_separator(text: Str, columns: [Text]) -> csv.Separator {
   best
 }
 
-// Leaves out empty rows and the repeated headings of other columns, as `csv.named_reader` may
-// refuse either. Each row stays on its line, so that messages point to the right place.
-fn tidied(text: Str, separator: csv.Separator, columns: [Text]) -> Grid {
-  var tidy = "", headings = List<Text>(), headings_line: Size = 0
-  for at, line in text.lines() {
+// Writes the sheet again for `csv.named_reader`, with `names` in place of its headings, and without
+// the cells of empty rows, which that may refuse. Each row stays on its line, so that messages
+// point to the right place.
+fn tidied(lines: [Str], separator: csv.Separator, headings_line: Size, names: [Text]) -> Text {
+  var tidy = ""
+  for at, line in lines {
     cells = split_row(line, at + 1, separator)
     if is_empty_row(cells) {
       tidy.add("\n")
-    } else if not headings.is_empty() {
-      csv.add_exact_row(edit tidy, cells, separator)
     } else {
-      csv.add_exact_row(edit tidy, heading_names(cells, columns), separator)
-      (headings, headings_line) = (cells, at + 1)
+      csv.add_exact_row(edit tidy, if at + 1 == headings_line { names } else { cells }, separator)
     }
   }
 
-  Grid { tidy, separator, headings, headings_line }
+  tidy
 }
 
-// A repeated heading is left empty, unless it's one of the sheet's own, which has to be refused.
+// The reader refuses a repeated name. So a repeated heading is left empty, unless it's one of the
+// sheet's own, which has to be refused.
 fn heading_names(headings: [Text], columns: [Text]) -> List<Text> {
   var seen = Set<Text>(), names = List<Text>()
   for heading in headings {
@@ -95,7 +95,11 @@ fn heading_names(headings: [Text], columns: [Text]) -> List<Text> {
 }
 
 pub fn Grid.new(text: Str, columns: [Text]) -> Grid {
-  tidied(text, find_separator(text, columns), columns)
+  lines = text.lines()
+  separator = find_separator(lines, csv.guess_separator(text), columns)
+  headings = find_headings(lines, separator)
+  names = heading_names(headings.cells, columns)
+  Grid { tidy: tidied(lines, separator, headings.line_number, names), separator, headings }
 }
 
 pub fn Grid.reader(self) -> csv.Reader { csv.named_reader(@tidy, @separator) }
@@ -114,7 +118,7 @@ pub fn Grid.decode<Row: csv.Csv + Owned>(self, reader: csv.Reader) -> Row {
     if reader.names.has(e.column) { fail e }
 
     // The library blames this row for a missing column.
-    fail csv.RecordError { ..e, line: @headings_line }
+    fail csv.RecordError { ..e, line: @headings.line_number }
   }
 }
 
@@ -138,16 +142,17 @@ fn letters_of(heading: Str) -> List<u8> {
 // If the column is missing, a heading that begins with its letters was likely meant for it. That's
 // refused, since all of its cells would be lost.
 pub fn Grid.optional_column(self, name: Str) -> OptionalColumn {
-  all: List<Size> = List.filled_by(@headings.size, at => at)
-  positions = all.filter(at => column_name(@headings[at]) == name)
+  Headings { cells, line_number } = @headings
+  all: List<Size> = List.filled_by(cells.size, at => at)
+  positions = all.filter(at => column_name(cells[at]) == name)
   if positions.is_empty() {
     letters = letters_of(name)
-    if @headings.first_where(typed => letters_of(typed).starts_with(letters)) is some(heading) {
-      fail MisspelledHeading { heading, name, line_number: @headings_line }
+    if cells.first_where(typed => letters_of(typed).starts_with(letters)) is some(heading) {
+      fail MisspelledHeading { heading, name, line_number }
     }
   }
 
-  OptionalColumn { positions, headings_line: @headings_line }
+  OptionalColumn { positions, headings_line: line_number }
 }
 
 const padding = ascii_set(" \t")
