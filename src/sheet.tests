@@ -1,5 +1,7 @@
+import csv
 import random
-import ./design { Mm }
+import ./design { Margin, Mm }
+import ./entry { Row }
 
 const header = "name,parent,length,sew_bottom,sew_top,tolerance,mirrored\n"
 
