@@ -1,7 +1,16 @@
+// Examples come first, by subject, and then the tests on drawn designs. The model that those use is
+// in slow_model.tests.
 import random
 import ./design { Line, Margin }
 import ./sheet
+import ./slow_model {
+  Color, Sketch, Sketches, SmallStep, all_cuts, all_cuts_around, cost, count_batches, deviation_at,
+  keeps_limits, long_enough, parent_of, path_to, points_carried, smallest_impossible, suits_all,
+  suits_branch,
+}
 import ./tree { Tree }
+
+// ## Helpers
 
 fn line(
   ideal: Length,
@@ -13,11 +22,15 @@ fn line(
   Line { name: "line", material, ideal, sew_bottom, sew_top, tolerance, is_mirrored: true }
 }
 
+fn fixed(free: Line, cut: Length) -> Line { Line { ..free, fixed_cut: cut } }
+
 fn design_of(rows: [(Size?, Line)]) -> Design {
   Design { lines: rows.map(row => row.1), tree: Tree { parents: rows.map(row => row.0) } }
 }
 
 fn lengths(plan: Plan) -> List<Mm> { plan.cuts.map(cut => cut.length) }
+
+// ## Rounding
 
 test "errors along a path make up for each other" {
   // Rounded one by one, these would all go down, and leave the point 12 short.
@@ -34,9 +47,22 @@ test "allowances are cut once, and are no part of the finished length" {
   ]
 }
 
+test "a small error at the point comes before small changes to its lines" {
+  // Rounding each line to its nearest would be within tolerance too, at 12 short.
+  plan = Plan(design_of([(none, line(4004)), (0, line(2004)), (1, line(1004, 20))]), 10)
+  expect plan.cuts[2].deviation() == -2
+}
+
+// ## Refusals
+
 test "a point may be off by exactly its tolerance, and no more" {
   expect lengths(Plan(design_of([(none, line(1002.5, 2.5))]), 10)) == [1000]
   expect Plan(design_of([(none, line(1002.5, 2.499))]), 10) fails Blocked { nodes: [0] }
+}
+
+test "an impossible point doesn't get its trunk named" {
+  design = design_of([(none, line(1009)), (0, line(21, 0)), (0, line(20, 1)), (0, line(505, 0))])
+  expect Plan(design, 10) fails Blocked { nodes: [3] }
 }
 
 test "a line that's too short is refused, whatever its tolerance and its allowances" {
@@ -57,10 +83,48 @@ test "two points can share a trunk once their lines are long enough" {
     == [1010, 20, 20]
 }
 
-test "an impossible point doesn't get its trunk named" {
-  design = design_of([(none, line(1009)), (0, line(21, 0)), (0, line(20, 1)), (0, line(505, 0))])
-  expect Plan(design, 10) fails Blocked { nodes: [3] }
+// ## Making up for fixed cuts
+
+test "a fixed cut is made up for by the lines next to it, with no error left at the points" {
+  trunk: List<(Size?, Line)> = [(none, line(4000)), (0, line(2000))]
+  uppers: List<(Size?, Line)> = [(1, fixed(line(1000, 5), 1030)), (1, line(700, 5))]
+  plan = Plan(design_of(trunk + uppers), each(1, 5))
+  expect lengths(plan)[2..] == [1030, 730] and plan.cuts[2..].all(cut => cut.deviation() == 0)
+
+  // The main may take a part of the change, but only within its usual limit.
+  expect 3995 <= plan.cuts[0].length <= 4000
 }
+
+test "a line keeps to its usual limit if that will do, even if those on another main can't" {
+  design = design_of([
+    (none, fixed(line(4000), 4008)),
+    (0, line(1000, 5)),
+    (none, fixed(line(3000), 3011)),
+    (2, line(700, 5)),
+  ])
+
+  expect lengths(Plan(design, 1)) == [4008, 995, 3011, 689]
+}
+
+test "a line makes up for a fixed cut down to 10 mm, and no further" {
+  expect lengths(Plan(design_of([(none, fixed(line(1000), 1095)), (0, line(100, 5))]), 1))
+    == [1095, 10]
+
+  design = design_of([(none, fixed(line(1000), 1096)), (0, line(100, 5))])
+  expect Plan(design, 1) fails Blocked { nodes: [1] }
+  expect rounding.closest_deviations(design, 1)[1] == 6
+}
+
+test "a line makes up for fixed cuts up to 4 km, and no further" {
+  link = fixed(line(1_000_000), 10)
+  chain: List<(Size?, Line)> = [(none, link), (0, link), (1, link), (2, fixed(line(40), 10))]
+  expect lengths(Plan(design_of(chain + [(3, line(1_000_000, 0))]), 0.001))[4] == 4_000_000
+  expect Plan(design_of(chain + [(3, line(1_000_000, 0, 0.001))]), 0.001) fails Blocked {
+    nodes: [4],
+  }
+}
+
+// ## Sharing
 
 test "lines share a length as far as their tolerances let them" {
   wide = Plan(design_of([(none, line(1000, 4)), (none, line(1005, 4)), (none, line(1008, 4))]), 1)
@@ -97,12 +161,6 @@ test "tolerance isn't spent where it saves nothing" {
   expect lengths(Plan(design, 0.5)) == [4000, 1500, 1200, 700]
 }
 
-test "a small error at the point comes before small changes to its lines" {
-  // Rounding each line to its nearest would be within tolerance too, at 12 short.
-  plan = Plan(design_of([(none, line(4004)), (0, line(2004)), (1, line(1004, 20))]), 10)
-  expect plan.cuts[2].deviation() == -2
-}
-
 test "tolerance isn't spent to match a line of another material" {
   design =
     design_of([(none, line(1000, 4, material: "red")), (none, line(1004, 4, material: "Red"))])
@@ -120,41 +178,58 @@ test "a line leaves another material's length to join its own" {
   expect lengths(plan) == [1004, 1000, 1004] and plan.batches_before_sharing == 3
 }
 
-// The model below works in whole millimetres, on designs that are small enough to try every cut.
-type SmallLength = Int where 11 <= it <= 24
-type SmallMargin = Int where 0 <= it <= 5
-type SmallStep = Int where 2 <= it <= 6
+// ## Sharing around fixed cuts
 
-type Color = red | blue | green
+test "lines that make up for a fixed cut share a length, but aren't moved far to" {
+  design = design_of([
+    (none, fixed(line(4000), 4030)),
+    (0, line(1000, 3)),
+    (0, line(1004, 3)),
+    (0, line(2000)),
+    (3, line(1900, 3)),
+  ])
 
-data Sketch {
-  material: Color,
-  parent: u8,
-  ideal: SmallLength,
-  bottom: SmallMargin,
-  top: SmallMargin,
-  tolerance: SmallMargin,
+  // The last two split their 30 mm as evenly as the upper's usual limit lets them.
+  expect lengths(Plan(design, 1)) == [4030, 972, 972, 1973, 1897]
 }
 
-type Sketches = List<Sketch> where it.size <= 5
-
-fn long_enough(sketches: [Sketch], step: SmallStep) -> List<Sketch> {
-  sketches.map(sketch => Sketch { ..sketch, ideal: max(sketch.ideal, 10 + step) })
+test "free lines meet at a fixed line's cut, if anywhere else would add a batch" {
+  made: List<Line> = [1000, 1004, 1010].map(cut => fixed(line(Mm(cut), 0), Mm(cut)))
+  lines = made + [line(1000, 7), line(1010, 7)]
+  design = Design { lines, tree: Tree { parents: List.filled(5, none) } }
+  expect lengths(Plan(design, each(1, 0.001)))[3..] == [1004, 1004]
 }
 
-fn parent_of(sketches: [Sketch], at: Size) -> Size? {
-  parent = Int(sketches[at].parent) % (at + 1)
-  if parent == at { none } else { parent }
+test "a free line may take a fixed line's cut, so that two others can have a new one" {
+  made: List<Line> = [1000, 1010, 2000].map(cut => fixed(line(Mm(cut), 0), Mm(cut)))
+  lines = made + [line(1000, 5), line(1010, 5), line(2005, 5)]
+  design = Design { lines, tree: Tree { parents: List.filled(6, none) } }
+  expect lengths(Plan(design, each(5, 1)))[3..] == [1005, 1005, 2000]
 }
 
-fn path_to(sketches: [Sketch], at: Size) -> List<Size> {
-  if parent_of(sketches, at) is some(parent) { path_to(sketches, parent) + [at] } else { [at] }
+// ## Helpers for drawn designs
+
+// Enough lines, and near enough in length, that there are many ways to share them.
+fn random_sketches(edit rng: random.Rng) -> List<Sketch> {
+  colors = rng.between(1, Color.all.size)
+  List.filled_by(rng.between(1, 12), _ => Sketch {
+    material: Color.all[rng.below(colors)],
+    parent: u8(rng.below(256)),
+    ideal: rng.between(11, 24),
+    bottom: rng.between(0, 5),
+    top: rng.between(0, 5),
+    tolerance: rng.between(0, 5),
+  })
 }
 
-fn points_carried(sketches: [Sketch], line: Size) -> List<Size> {
-  all: List<Size> = List.filled_by(sketches.size, at => at)
-  all.filter(at => {
-    path_to(sketches, at).has(line) and not all.any(other => parent_of(sketches, other) == at)
+// Fixes one line, and some of the others, to cuts of up to a few steps from their ideals.
+fn random_fixed_cuts(sketches: [Sketch], step: Int, edit rng: random.Rng) -> List<Int?> {
+  first = rng.below(sketches.size)
+  List.filled_by(sketches.size, at => {
+    if at != first and rng.chance(0.6) { return none }
+    sketch = sketches[at]
+    finished = max(10, sketch.ideal + rng.between(-12, 8))
+    (finished + sketch.bottom + sketch.top).round_up(step)
   })
 }
 
@@ -172,61 +247,46 @@ fn sketched_design(sketches: [Sketch]) -> Design {
   }))
 }
 
-// Every list of cuts in which each line, taken alone, is acceptable.
-fn all_cuts(sketches: [Sketch], step: Int) -> List<List<Int>> {
-  var all: List<List<Int>> = [[]]
-  for at, sketch in sketches {
-    var longer = List<List<Int>>()
-    for cut in 0..50 {
-      finished = cut - sketch.bottom - sketch.top
-      moved = (finished - sketch.ideal).abs()
-      is_near = moved < step
-        or points_carried(sketches, at).all(point => moved <= sketches[point].tolerance)
-      if cut % step == 0 and finished >= 10 and is_near {
-        longer.extend(all.map(cuts => cuts + [cut]))
-      }
-    }
+fn with_fixed_cuts(design: Design, cuts: [Mm?]) -> Design {
+  lines = List.filled_by(cuts.size, at => {
+    if cuts[at] is some(cut) { fixed(design.lines[at], cut) } else { design.lines[at] }
+  })
 
-    all = longer
-  }
-
-  all
+  Design { ..design, lines }
 }
 
-fn deviation_at(sketches: [Sketch], cuts: [Int], point: Size) -> Int {
-  path_to(sketches, point).sum(at => {
-    cuts[at] - sketches[at].bottom - sketches[at].top - sketches[at].ideal
+fn all_of(design: Design, material: Str) -> Design {
+  Design { ..design, lines: design.lines.map(line => Line { ..line, material }) }
+}
+
+fn sheet_rows(design: Design) -> List<Text> {
+  List.filled_by(design.lines.size, at => {
+    row = design.lines[at]
+    parent = design.tree.parents[at].map(parent => "L{parent}") else ""
+    tolerance = row.tolerance.map(tolerance => tolerance.text()) else ""
+    "L{at},{parent},{row.ideal},{row.sew_bottom},{row.sew_top},{tolerance},yes,{row.material}\n"
   })
 }
 
-fn suits_branch(sketches: [Sketch], cuts: [Int], line: Size) -> Bool {
-  points_carried(sketches, line).all(point => {
-    deviation_at(sketches, cuts, point).abs() <= sketches[point].tolerance
-  })
-}
+// What the designer is told of each line, by its name.
+type Verdict = cut(Cut) | impossible | too_short
 
-fn suits_all(sketches: [Sketch], cuts: [Int]) -> Bool {
-  every at in 0..sketches.size { suits_branch(sketches, cuts, at) }
-}
-
-// From the wing down, each line whose points can't all be met, apart from those already named.
-fn smallest_impossible(sketches: [Sketch], candidates: [List<Int>]) -> List<Size> {
-  var named = List<Size>()
-  for line in reverse 0..sketches.size {
-    points = points_carried(sketches, line)
-      .filter(point => { not path_to(sketches, point).any(at => named.has(at)) })
-
-    if not candidates.any(cuts => points.all(point => suits_branch(sketches, cuts, point))) {
-      named.push(line)
+fn verdicts(rows: [Text], step: Length) -> Map<Text, Verdict> {
+  header = "name,parent,length,sew_bottom,sew_top,tolerance,mirrored,material\n"
+  design = sheet.parse(header + rows.join(""))
+  plan = Plan(design, step) catch e {
+    return match e {
+      BadLines(bad) => Map.of(bad.too_short, at => (design.lines[at].name, Verdict.too_short))
+      Blocked(blocked) => Map.of(blocked.nodes, at => (design.lines[at].name, Verdict.impossible))
     }
   }
 
-  named.reversed()
+  Map.of_pairs(List.filled_by(plan.cuts.size, at => {
+    (design.lines[at].name, Verdict.cut(plan.cuts[at]))
+  }))
 }
 
-fn count_batches(sketches: [Sketch], cuts: [Int]) -> Size {
-  Set.of(List.filled_by(cuts.size, at => (sketches[at].material, cuts[at]))).size
-}
+// ## Drawn designs, with no fixed cuts
 
 test "agrees with trying every cut" (drawn: Sketches, step: SmallStep) {
   all: List<Size> = List.filled_by(drawn.size, at => at)
@@ -306,46 +366,6 @@ test "before sharing, the top of each line is on its nearest step" (
   expect Plan(sketched_design(roomy), Mm(step)).batches_before_sharing == count_batches(roomy, cuts)
 }
 
-fn sheet_rows(design: Design) -> List<Text> {
-  List.filled_by(design.lines.size, at => {
-    row = design.lines[at]
-    parent = design.tree.parents[at].map(parent => "L{parent}") else ""
-    tolerance = row.tolerance.map(tolerance => tolerance.text()) else ""
-    "L{at},{parent},{row.ideal},{row.sew_bottom},{row.sew_top},{tolerance},yes,{row.material}\n"
-  })
-}
-
-// What the designer is told of each line, by its name.
-type Verdict = cut(Cut) | impossible | too_short
-
-fn verdicts(rows: [Text], step: Length) -> Map<Text, Verdict> {
-  header = "name,parent,length,sew_bottom,sew_top,tolerance,mirrored,material\n"
-  design = sheet.parse(header + rows.join(""))
-  plan = Plan(design, step) catch e {
-    return match e {
-      BadLines(bad) => Map.of(bad.too_short, at => (design.lines[at].name, Verdict.too_short))
-      Blocked(blocked) => Map.of(blocked.nodes, at => (design.lines[at].name, Verdict.impossible))
-    }
-  }
-
-  Map.of_pairs(List.filled_by(plan.cuts.size, at => {
-    (design.lines[at].name, Verdict.cut(plan.cuts[at]))
-  }))
-}
-
-// Enough lines, and near enough in length, that there are many ways to share them.
-fn random_sketches(edit rng: random.Rng) -> List<Sketch> {
-  colors = rng.between(1, Color.all.size)
-  List.filled_by(rng.between(1, 12), _ => Sketch {
-    material: Color.all[rng.below(colors)],
-    parent: u8(rng.below(256)),
-    ideal: rng.between(11, 24),
-    bottom: rng.between(0, 5),
-    top: rng.between(0, 5),
-    tolerance: rng.between(0, 5),
-  })
-}
-
 test "the order of the rows changes no cut, and no line that's named" (seed: u32, step: SmallStep) {
   var rng = random.new(seed)
   drawn = random_sketches(edit rng)
@@ -359,127 +379,13 @@ test "the order of the rows changes no cut, and no line that's named" (seed: u32
   expect verdicts(shuffled, 1) == verdicts(rows, 1)
 }
 
-fn all_of(design: Design, material: Str) -> Design {
-  Design { ..design, lines: design.lines.map(line => Line { ..line, material }) }
-}
-
 test "a design that's all of one material gets the same cuts as with none" (seed: u32) {
   var rng = random.new(seed)
   design = sketched_design(random_sketches(edit rng))
   expect Plan(all_of(design, "red"), 1) == Plan(all_of(design, ""), 1)
 }
 
-fn fixed(free: Line, cut: Length) -> Line { Line { ..free, fixed_cut: cut } }
-
-test "a fixed cut is made up for by the lines next to it, with no error left at the points" {
-  trunk: List<(Size?, Line)> = [(none, line(4000)), (0, line(2000))]
-  uppers: List<(Size?, Line)> = [(1, fixed(line(1000, 5), 1030)), (1, line(700, 5))]
-  plan = Plan(design_of(trunk + uppers), each(1, 5))
-  expect lengths(plan)[2..] == [1030, 730] and plan.cuts[2..].all(cut => cut.deviation() == 0)
-
-  // The main may take a part of the change, but only within its usual limit.
-  expect 3995 <= plan.cuts[0].length <= 4000
-}
-
-test "a line keeps to its usual limit if that will do, even if those on another main can't" {
-  design = design_of([
-    (none, fixed(line(4000), 4008)),
-    (0, line(1000, 5)),
-    (none, fixed(line(3000), 3011)),
-    (2, line(700, 5)),
-  ])
-
-  expect lengths(Plan(design, 1)) == [4008, 995, 3011, 689]
-}
-
-test "lines that make up for a fixed cut share a length, but aren't moved far to" {
-  design = design_of([
-    (none, fixed(line(4000), 4030)),
-    (0, line(1000, 3)),
-    (0, line(1004, 3)),
-    (0, line(2000)),
-    (3, line(1900, 3)),
-  ])
-
-  // The last two split their 30 mm as evenly as the upper's usual limit lets them.
-  expect lengths(Plan(design, 1)) == [4030, 972, 972, 1973, 1897]
-}
-
-test "a line makes up for a fixed cut down to 10 mm, and no further" {
-  expect lengths(Plan(design_of([(none, fixed(line(1000), 1095)), (0, line(100, 5))]), 1))
-    == [1095, 10]
-
-  design = design_of([(none, fixed(line(1000), 1096)), (0, line(100, 5))])
-  expect Plan(design, 1) fails Blocked { nodes: [1] }
-  expect rounding.closest_deviations(design, 1)[1] == 6
-}
-
-test "a line makes up for fixed cuts up to 4 km, and no further" {
-  link = fixed(line(1_000_000), 10)
-  chain: List<(Size?, Line)> = [(none, link), (0, link), (1, link), (2, fixed(line(40), 10))]
-  expect lengths(Plan(design_of(chain + [(3, line(1_000_000, 0))]), 0.001))[4] == 4_000_000
-  expect Plan(design_of(chain + [(3, line(1_000_000, 0, 0.001))]), 0.001) fails Blocked {
-    nodes: [4],
-  }
-}
-
-fn with_fixed_cuts(design: Design, cuts: [Mm?]) -> Design {
-  lines = List.filled_by(cuts.size, at => {
-    if cuts[at] is some(cut) { fixed(design.lines[at], cut) } else { design.lines[at] }
-  })
-
-  Design { ..design, lines }
-}
-
-// Fixes one line, and some of the others, to cuts of up to a few steps from their ideals.
-fn random_fixed_cuts(sketches: [Sketch], step: Int, edit rng: random.Rng) -> List<Int?> {
-  first = rng.below(sketches.size)
-  List.filled_by(sketches.size, at => {
-    if at != first and rng.chance(0.6) { return none }
-    sketch = sketches[at]
-    finished = max(10, sketch.ideal + rng.between(-12, 8))
-    (finished + sketch.bottom + sketch.top).round_up(step)
-  })
-}
-
-// Every list that keeps the fixed cuts, however far it moves the other lines. A longer line than
-// these would overshoot each of its points by more than a step, and by more than any tolerance.
-fn all_cuts_around(sketches: [Sketch], fixed_cuts: [Int?], step: Int) -> List<List<Int>> {
-  var all: List<List<Int>> = [[]]
-  for at, sketch in sketches {
-    slack = points_carried(sketches, at)
-      .map(point => path_to(sketches, point).sum(each => sketches[each].ideal - 10))
-    var longer = List<List<Int>>()
-    for cut in 0..100 by step {
-      finished = cut - sketch.bottom - sketch.top
-      is_possible = finished >= 10 and slack.any(most => finished <= 10 + most + 6)
-      if (if fixed_cuts[at] is some(kept) { cut == kept } else { is_possible }) {
-        longer.extend(all.map(cuts => cuts + [cut]))
-      }
-    }
-
-    all = longer
-  }
-
-  all
-}
-
-// Whether each line on this main is fixed, or within its usual limit.
-fn keeps_limits(
-  sketches: [Sketch],
-  fixed_cuts: [Int?],
-  step: Int,
-  cuts: [Int],
-  main: Size,
-) -> Bool {
-  every at, sketch in sketches {
-    moved = (cuts[at] - sketch.bottom - sketch.top - sketch.ideal).abs()
-    path_to(sketches, at)[0] != main
-      or fixed_cuts[at] is not none
-      or moved < step
-      or points_carried(sketches, at).all(point => moved <= sketches[point].tolerance)
-  }
-}
+// ## Drawn designs, with fixed cuts
 
 test "with fixed cuts, agrees with trying every cut of the other lines" (seed: u32) {
   var rng = random.new(seed)
@@ -532,19 +438,6 @@ test "any of a list's cuts can be fixed, and the rest then keep their usual limi
   expect every main in 0..sketches.size { keeps_limits(sketches, none_fixed, step, cuts, main) }
 }
 
-// What sharing is to lessen, in order: the batches that hold a free line, the deviations, and the
-// changes to lines.
-fn cost(sketches: [Sketch], fixed_cuts: [Int?], cuts: [Int]) -> (Size, Int, Int) {
-  all: List<Size> = List.filled_by(cuts.size, at => at)
-  free = all.filter(at => fixed_cuts[at] is none)
-  points = all.filter(at => points_carried(sketches, at) == [at])
-  (
-    Set.of(free.map(at => (sketches[at].material, cuts[at]))).size,
-    points.sum(at => deviation_at(sketches, cuts, at).pow(2)),
-    all.sum(at => (cuts[at] - sketches[at].bottom - sketches[at].top - sketches[at].ideal).pow(2)),
-  )
-}
-
 test "sharing spends tolerance only to save a batch that holds a free line" (seed: u32) {
   var rng = random.new(seed)
   step = rng.between(2, 5)
@@ -571,18 +464,4 @@ test "sharing spends tolerance only to save a batch that holds a free line" (see
     moved = List.filled_by(cuts.size, at => cuts[at] != after[at]).count(is_moved => is_moved)
     if moved == 1 { expect found <= cost(sketches, fixed_cuts, cuts) }
   }
-}
-
-test "free lines meet at a fixed line's cut, if anywhere else would add a batch" {
-  made: List<Line> = [1000, 1004, 1010].map(cut => fixed(line(Mm(cut), 0), Mm(cut)))
-  lines = made + [line(1000, 7), line(1010, 7)]
-  design = Design { lines, tree: Tree { parents: List.filled(5, none) } }
-  expect lengths(Plan(design, each(1, 0.001)))[3..] == [1004, 1004]
-}
-
-test "a free line may take a fixed line's cut, so that two others can have a new one" {
-  made: List<Line> = [1000, 1010, 2000].map(cut => fixed(line(Mm(cut), 0), Mm(cut)))
-  lines = made + [line(1000, 5), line(1010, 5), line(2005, 5)]
-  design = Design { lines, tree: Tree { parents: List.filled(6, none) } }
-  expect lengths(Plan(design, each(5, 1)))[3..] == [1005, 1005, 2000]
 }
