@@ -4,9 +4,9 @@ import random
 import ./design { Line, Margin }
 import ./sheet
 import ./slow_model {
-  Color, Sketch, Sketches, SmallStep, all_cuts, all_cuts_around, cost, count_batches, deviation_at,
-  keeps_limits, long_enough, parent_of, path_to, points_carried, smallest_impossible, suits_all,
-  suits_branch,
+  Color, Sketch, Sketches, SmallStep, cost, count_batches, deviation_at, keeps_limits, lifted_cuts,
+  long_enough, parent_of, path_to, points_carried, smallest_impossible, suits_all, suits_branch,
+  usual_cuts,
 }
 import ./tree { Tree }
 
@@ -255,6 +255,19 @@ fn with_fixed_cuts(design: Design, cuts: [Mm?]) -> Design {
   Design { ..design, lines }
 }
 
+// Each line's closest deviation is one that a candidate gives, and none gives a smaller one.
+fn expect_closest_deviations(
+  design: Design,
+  sketches: [Sketch],
+  step: Int,
+  candidates: [List<Int>],
+) {
+  for at, closest in rounding.closest_deviations(design, Mm(step)) {
+    deviations = candidates.map(cuts => Mm(deviation_at(sketches, cuts, at)))
+    expect deviations.has(closest) and deviations.all(other => closest.abs() <= other.abs())
+  }
+}
+
 fn all_of(design: Design, material: Str) -> Design {
   Design { ..design, lines: design.lines.map(line => Line { ..line, material }) }
 }
@@ -296,7 +309,7 @@ test "agrees with trying every cut" (drawn: Sketches, step: SmallStep) {
   }
 
   sketches = long_enough(drawn, step)
-  candidates = all_cuts(sketches, step)
+  candidates = usual_cuts(sketches, step)
   plan = Plan(sketched_design(sketches), Mm(step)) catch Blocked(blocked) {
     expect not blocked.nodes.is_empty()
     expect blocked.nodes == smallest_impossible(sketches, candidates)
@@ -317,11 +330,8 @@ test "agrees with trying every cut" (drawn: Sketches, step: SmallStep) {
 }
 
 test "the closest cuts are the best of all cuts" (sketches: Sketches, step: SmallStep) {
-  candidates = all_cuts(sketches, step)
-  for at, best in rounding.closest_deviations(sketched_design(sketches), Mm(step)) {
-    deviations = candidates.map(cuts => Mm(deviation_at(sketches, cuts, at)))
-    expect deviations.has(best) and deviations.all(other => best.abs() <= other.abs())
-  }
+  design = sketched_design(sketches)
+  expect_closest_deviations(design, sketches, step, usual_cuts(sketches, step))
 }
 
 // The limit on how far one line moves must not be what makes an ordinary design impossible.
@@ -393,15 +403,11 @@ test "with fixed cuts, agrees with trying every cut of the other lines" (seed: u
   sketches = long_enough(random_sketches(edit rng).first_items(4), step)
   fixed_cuts = random_fixed_cuts(sketches, step, edit rng)
   design = with_fixed_cuts(sketched_design(sketches), fixed_cuts.map(cut => cut.map(mm => Mm(mm))))
-  candidates = all_cuts_around(sketches, fixed_cuts, step)
+  candidates = lifted_cuts(sketches, fixed_cuts, step)
   plan = Plan(design, Mm(step)) catch Blocked(blocked) {
     expect not blocked.nodes.is_empty()
       and blocked.nodes == smallest_impossible(sketches, candidates)
-    for at, best in rounding.closest_deviations(design, Mm(step)) {
-      deviations = candidates.map(cuts => Mm(deviation_at(sketches, cuts, at)))
-      expect deviations.has(best) and deviations.all(other => best.abs() <= other.abs())
-    }
-
+    expect_closest_deviations(design, sketches, step, candidates)
     return
   }
 
@@ -443,7 +449,7 @@ test "sharing spends tolerance only to save a batch that holds a free line" (see
   step = rng.between(2, 5)
   sketches = long_enough(random_sketches(edit rng).first_items(5), step)
     .map(sketch => Sketch { ..sketch, tolerance: max(sketch.tolerance, 3) })
-  workable = all_cuts(sketches, step).filter(cuts => suits_all(sketches, cuts))
+  workable = usual_cuts(sketches, step).filter(cuts => suits_all(sketches, cuts))
   made = workable[rng.below(workable.size)]
   fixed_cuts: List<Int?> = made.map(cut => if rng.chance(0.5) { cut } else { none })
   design = with_fixed_cuts(sketched_design(sketches), fixed_cuts.map(cut => cut.map(mm => Mm(mm))))

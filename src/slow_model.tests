@@ -4,9 +4,11 @@
 
 // ## Small designs
 
+const largest_step = 6  // It's more than any tolerance too.
+
 pub type SmallLength = Int where 11 <= it <= 24
 pub type SmallMargin = Int where 0 <= it <= 5
-pub type SmallStep = Int where 2 <= it <= 6
+pub type SmallStep = Int where 2 <= it <= largest_step
 
 pub type Color = red | blue | green
 
@@ -43,55 +45,47 @@ pub fn points_carried(sketches: [Sketch], line: Size) -> List<Size> {
 
 // ## The cuts to try
 
-// Every list of cuts in which each line, taken alone, is acceptable.
-pub fn all_cuts(sketches: [Sketch], step: Int) -> List<List<Int>> {
+// Each cut on the step that leaves this line 10 mm, up to the longest that's worth trying. Past
+// that, it would overshoot each of its points by more than a step and any tolerance, even if all
+// the other lines were 10 mm.
+fn cuts_to_try(sketches: [Sketch], step: Int, at: Size) -> List<Int> {
+  slack = points_carried(sketches, at)
+    .map(point => path_to(sketches, point).sum(each => sketches[each].ideal - 10))
+  longest = 10 + (slack.max() else panic("every line carries a point")) + largest_step
+  allowances = sketches[at].bottom + sketches[at].top
+  List
+    .filled_by(longest + allowances + 1, cut => cut)
+    .filter(cut => cut % step == 0 and cut - allowances >= 10)
+}
+
+// Every way to take one of each line's options.
+fn combinations(options: [List<Int>]) -> List<List<Int>> {
   var all: List<List<Int>> = [[]]
-  for at, sketch in sketches {
-    var longer = List<List<Int>>()
-    for cut in 0..50 {
-      finished = cut - sketch.bottom - sketch.top
-      moved = (finished - sketch.ideal).abs()
-      is_near = moved < step
-        or points_carried(sketches, at).all(point => moved <= sketches[point].tolerance)
-      if cut % step == 0 and finished >= 10 and is_near {
-        longer.extend(all.map(cuts => cuts + [cut]))
-      }
-    }
-
-    all = longer
-  }
-
+  for choices in options { all = choices.flat_map(cut => all.map(cuts => cuts + [cut])) }
   all
 }
 
-// Every list that keeps the fixed cuts, however far it moves the other lines. A longer line than
-// these would overshoot each of its points by more than a step, and by more than any tolerance.
-pub fn all_cuts_around(sketches: [Sketch], fixed_cuts: [Int?], step: Int) -> List<List<Int>> {
-  var all: List<List<Int>> = [[]]
-  for at, sketch in sketches {
-    slack = points_carried(sketches, at)
-      .map(point => path_to(sketches, point).sum(each => sketches[each].ideal - 10))
-    var longer = List<List<Int>>()
-    for cut in 0..100 by step {
-      finished = cut - sketch.bottom - sketch.top
-      is_possible = finished >= 10 and slack.any(most => finished <= 10 + most + 6)
-      if (if fixed_cuts[at] is some(kept) { cut == kept } else { is_possible }) {
-        longer.extend(all.map(cuts => cuts + [cut]))
-      }
-    }
+// Every list in which each line keeps its usual limit.
+pub fn usual_cuts(sketches: [Sketch], step: Int) -> List<List<Int>> {
+  combinations(List.filled_by(sketches.size, at => {
+    cuts_to_try(sketches, step, at).filter(cut => keeps_usual_limit(sketches, step, at, cut))
+  }))
+}
 
-    all = longer
-  }
-
-  all
+// Every list that keeps the fixed cuts, however far it moves the other lines.
+pub fn lifted_cuts(sketches: [Sketch], fixed_cuts: [Int?], step: Int) -> List<List<Int>> {
+  combinations(List.filled_by(sketches.size, at => {
+    if fixed_cuts[at] is some(kept) { [kept] } else { cuts_to_try(sketches, step, at) }
+  }))
 }
 
 // ## Judging them
 
+// How far this cut leaves a line from its ideal.
+fn Sketch.change(self, cut: Int) -> Int { cut - @bottom - @top - @ideal }
+
 pub fn deviation_at(sketches: [Sketch], cuts: [Int], point: Size) -> Int {
-  path_to(sketches, point).sum(at => {
-    cuts[at] - sketches[at].bottom - sketches[at].top - sketches[at].ideal
-  })
+  path_to(sketches, point).sum(at => sketches[at].change(cuts[at]))
 }
 
 pub fn suits_branch(sketches: [Sketch], cuts: [Int], line: Size) -> Bool {
@@ -104,6 +98,11 @@ pub fn suits_all(sketches: [Sketch], cuts: [Int]) -> Bool {
   every at in 0..sketches.size { suits_branch(sketches, cuts, at) }
 }
 
+fn keeps_usual_limit(sketches: [Sketch], step: Int, at: Size, cut: Int) -> Bool {
+  moved = sketches[at].change(cut).abs()
+  moved < step or points_carried(sketches, at).all(point => moved <= sketches[point].tolerance)
+}
+
 // Whether each line on this main is fixed, or within its usual limit.
 pub fn keeps_limits(
   sketches: [Sketch],
@@ -112,12 +111,10 @@ pub fn keeps_limits(
   cuts: [Int],
   main: Size,
 ) -> Bool {
-  every at, sketch in sketches {
-    moved = (cuts[at] - sketch.bottom - sketch.top - sketch.ideal).abs()
+  every at in 0..sketches.size {
     path_to(sketches, at)[0] != main
       or fixed_cuts[at] is not none
-      or moved < step
-      or points_carried(sketches, at).all(point => moved <= sketches[point].tolerance)
+      or keeps_usual_limit(sketches, step, at, cuts[at])
   }
 }
 
@@ -149,6 +146,6 @@ pub fn cost(sketches: [Sketch], fixed_cuts: [Int?], cuts: [Int]) -> (Size, Int, 
   (
     Set.of(free.map(at => (sketches[at].material, cuts[at]))).size,
     points.sum(at => deviation_at(sketches, cuts, at).pow(2)),
-    all.sum(at => (cuts[at] - sketches[at].bottom - sketches[at].top - sketches[at].ideal).pow(2)),
+    all.sum(at => sketches[at].change(cuts[at]).pow(2)),
   )
 }
