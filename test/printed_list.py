@@ -252,113 +252,210 @@ def longest_chain(size, allowance=1_000_000):
     return HEADER + "".join(rows)
 
 
-wing = (pathlib.Path(__file__).parent.parent / "examples" / "wing.csv").read_text()
-
-# These are what the search finds today, and not the very fewest: 37 is possible in steps of 5.
-assert check(wing, "10")[0] <= 33
-assert check(wing, "5")[0] <= 38
-check(wing, "0.1")
-assert run(wing, "5").stdout == run(wing, "5").stdout
-
-# Tolerance that saves no length is given back. If it weren't, these errors would be over 700.
-lengths, squared_errors, _ = check(bushy_design(60), "1")
-assert lengths <= 54 and squared_errors <= 60
-
-check(links_design(200), "1")
-
-bushy = bushy_design(100_000)
-check(bushy, "5")
-check(longest_chain(100_000), "0.001")
-
-# One run names every line that's too short, and none of the impossible points.
-result = run(bushy, "2000")
-assert (result.returncode, result.stdout) == (2, "")
-assert sorted(result.stderr.splitlines()) == sorted(
-    f"linecut: {row['name']} is too short: it's {row['length'].removesuffix('.0')} mm, "
-    "and the least that a step of 2000 mm allows is 2010 mm"
-    for row in csv.DictReader(io.StringIO(bushy))
-    if Decimal(row["length"]) < 2010
-)
-
-rng = random.Random(2)
-assert check_shuffled(wing, "5", rng)
-assert not check_shuffled(wing, "50", rng)
-assert not check_shuffled(bushy, "20", rng)
-outcomes = Counter(
-    check_shuffled(small_design(rng), rng.choice(["0.001", "0.1", "2.5", "5", "10"]), rng)
-    for _ in range(200)
-)
-assert min(outcomes[True], outcomes[False]) >= 50, outcomes
+WING = (pathlib.Path(__file__).parent.parent / "examples" / "wing.csv").read_text()
 
 # The last two would be swapped if they were sorted by their UTF-16.
-materials = ["red", "Red", "DC120", "DC60", "\u00e9cru", "\uff21", "\U0001f9f5"]
-for _ in range(100):
-    plain, used = small_design(rng), rng.sample(materials, rng.randint(1, 4))
-    check(with_materials(plain, used, rng), "0.001")
-    design = with_materials(plain, used, rng, empty=0.5)
-    first = check(design, "0.001", spools=spools_of(materials, rng))
-    assert check(design, "0.001", shuffled(design, rng), spools_of(materials, rng)) == first, design
+MATERIALS = ["red", "Red", "DC120", "DC60", "\u00e9cru", "\uff21", "\U0001f9f5"]
 
-assert check(with_materials(wing, ["red"], rng), "5") == check(wing, "5")
+TESTS = []
 
-# Sharing by material beats splitting up the batches of a list that knew of none.
-mixed, blind_cuts = with_materials(wing, materials[:3], rng), check(wing, "5")[2]
-split_up = {(row["material"], blind_cuts[row["name"]]) for row in csv.DictReader(io.StringIO(mixed))}
-assert check(mixed, "5")[0] < len(split_up)
 
-many = [f"M{at}" for at in range(30_000)]
-check(with_materials(bushy, many, rng, empty=0.5), "5", spools=spools_of(many, rng))
-largest = SPOOL_HEADER + "red,1000000,1000000,1000000,1000000\n"
-check(with_materials(longest_chain(100_000), ["red"], rng, empty=0.5), "0.001", spools=largest)
+def test(function):
+    """Each test is given random numbers of its own, so adding one changes no other's inputs."""
+    TESTS.append(function)
+    return function
 
-# A retrim: one upper is 15 mm longer, and all of the other lines are already made.
-made = check(wing, "5")[2]
-assert run(with_fixed_cuts(wing, {}), "5").stdout == run(wing, "5").stdout
-assert check(with_fixed_cuts(wing, made), "5") == check(wing, "5")
-uppers = [row["name"] for row in csv.DictReader(io.StringIO(wing)) if row["tolerance"]]
-for upper in uppers:
-    others = {name: cut for name, cut in made.items() if name != upper}
-    check(with_fixed_cuts(lengthened(wing, upper, 15), others), "5")
 
-# A small retrim isn't undone, or made larger, to join a line that's already made.
-finely_made = check(wing, "1")[2]
-for upper in uppers:
-    others = {name: cut for name, cut in finely_made.items() if name != upper}
-    retrims = [with_fixed_cuts(lengthened(wing, upper, extra), others) for extra in (0, 3, 5)]
-    first, *longer = (check(design, "1")[2][upper] for design in retrims)
-    assert longer == [first + 3, first + 5], upper
+def retrims(step, extra):
+    """Yields each upper of the wing, and a design that lengthens it and keeps all the other cuts."""
+    made = check(WING, step)[2]
+    for upper in [row["name"] for row in csv.DictReader(io.StringIO(WING)) if row["tolerance"]]:
+        others = {name: cut for name, cut in made.items() if name != upper}
+        yield upper, with_fixed_cuts(lengthened(WING, upper, extra), others)
 
-# Any one line can be fixed far from its ideal, since the others make up for it.
-for name in rng.sample(sorted(made), 6):
-    design = with_fixed_cuts(mixed, {name: made[name] + rng.choice([-60, 35])})
-    assert check(design, "5", shuffled(design, rng)) == check(design, "5"), name
 
-# These fixed cuts leave the other lines on either side of their usual limits.
-for _ in range(200):
-    design, step = small_design(rng), rng.choice(["0.001", "1", "5"])
-    if hopeless_points(design, Decimal(step)):
-        continue
-    for name in sorted({row["parent"] for row in csv.DictReader(io.StringIO(design))} - {""}):
-        check(with_fixed_cuts(design, {name: rng.randrange(1030, 1120, 5)}), step)
+# ## Sharing
 
-# However many lines are fixed, the search is spent on the free ones, which only join each other.
-crowd = HEADER + "".join(f"L{at},,{1000 + 10 * at},0,0,4,yes\n" for at in range(50_000))
-crowd_cuts = {f"L{at}": 1000 + 10 * at for at in range(50_000)}
-crowd += "x,,1001,0,0,30,yes\ny,,1045,0,0,30,yes\nalone,,2001,0,0,1,yes\n"
-cuts = check(with_fixed_cuts(crowd, crowd_cuts), "1")[2]
-assert (cuts["x"], cuts["y"], cuts["alone"]) == (1023, 1023, 2001)
 
-check(with_fixed_cuts(bushy, {"L0": 1000, "L99999": 4700}), "5")
-check(with_fixed_cuts(longest_chain(100_000, allowance=0), {"L7": 10}), "0.001")
+@test
+def the_wing_shares_its_lengths(_rng):
+    # These are what the search finds today, and not the very fewest: 37 is possible in steps of 5.
+    assert check(WING, "10")[0] <= 33
+    assert check(WING, "5")[0] <= 38
+    check(WING, "0.1")
 
-with open("/dev/full", "w") as full_disk:
-    assert run(wing, "5", stdout=full_disk).returncode == 3
 
-# A warning that can't be written changes neither the list nor the exit code.
-mistyped = with_fixed_cuts(HEADER + "A,,4000,50,50,,yes\na1,A,1000,50,50,5,yes\n", {"A": 4000})
-unread, closed_pipe = os.pipe()
-os.close(unread)
-with open("/dev/full", "w") as full_disk:
-    for stderr in (full_disk, closed_pipe):
-        result = run(mistyped, "5", stderr=stderr)
-        assert (result.returncode, result.stdout) == (0, run(mistyped, "5").stdout)
+@test
+def a_second_run_gives_the_same_list(_rng):
+    assert run(WING, "5").stdout == run(WING, "5").stdout
+
+
+@test
+def tolerance_that_saves_no_length_is_given_back(_rng):
+    # If it weren't, these errors would be over 700.
+    lengths, squared_errors, _ = check(bushy_design(60), "1")
+    assert lengths <= 54 and squared_errors <= 60
+
+
+@test
+def short_links_stay_long_enough_to_sew(_rng):
+    check(links_design(200), "1")
+
+
+# ## Refusals, and the order of the rows
+
+
+@test
+def one_run_names_every_short_line_and_no_impossible_point(_rng):
+    design = bushy_design(100_000)
+    result = run(design, "2000")
+    assert (result.returncode, result.stdout) == (2, "")
+    assert sorted(result.stderr.splitlines()) == sorted(
+        f"linecut: {row['name']} is too short: it's {row['length'].removesuffix('.0')} mm, "
+        "and the least that a step of 2000 mm allows is 2010 mm"
+        for row in csv.DictReader(io.StringIO(design))
+        if Decimal(row["length"]) < 2010
+    )
+
+
+@test
+def large_designs_get_their_list_or_refusal_in_any_order(rng):
+    assert check_shuffled(WING, "5", rng)
+    assert not check_shuffled(WING, "50", rng)
+    assert not check_shuffled(bushy_design(100_000), "20", rng)
+
+
+@test
+def small_designs_get_their_list_or_refusal_in_any_order(rng):
+    outcomes = Counter(
+        check_shuffled(small_design(rng), rng.choice(["0.001", "0.1", "2.5", "5", "10"]), rng)
+        for _ in range(200)
+    )
+    assert min(outcomes[True], outcomes[False]) >= 50, outcomes
+
+
+# ## Materials
+
+
+@test
+def waste_stock_and_the_order_of_either_sheet_change_no_cut(rng):
+    for _ in range(100):
+        plain, used = small_design(rng), rng.sample(MATERIALS, rng.randint(1, 4))
+        check(with_materials(plain, used, rng), "0.001")
+        design = with_materials(plain, used, rng, empty=0.5)
+        first = check(design, "0.001", spools=spools_of(MATERIALS, rng))
+        second = check(design, "0.001", shuffled(design, rng), spools_of(MATERIALS, rng))
+        assert second == first, design
+
+
+@test
+def a_wing_of_one_material_gets_the_same_cuts_as_with_none(rng):
+    assert check(with_materials(WING, ["red"], rng), "5") == check(WING, "5")
+
+
+@test
+def sharing_by_material_beats_splitting_up_a_list_that_knew_of_none(rng):
+    mixed, blind_cuts = with_materials(WING, MATERIALS[:3], rng), check(WING, "5")[2]
+    rows = csv.DictReader(io.StringIO(mixed))
+    split_up = {(row["material"], blind_cuts[row["name"]]) for row in rows}
+    assert check(mixed, "5")[0] < len(split_up)
+
+
+# ## Fixed cuts
+
+
+@test
+def fixing_none_or_all_of_a_lists_cuts_changes_nothing(_rng):
+    assert run(with_fixed_cuts(WING, {}), "5").stdout == run(WING, "5").stdout
+    first = check(WING, "5")
+    assert check(with_fixed_cuts(WING, first[2]), "5") == first
+
+
+@test
+def any_upper_can_be_retrimmed_among_lines_that_are_already_made(_rng):
+    for _, design in retrims("5", 15):
+        check(design, "5")
+
+
+@test
+def a_small_retrim_is_neither_undone_nor_made_larger_to_join_a_fixed_line(_rng):
+    first = {upper: check(design, "1")[2][upper] for upper, design in retrims("1", 0)}
+    for extra in (3, 5):
+        for upper, design in retrims("1", extra):
+            assert check(design, "1")[2][upper] == first[upper] + extra, upper
+
+
+@test
+def any_one_line_can_be_fixed_far_from_its_ideal(rng):
+    mixed, made = with_materials(WING, MATERIALS[:3], rng), check(WING, "5")[2]
+    for name in rng.sample(sorted(made), 6):
+        design = with_fixed_cuts(mixed, {name: made[name] + rng.choice([-60, 35])})
+        assert check(design, "5", shuffled(design, rng)) == check(design, "5"), name
+
+
+@test
+def lines_on_either_side_of_their_usual_limits_get_just_their_warnings(rng):
+    for _ in range(200):
+        design, step = small_design(rng), rng.choice(["0.001", "1", "5"])
+        if hopeless_points(design, Decimal(step)):
+            continue
+        for name in sorted({row["parent"] for row in csv.DictReader(io.StringIO(design))} - {""}):
+            check(with_fixed_cuts(design, {name: rng.randrange(1030, 1120, 5)}), step)
+
+
+@test
+def however_many_lines_are_fixed_the_free_ones_find_only_each_other(_rng):
+    crowd = HEADER + "".join(f"L{at},,{1000 + 10 * at},0,0,4,yes\n" for at in range(50_000))
+    crowd_cuts = {f"L{at}": 1000 + 10 * at for at in range(50_000)}
+    crowd += "x,,1001,0,0,30,yes\ny,,1045,0,0,30,yes\nalone,,2001,0,0,1,yes\n"
+    cuts = check(with_fixed_cuts(crowd, crowd_cuts), "1")[2]
+    assert (cuts["x"], cuts["y"], cuts["alone"]) == (1023, 1023, 2001)
+
+
+# ## The largest designs
+
+
+@test
+def the_largest_designs_are_cut(_rng):
+    check(bushy_design(100_000), "5")
+    check(longest_chain(100_000), "0.001")
+
+
+@test
+def the_largest_designs_are_cut_from_materials(rng):
+    many = [f"M{at}" for at in range(30_000)]
+    bushy = with_materials(bushy_design(100_000), many, rng, empty=0.5)
+    check(bushy, "5", spools=spools_of(many, rng))
+    largest = SPOOL_HEADER + "red,1000000,1000000,1000000,1000000\n"
+    check(with_materials(longest_chain(100_000), ["red"], rng, empty=0.5), "0.001", spools=largest)
+
+
+@test
+def the_largest_designs_are_cut_around_fixed_cuts(_rng):
+    check(with_fixed_cuts(bushy_design(100_000), {"L0": 1000, "L99999": 4700}), "5")
+    check(with_fixed_cuts(longest_chain(100_000, allowance=0), {"L7": 10}), "0.001")
+
+
+# ## Output that's lost
+
+
+@test
+def a_list_that_cannot_be_written_exits_with_3(_rng):
+    with open("/dev/full", "w") as full_disk:
+        assert run(WING, "5", stdout=full_disk).returncode == 3
+
+
+@test
+def a_warning_that_cannot_be_written_changes_neither_the_list_nor_the_exit_code(_rng):
+    mistyped = with_fixed_cuts(HEADER + "A,,4000,50,50,,yes\na1,A,1000,50,50,5,yes\n", {"A": 4000})
+    unread, closed_pipe = os.pipe()
+    os.close(unread)
+    with open("/dev/full", "w") as full_disk:
+        for stderr in (full_disk, closed_pipe):
+            result = run(mistyped, "5", stderr=stderr)
+            assert (result.returncode, result.stdout) == (0, run(mistyped, "5").stdout)
+
+
+if __name__ == "__main__":
+    for each in TESTS:
+        each(random.Random(each.__name__))
