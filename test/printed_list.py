@@ -1,9 +1,7 @@
 #!/usr/bin/env python3
 """Runs the built program on designs of all sizes, and sews each wing again from the printed cuts."""
-import csv
-import io
+import math
 import os
-import pathlib
 import random
 import re
 import subprocess
@@ -11,24 +9,32 @@ import tempfile
 from collections import Counter
 from decimal import Decimal
 
-HEADER = "name,parent,length,sew_bottom,sew_top,tolerance,mirrored\n"
-SPOOL_HEADER = "material,sew_bottom,sew_top,waste,stock\n"
+from designs import (
+    Line,
+    Spool,
+    as_csv,
+    bushy_design,
+    lengthened,
+    links_design,
+    longest_chain,
+    read_wing,
+    shuffled,
+    small_design,
+    spools_of,
+    with_fixed_cuts,
+    with_materials,
+)
 
 
-def run(design, step, stdout=subprocess.PIPE, stderr=subprocess.PIPE, spools=None):
+def run(design, step, stdout=subprocess.PIPE, stderr=subprocess.PIPE, spools=None, with_empty=()):
     command = [os.environ["PROGRAM"], "-", "--step", step]
     with tempfile.NamedTemporaryFile("w") as file:
         if spools:
-            file.write(spools)
+            file.write(as_csv(spools))
             file.flush()
             command += ["--materials", file.name]
-        return subprocess.run(command, input=design, stdout=stdout, stderr=stderr, text=True)
-
-
-def shuffled(design, rng):
-    header, *rows = design.splitlines(keepends=True)
-    rng.shuffle(rows)
-    return header + "".join(rows)
+        sheet = as_csv(design, with_empty)
+        return subprocess.run(command, input=sheet, stdout=stdout, stderr=stderr, text=True)
 
 
 def check_totals(table, pieces, usual):
@@ -37,7 +43,7 @@ def check_totals(table, pieces, usual):
     for (material, cut), count in pieces.items():
         counts[material] += count
         batches[material] += 1
-        taken[material] += count * (cut + Decimal(usual[material]["waste"] if usual else 0))
+        taken[material] += count * (cut + (usual[material].waste if usual else 0))
 
     rows = [row.split() for row in table.splitlines()[1:]]
     assert [cells[0] for cells in rows] == sorted(counts)
@@ -46,31 +52,30 @@ def check_totals(table, pieces, usual):
         assert (count, lengths) == (counts[material], batches[material]), material
         assert 0 <= 1000 * needed - taken[material] < 1 and 1000 * needed % 1 == 0, material
         if usual:
-            stock = Decimal(usual[material]["stock"])
+            stock = usual[material].stock
             assert supply == [stock, max(needed - stock, 0)], material
         else:
             assert supply == [], material
 
 
-def limit_warnings(rows, step, changes):
+def limit_warnings(design, step, changes):
     """One for each free line whose finished length has changed by more than its usual limit."""
-    tightest = {row["name"]: Decimal(row["tolerance"] or "Infinity") for row in rows}
-    for row in reversed(rows):
-        name, parent = row["name"], row["parent"]
-        if parent:
-            tightest[parent] = min(tightest[parent], tightest[name])
-        moved = abs(changes[name])
-        if not row.get("fixed_cut") and moved >= step and moved > tightest[name]:
+    tightest = {line.name: math.inf if line.tolerance is None else line.tolerance for line in design}
+    for line in reversed(design):
+        if line.parent:
+            tightest[line.parent] = min(tightest[line.parent], tightest[line.name])
+        change = changes[line.name]
+        if line.fixed_cut is None and abs(change) >= step and abs(change) > tightest[line.name]:
             yield (
-                f"linecut: warning: {name} finishes {changes[name].normalize():+f} mm "
+                f"linecut: warning: {line.name} finishes {change.normalize():+f} mm "
                 "from its ideal, to make up for a fixed cut"
             )
 
 
-def side_warnings(rows):
+def side_warnings(design):
     """One for each single line that's the parent of a mirrored one."""
-    singles = {row["name"] for row in rows if row["mirrored"] == "no"}
-    for name in singles & {row["parent"] for row in rows if row["mirrored"] == "yes"}:
+    singles = {line.name for line in design if not line.mirrored}
+    for name in singles & {line.parent for line in design if line.mirrored}:
         yield f"linecut: warning: {name} is a single line, but carries mirrored lines"
 
 
@@ -82,14 +87,14 @@ def check(design, step, sheet=None, spools=None):
     result = run(sheet or design, step, spools=spools)
     assert result.returncode == 0, result.stderr
     heading, cut_table, _, point_table, *totals = result.stdout.split("\n\n")
-    usual = {row["material"]: row for row in csv.DictReader(io.StringIO(spools or ""))}
-    has_materials = "material" in design.partition("\n")[0].split(",")
+    usual = {spool.material: spool for spool in spools or []}
+    has_materials = design[0].material is not None
 
     cuts, pieces, shown = {}, {}, {}
     for row in cut_table.splitlines()[1:]:
         cells = row.split()
         if len(cells) == (9 if has_materials else 8):
-            material = cells.pop(0) if has_materials else ""
+            material = cells.pop(0) if has_materials else None
             cut = Decimal(cells[0])
             assert cut % Decimal(step) == 0 and (material, cut) not in pieces, row
             pieces[material, cut] = int(cells[1])
@@ -98,28 +103,27 @@ def check(design, step, sheet=None, spools=None):
         cuts[name] = cut
         shown[name] = [material, sides, *map(Decimal, numbers)]
 
-    rows = list(csv.DictReader(io.StringIO(design)))
-    paths, points, changes, needed = {"": (0, 0)}, {}, {}, Counter()
-    for row in rows:
-        name, is_mirrored = row["name"], row["mirrored"] == "yes"
-        material, ideal = row.get("material", ""), Decimal(row["length"])
-        bottom, top = (Decimal(row[end] or usual[material][end]) for end in ("sew_bottom", "sew_top"))
+    paths, points, changes, needed = {None: (0, 0)}, {}, {}, Counter()
+    for line in design:
+        name, material = line.name, line.material
+        bottom = usual[material].sew_bottom if line.sew_bottom is None else line.sew_bottom
+        top = usual[material].sew_top if line.sew_top is None else line.sew_top
         finished = cuts[name] - bottom - top
-        changes[name] = finished - ideal
+        changes[name] = finished - line.length
         assert finished >= 10, name
-        assert cuts[name] == Decimal(row.get("fixed_cut") or cuts[name]), name
-        sides = "both" if is_mirrored else "one"
-        assert shown[name] == [material, sides, bottom, top, finished, ideal], name
-        needed[material, cuts[name]] += 2 if is_mirrored else 1
+        assert line.fixed_cut in (None, cuts[name]), name
+        sides = "both" if line.mirrored else "one"
+        assert shown[name] == [material, sides, bottom, top, finished, line.length], name
+        needed[material, cuts[name]] += 2 if line.mirrored else 1
 
-        ideal_below, finished_below = paths[row["parent"]]
-        paths[name] = (ideal_below + ideal, finished_below + finished)
-        if row["tolerance"]:
-            deviation, tolerance = paths[name][1] - paths[name][0], Decimal(row["tolerance"])
-            assert abs(deviation) <= tolerance, name
-            points[name] = [*paths[name], deviation, tolerance]
+        ideal_below, finished_below = paths[line.parent]
+        paths[name] = (ideal_below + line.length, finished_below + finished)
+        if line.tolerance is not None:
+            deviation = paths[name][1] - paths[name][0]
+            assert abs(deviation) <= line.tolerance, name
+            points[name] = [*paths[name], deviation, line.tolerance]
 
-    warnings = [*limit_warnings(rows, Decimal(step), changes), *side_warnings(rows)]
+    warnings = [*limit_warnings(design, Decimal(step), changes), *side_warnings(design)]
     assert sorted(result.stderr.splitlines()) == sorted(warnings), result.stderr
 
     point_rows = [row.split() for row in point_table.splitlines()[1:]]
@@ -145,19 +149,19 @@ def hopeless_points(design, step):
 
     These are all that can make a design with no fixed cuts impossible.
     """
-    paths, messages = {"": ([], 0)}, []
-    for row in csv.DictReader(io.StringIO(design)):
-        names, ideal = paths[row["parent"]]
-        names = names + [row["name"]]
-        ideal += sum(Decimal(row[key]) for key in ("length", "sew_bottom", "sew_top"))
-        paths[row["name"]] = (names, ideal)
+    paths, messages = {None: ([], 0)}, []
+    for line in design:
+        names, ideal = paths[line.parent]
+        names = names + [line.name]
+        ideal += line.length + line.sew_bottom + line.sew_top
+        paths[line.name] = (names, ideal)
 
         over = ideal % step
         closest = min(step - over, -over, key=abs)
-        if row["tolerance"] and abs(closest) > Decimal(row["tolerance"]):
+        if line.tolerance is not None and abs(closest) > line.tolerance:
             messages.append(
                 f"linecut: impossible branch {' > '.join(names)}: the closest cuts are off by "
-                f"{closest.normalize():+f} mm, and the tolerance is {row['tolerance']} mm"
+                f"{closest.normalize():+f} mm, and the tolerance is {line.tolerance} mm"
             )
     return messages
 
@@ -175,84 +179,7 @@ def check_shuffled(design, step, rng):
     return False
 
 
-def small_design(rng):
-    """Its lines are close in length, so that pairs and single lines end up in the same batch."""
-    parents = [rng.choice([None, *range(at)]) for at in range(rng.randint(1, 10))]
-    is_mirrored, rows = [], []
-    for at, parent in enumerate(parents):
-        is_mirrored.append((parent is not None and is_mirrored[parent]) or rng.random() < 0.4)
-        tolerance = "" if at in parents else rng.choice(["0", "0.05", "1.5", "4", "10"])
-        rows.append(
-            f"L{at},{'' if parent is None else f'L{parent}'},{rng.uniform(990, 1010):.3f},"
-            f"{rng.choice(['0', '50', '52.25'])},{rng.choice(['40', '45.5'])},{tolerance},"
-            f"{'yes' if is_mirrored[at] else 'no'}\n"
-        )
-    return HEADER + "".join(rows)
-
-
-def with_materials(design, materials, rng, empty=0.0):
-    """Draws a material for each line, and leaves this share of the allowances empty."""
-    rows = [HEADER.replace("\n", ",material\n")]
-    for row in design.splitlines()[1:]:
-        cells = row.split(",")
-        cells[3:5] = ["" if rng.random() < empty else cell for cell in cells[3:5]]
-        rows.append(",".join([*cells, rng.choice(materials)]) + "\n")
-    return "".join(rows)
-
-
-def with_fixed_cuts(design, cuts):
-    header, *rows = design.splitlines()
-    return f"{header},fixed_cut\n" + "".join(
-        f"{row},{cuts.get(row.partition(',')[0], '')}\n" for row in rows
-    )
-
-
-def lengthened(design, name, extra):
-    return re.sub(
-        rf"^({name},[^,]*),([^,]*)", lambda m: f"{m[1]},{Decimal(m[2]) + extra}", design, flags=re.M
-    )
-
-
-def spools_of(materials, rng):
-    """The allowances are always the same, but waste, stock and the order of the rows are drawn."""
-    amounts = ["0", "0.001", "2.2", "15", "1000000"]
-    rows = [
-        f"{material},{50 + at % 3},{40.25 + at % 5},{rng.choice(amounts)},{rng.choice(amounts)}\n"
-        for at, material in enumerate(materials)
-    ]
-    return shuffled(SPOOL_HEADER + "".join(rows), rng)
-
-
-def links_design(size):
-    """Its lines are as short as a step of 1 allows, or nearly, and their tolerances are longer."""
-    rng = random.Random(3)
-    rows = [
-        f"L{at},,{rng.uniform(11, 20):.1f},{rng.randint(0, 10 * size)},40,30,yes\n"
-        for at in range(size)
-    ]
-    return HEADER + "".join(rows)
-
-
-def bushy_design(size):
-    rng = random.Random(1)
-    rows = [
-        f"L{at},{f'L{(at - 1) // 4}' if at else ''},{rng.uniform(300, 5000):.1f},60,45,"
-        f"{rng.randint(3, 12) if 4 * at + 1 >= size else ''},{'yes' if at else 'no'}\n"
-        for at in range(size)
-    ]
-    return HEADER + "".join(rows)
-
-
-def longest_chain(size, allowance=1_000_000):
-    rows = [
-        f"L{at},{f'L{at - 1}' if at else ''},{1_000_000 - at % 7},{allowance},{allowance},"
-        f"{1_000_000 if at == size - 1 else ''},yes\n"
-        for at in range(size)
-    ]
-    return HEADER + "".join(rows)
-
-
-WING = (pathlib.Path(__file__).parent.parent / "examples" / "wing.csv").read_text()
+WING = read_wing()
 
 # The last two would be swapped if they were sorted by their UTF-16.
 MATERIALS = ["red", "Red", "DC120", "DC60", "\u00e9cru", "\uff21", "\U0001f9f5"]
@@ -269,7 +196,7 @@ def test(function):
 def retrims(step, extra):
     """Yields each upper of the wing, and a design that lengthens it and keeps all the other cuts."""
     made = check(WING, step)[2]
-    for upper in [row["name"] for row in csv.DictReader(io.StringIO(WING)) if row["tolerance"]]:
+    for upper in [line.name for line in WING if line.tolerance is not None]:
         others = {name: cut for name, cut in made.items() if name != upper}
         yield upper, with_fixed_cuts(lengthened(WING, upper, extra), others)
 
@@ -311,10 +238,10 @@ def one_run_names_every_short_line_and_no_impossible_point(_rng):
     result = run(design, "2000")
     assert (result.returncode, result.stdout) == (2, "")
     assert sorted(result.stderr.splitlines()) == sorted(
-        f"linecut: {row['name']} is too short: it's {row['length'].removesuffix('.0')} mm, "
+        f"linecut: {line.name} is too short: it's {line.length.normalize():f} mm, "
         "and the least that a step of 2000 mm allows is 2010 mm"
-        for row in csv.DictReader(io.StringIO(design))
-        if Decimal(row["length"]) < 2010
+        for line in design
+        if line.length < 2010
     )
 
 
@@ -356,8 +283,7 @@ def a_wing_of_one_material_gets_the_same_cuts_as_with_none(rng):
 @test
 def sharing_by_material_beats_splitting_up_a_list_that_knew_of_none(rng):
     mixed, blind_cuts = with_materials(WING, MATERIALS[:3], rng), check(WING, "5")[2]
-    rows = csv.DictReader(io.StringIO(mixed))
-    split_up = {(row["material"], blind_cuts[row["name"]]) for row in rows}
+    split_up = {(line.material, blind_cuts[line.name]) for line in mixed}
     assert check(mixed, "5")[0] < len(split_up)
 
 
@@ -366,7 +292,7 @@ def sharing_by_material_beats_splitting_up_a_list_that_knew_of_none(rng):
 
 @test
 def fixing_none_or_all_of_a_lists_cuts_changes_nothing(_rng):
-    assert run(with_fixed_cuts(WING, {}), "5").stdout == run(WING, "5").stdout
+    assert run(WING, "5", with_empty=["fixed_cut"]).stdout == run(WING, "5").stdout
     first = check(WING, "5")
     assert check(with_fixed_cuts(WING, first[2]), "5") == first
 
@@ -399,16 +325,22 @@ def lines_on_either_side_of_their_usual_limits_get_just_their_warnings(rng):
         design, step = small_design(rng), rng.choice(["0.001", "1", "5"])
         if hopeless_points(design, Decimal(step)):
             continue
-        for name in sorted({row["parent"] for row in csv.DictReader(io.StringIO(design))} - {""}):
+        for name in sorted({line.parent for line in design} - {None}):
             check(with_fixed_cuts(design, {name: rng.randrange(1030, 1120, 5)}), step)
 
 
 @test
 def however_many_lines_are_fixed_the_free_ones_find_only_each_other(_rng):
-    crowd = HEADER + "".join(f"L{at},,{1000 + 10 * at},0,0,4,yes\n" for at in range(50_000))
-    crowd_cuts = {f"L{at}": 1000 + 10 * at for at in range(50_000)}
-    crowd += "x,,1001,0,0,30,yes\ny,,1045,0,0,30,yes\nalone,,2001,0,0,1,yes\n"
-    cuts = check(with_fixed_cuts(crowd, crowd_cuts), "1")[2]
+    crowd = [
+        Line(f"L{at}", None, length, 0, 0, tolerance=4, fixed_cut=length)
+        for at, length in enumerate(range(1000, 501_000, 10))
+    ]
+    free = [
+        Line("x", None, 1001, 0, 0, tolerance=30),
+        Line("y", None, 1045, 0, 0, tolerance=30),
+        Line("alone", None, 2001, 0, 0, tolerance=1),
+    ]
+    cuts = check(crowd + free, "1")[2]
     assert (cuts["x"], cuts["y"], cuts["alone"]) == (1023, 1023, 2001)
 
 
@@ -426,7 +358,7 @@ def the_largest_designs_are_cut_from_materials(rng):
     many = [f"M{at}" for at in range(30_000)]
     bushy = with_materials(bushy_design(100_000), many, rng, empty=0.5)
     check(bushy, "5", spools=spools_of(many, rng))
-    largest = SPOOL_HEADER + "red,1000000,1000000,1000000,1000000\n"
+    largest = [Spool("red", 1_000_000, 1_000_000, 1_000_000, 1_000_000)]
     check(with_materials(longest_chain(100_000), ["red"], rng, empty=0.5), "0.001", spools=largest)
 
 
@@ -447,7 +379,10 @@ def a_list_that_cannot_be_written_exits_with_3(_rng):
 
 @test
 def a_warning_that_cannot_be_written_changes_neither_the_list_nor_the_exit_code(_rng):
-    mistyped = with_fixed_cuts(HEADER + "A,,4000,50,50,,yes\na1,A,1000,50,50,5,yes\n", {"A": 4000})
+    mistyped = [
+        Line("A", None, 4000, 50, 50, tolerance=None, fixed_cut=4000),
+        Line("a1", "A", 1000, 50, 50, tolerance=5),
+    ]
     unread, closed_pipe = os.pipe()
     os.close(unread)
     with open("/dev/full", "w") as full_disk:
