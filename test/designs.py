@@ -99,7 +99,14 @@ def links_design(size):
     """Its lines are as short as a step of 1 allows, or nearly, and their tolerances are longer."""
     rng = random.Random(3)
     return [
-        Line(f"L{at}", None, random_length(rng, 11, 20, places=1), rng.randint(0, 10 * size), 40, 30)
+        Line(
+            name=f"L{at}",
+            parent=None,
+            length=random_length(rng, 11, 20, places=1),
+            sew_bottom=rng.randint(0, 10 * size),
+            sew_top=40,
+            tolerance=30,
+        )
         for at in range(size)
     ]
 
@@ -167,7 +174,13 @@ def spools_of(materials, rng):
     """The allowances are always the same, but waste, stock and the order of the rows are drawn."""
     amounts = [Decimal(amount) for amount in ["0", "0.001", "2.2", "15", "1000000"]]
     spools = [
-        Spool(name, 50 + at % 3, Decimal("40.25") + at % 5, rng.choice(amounts), rng.choice(amounts))
-        for at, name in enumerate(materials)
+        Spool(
+            material,
+            sew_bottom=50 + at % 3,
+            sew_top=Decimal("40.25") + at % 5,
+            waste=rng.choice(amounts),
+            stock=rng.choice(amounts),
+        )
+        for at, material in enumerate(materials)
     ]
     return shuffled(spools, rng)

@@ -1,18 +1,18 @@
 #!/usr/bin/env python3
-"""Runs the built program on designs of all sizes, and sews each wing again from the printed cuts."""
-import math
+"""Runs the built program on designs of all sizes, and sews each wing again from the printed cuts.
+
+The designs come from designs.py, program.py runs the program and reads its list, and sewing.py is
+the model that the list is compared with.
+"""
 import os
 import random
-import re
-import subprocess
-import tempfile
 from collections import Counter
 from decimal import Decimal
+from typing import NamedTuple
 
 from designs import (
     Line,
     Spool,
-    as_csv,
     bushy_design,
     lengthened,
     links_design,
@@ -24,146 +24,100 @@ from designs import (
     with_fixed_cuts,
     with_materials,
 )
+from program import ListedLine, Point, read_list, run
+from sewing import hopeless_points, limit_warnings, sew, side_warnings
+
+# ## Comparing a list with the wing that's sewn from it
 
 
-def run(design, step, stdout=subprocess.PIPE, stderr=subprocess.PIPE, spools=None, with_empty=()):
-    command = [os.environ["PROGRAM"], "-", "--step", step]
-    with tempfile.NamedTemporaryFile("w") as file:
+def check_counts(printed, step):
+    assert printed.title.endswith(f"(mm, in steps of {step})"), printed.title
+    assert printed.pieces == sum(batch.pieces for batch in printed.batches)
+    assert printed.lengths == len(printed.batches) <= printed.lengths_before_sharing
+
+
+def check_batches(batches, design, step, sewn):
+    places = [(batch.material, -batch.cut) for batch in batches]
+    assert places == sorted(set(places))
+
+    lines = {line.name: line for line in design}
+    assert sorted(listed.name for batch in batches for listed in batch.lines) == sorted(lines)
+    for batch in batches:
+        assert batch.cut % step == 0, batch
+        assert batch.pieces == sum(2 if lines[each.name].mirrored else 1 for each in batch.lines)
+        for listed in batch.lines:
+            line, made = lines[listed.name], sewn[listed.name]
+            sides = "both" if line.mirrored else "one"
+            assert line.material == batch.material and line.fixed_cut in (None, batch.cut), line
+            assert made.finished >= 10, line
+            assert listed == ListedLine(
+                line.name, sides, made.sew_bottom, made.sew_top, made.finished, line.length
+            ), line
+
+
+def check_points(points, design, sewn):
+    expected = []
+    for line in design:
+        if line.tolerance is not None:
+            ideal, finished = sewn[line.name].ideal_path, sewn[line.name].finished_path
+            assert abs(finished - ideal) <= line.tolerance, line
+            expected.append(Point(line.name, ideal, finished, finished - ideal, line.tolerance))
+    assert sorted(points) == sorted(expected)
+
+
+def check_totals(totals, batches, spools):
+    pieces, lengths, taken = Counter(), Counter(), Counter()
+    for batch in batches:
+        waste = spools[batch.material].waste if spools else 0
+        pieces[batch.material] += batch.pieces
+        lengths[batch.material] += 1
+        taken[batch.material] += batch.pieces * (batch.cut + waste)
+
+    assert [total.material for total in totals] == sorted(pieces)
+    for total in totals:
+        material, needed_mm = total.material, 1000 * total.needed
+        assert (total.pieces, total.lengths) == (pieces[material], lengths[material]), total
+        assert 0 <= needed_mm - taken[material] < 1 and needed_mm % 1 == 0, total
         if spools:
-            file.write(as_csv(spools))
-            file.flush()
-            command += ["--materials", file.name]
-        sheet = as_csv(design, with_empty)
-        return subprocess.run(command, input=sheet, stdout=stdout, stderr=stderr, text=True)
-
-
-def check_totals(table, pieces, usual):
-    """`pieces` has the printed count for each material and cut, and `usual` each material's row."""
-    counts, batches, taken = Counter(), Counter(), Counter()
-    for (material, cut), count in pieces.items():
-        counts[material] += count
-        batches[material] += 1
-        taken[material] += count * (cut + (usual[material].waste if usual else 0))
-
-    rows = [row.split() for row in table.splitlines()[1:]]
-    assert [cells[0] for cells in rows] == sorted(counts)
-    for material, *cells in rows:
-        count, lengths, needed, *supply = map(Decimal, cells)
-        assert (count, lengths) == (counts[material], batches[material]), material
-        assert 0 <= 1000 * needed - taken[material] < 1 and 1000 * needed % 1 == 0, material
-        if usual:
-            stock = usual[material].stock
-            assert supply == [stock, max(needed - stock, 0)], material
+            stock = spools[material].stock
+            assert (total.stock, total.to_order) == (stock, max(total.needed - stock, 0)), total
         else:
-            assert supply == [], material
+            assert (total.stock, total.to_order) == (None, None), total
 
 
-def limit_warnings(design, step, changes):
-    """One for each free line whose finished length has changed by more than its usual limit."""
-    tightest = {line.name: math.inf if line.tolerance is None else line.tolerance for line in design}
-    for line in reversed(design):
-        if line.parent:
-            tightest[line.parent] = min(tightest[line.parent], tightest[line.name])
-        change = changes[line.name]
-        if line.fixed_cut is None and abs(change) >= step and abs(change) > tightest[line.name]:
-            yield (
-                f"linecut: warning: {line.name} finishes {change.normalize():+f} mm "
-                "from its ideal, to make up for a fixed cut"
-            )
+def check_warnings(stderr, design, step, sewn):
+    expected = [*limit_warnings(design, step, sewn), *side_warnings(design)]
+    assert sorted(stderr.splitlines()) == sorted(expected), stderr
 
 
-def side_warnings(design):
-    """One for each single line that's the parent of a mirrored one."""
-    singles = {line.name for line in design if not line.mirrored}
-    for name in singles & {line.parent for line in design if line.mirrored}:
-        yield f"linecut: warning: {name} is a single line, but carries mirrored lines"
+class Outcome(NamedTuple):
+    batch_count: int
+    squared_deviations: Decimal  # Added up over the points.
+    cuts: dict[str, Decimal]
 
 
 def check(design, step, sheet=None, spools=None):
-    """Returns how many batches there are, the points' squared deviations added up, and the cuts.
+    """Checks all that's printed for a design that can be cut, and returns its Outcome.
 
     Parents have to come first in the design. The program is given `sheet`, if that's another order.
     """
     result = run(sheet or design, step, spools=spools)
     assert result.returncode == 0, result.stderr
-    heading, cut_table, _, point_table, *totals = result.stdout.split("\n\n")
-    usual = {spool.material: spool for spool in spools or []}
     has_materials = design[0].material is not None
+    printed = read_list(result.stdout, has_materials)
 
-    cuts, pieces, shown = {}, {}, {}
-    for row in cut_table.splitlines()[1:]:
-        cells = row.split()
-        if len(cells) == (9 if has_materials else 8):
-            material = cells.pop(0) if has_materials else None
-            cut = Decimal(cells[0])
-            assert cut % Decimal(step) == 0 and (material, cut) not in pieces, row
-            pieces[material, cut] = int(cells[1])
-        name, sides, *numbers = cells[-6:]
-        assert name not in cuts, row
-        cuts[name] = cut
-        shown[name] = [material, sides, *map(Decimal, numbers)]
+    cuts = {line.name: batch.cut for batch in printed.batches for line in batch.lines}
+    by_material = {spool.material: spool for spool in spools or []}
+    sewn = sew(design, cuts, by_material)
 
-    paths, points, changes, needed = {None: (0, 0)}, {}, {}, Counter()
-    for line in design:
-        name, material = line.name, line.material
-        bottom = usual[material].sew_bottom if line.sew_bottom is None else line.sew_bottom
-        top = usual[material].sew_top if line.sew_top is None else line.sew_top
-        finished = cuts[name] - bottom - top
-        changes[name] = finished - line.length
-        assert finished >= 10, name
-        assert line.fixed_cut in (None, cuts[name]), name
-        sides = "both" if line.mirrored else "one"
-        assert shown[name] == [material, sides, bottom, top, finished, line.length], name
-        needed[material, cuts[name]] += 2 if line.mirrored else 1
-
-        ideal_below, finished_below = paths[line.parent]
-        paths[name] = (ideal_below + line.length, finished_below + finished)
-        if line.tolerance is not None:
-            deviation = paths[name][1] - paths[name][0]
-            assert abs(deviation) <= line.tolerance, name
-            points[name] = [*paths[name], deviation, line.tolerance]
-
-    warnings = [*limit_warnings(design, Decimal(step), changes), *side_warnings(design)]
-    assert sorted(result.stderr.splitlines()) == sorted(warnings), result.stderr
-
-    point_rows = [row.split() for row in point_table.splitlines()[1:]]
-    assert {cells[0]: list(map(Decimal, cells[1:])) for cells in point_rows} == points
-    assert pieces == needed
-    assert len(point_rows) == len(points) and len(cuts) == len(paths) - 1
-    assert list(pieces) == sorted(pieces, key=lambda batch: (batch[0], -batch[1]))
+    check_counts(printed, step)
+    check_batches(printed.batches, design, Decimal(step), sewn)
+    check_points(printed.points, design, sewn)
+    check_warnings(result.stderr, design, Decimal(step), sewn)
     if has_materials:
-        title, table = totals
-        assert title == "MATERIALS (metres)"
-        check_totals(table, pieces, usual)
-    else:
-        assert totals == []
-    assert f"(mm, in steps of {step})\n" in heading
+        check_totals(printed.totals, printed.batches, by_material)
 
-    counts = [int(count) for count in re.findall(r"\d+", heading.splitlines()[1].replace(",", ""))]
-    assert counts[:2] == [sum(pieces.values()), len(pieces)] and counts[1] <= counts[2], heading
-    return len(pieces), sum(point[2] ** 2 for point in points.values()), cuts
-
-
-def hopeless_points(design, step):
-    """A message for each point that's too far from a whole number of steps.
-
-    These are all that can make a design with no fixed cuts impossible.
-    """
-    paths, messages = {None: ([], 0)}, []
-    for line in design:
-        names, ideal = paths[line.parent]
-        names = names + [line.name]
-        ideal += line.length + line.sew_bottom + line.sew_top
-        paths[line.name] = (names, ideal)
-
-        over = ideal % step
-        closest = min(step - over, -over, key=abs)
-        if line.tolerance is not None and abs(closest) > line.tolerance:
-            messages.append(
-                f"linecut: impossible branch {' > '.join(names)}: the closest cuts are off by "
-                f"{closest.normalize():+f} mm, and the tolerance is {line.tolerance} mm"
-            )
-    return messages
+    return Outcome(len(printed.batches), sum(point.deviation**2 for point in printed.points), cuts)
 
 
 def check_shuffled(design, step, rng):
@@ -178,6 +132,8 @@ def check_shuffled(design, step, rng):
     assert sorted(result.stderr.splitlines()[:-1]) == sorted(messages), sheet
     return False
 
+
+# ## What the tests share
 
 WING = read_wing()
 
@@ -194,8 +150,8 @@ def test(function):
 
 
 def retrims(step, extra):
-    """Yields each upper of the wing, and a design that lengthens it and keeps all the other cuts."""
-    made = check(WING, step)[2]
+    """Yields each upper of the wing, and a design that lengthens it and fixes the other cuts."""
+    made = check(WING, step).cuts
     for upper in [line.name for line in WING if line.tolerance is not None]:
         others = {name: cut for name, cut in made.items() if name != upper}
         yield upper, with_fixed_cuts(lengthened(WING, upper, extra), others)
@@ -207,8 +163,8 @@ def retrims(step, extra):
 @test
 def the_wing_shares_its_lengths(_rng):
     # These are what the search finds today, and not the very fewest: 37 is possible in steps of 5.
-    assert check(WING, "10")[0] <= 33
-    assert check(WING, "5")[0] <= 38
+    assert check(WING, "10").batch_count <= 33
+    assert check(WING, "5").batch_count <= 38
     check(WING, "0.1")
 
 
@@ -219,9 +175,9 @@ def a_second_run_gives_the_same_list(_rng):
 
 @test
 def tolerance_that_saves_no_length_is_given_back(_rng):
-    # If it weren't, these errors would be over 700.
-    lengths, squared_errors, _ = check(bushy_design(60), "1")
-    assert lengths <= 54 and squared_errors <= 60
+    # If it weren't, the squared deviations would come to over 700.
+    outcome = check(bushy_design(60), "1")
+    assert outcome.batch_count <= 54 and outcome.squared_deviations <= 60
 
 
 @test
@@ -282,9 +238,9 @@ def a_wing_of_one_material_gets_the_same_cuts_as_with_none(rng):
 
 @test
 def sharing_by_material_beats_splitting_up_a_list_that_knew_of_none(rng):
-    mixed, blind_cuts = with_materials(WING, MATERIALS[:3], rng), check(WING, "5")[2]
+    mixed, blind_cuts = with_materials(WING, MATERIALS[:3], rng), check(WING, "5").cuts
     split_up = {(line.material, blind_cuts[line.name]) for line in mixed}
-    assert check(mixed, "5")[0] < len(split_up)
+    assert check(mixed, "5").batch_count < len(split_up)
 
 
 # ## Fixed cuts
@@ -294,7 +250,7 @@ def sharing_by_material_beats_splitting_up_a_list_that_knew_of_none(rng):
 def fixing_none_or_all_of_a_lists_cuts_changes_nothing(_rng):
     assert run(WING, "5", with_empty=["fixed_cut"]).stdout == run(WING, "5").stdout
     first = check(WING, "5")
-    assert check(with_fixed_cuts(WING, first[2]), "5") == first
+    assert check(with_fixed_cuts(WING, first.cuts), "5") == first
 
 
 @test
@@ -305,15 +261,15 @@ def any_upper_can_be_retrimmed_among_lines_that_are_already_made(_rng):
 
 @test
 def a_small_retrim_is_neither_undone_nor_made_larger_to_join_a_fixed_line(_rng):
-    first = {upper: check(design, "1")[2][upper] for upper, design in retrims("1", 0)}
+    first = {upper: check(design, "1").cuts[upper] for upper, design in retrims("1", 0)}
     for extra in (3, 5):
         for upper, design in retrims("1", extra):
-            assert check(design, "1")[2][upper] == first[upper] + extra, upper
+            assert check(design, "1").cuts[upper] == first[upper] + extra, upper
 
 
 @test
 def any_one_line_can_be_fixed_far_from_its_ideal(rng):
-    mixed, made = with_materials(WING, MATERIALS[:3], rng), check(WING, "5")[2]
+    mixed, made = with_materials(WING, MATERIALS[:3], rng), check(WING, "5").cuts
     for name in rng.sample(sorted(made), 6):
         design = with_fixed_cuts(mixed, {name: made[name] + rng.choice([-60, 35])})
         assert check(design, "5", shuffled(design, rng)) == check(design, "5"), name
@@ -340,7 +296,7 @@ def however_many_lines_are_fixed_the_free_ones_find_only_each_other(_rng):
         Line("y", None, 1045, 0, 0, tolerance=30),
         Line("alone", None, 2001, 0, 0, tolerance=1),
     ]
-    cuts = check(crowd + free, "1")[2]
+    cuts = check(crowd + free, "1").cuts
     assert (cuts["x"], cuts["y"], cuts["alone"]) == (1023, 1023, 2001)
 
 
