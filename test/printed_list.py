@@ -4,6 +4,7 @@
 The designs come from designs.py, program.py runs the program and reads its list, and sewing.py is
 the model that the list is compared with.
 """
+import gc
 import os
 import random
 from collections import Counter
@@ -348,5 +349,6 @@ def a_warning_that_cannot_be_written_changes_neither_the_list_nor_the_exit_code(
 
 
 if __name__ == "__main__":
+    gc.disable()  # The records form no cycles, and searching the large designs for any is slow.
     for each in TESTS:
         each(random.Random(each.__name__))
