@@ -14,7 +14,8 @@ pub spec fn distinct<T: Equal + Exact>(items: [T]) -> [T] {
 }
 
 // A batch's key holds its material and its length in one number, since sorting pairs makes the
-// search half as slow again. This is more than `most_steps_in_a_cut`, in rounding.stet.
+// search half as slow again. Materials can't share a key, as this constant is more than
+// `most_steps_in_a_cut` in rounding.stet.
 pub const keys_per_material = 1 << 32
 
 fn batch_key(material: Size, length: Int) -> Int { material * keys_per_material + length }

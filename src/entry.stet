@@ -2,8 +2,7 @@
 //
 // The columns that every design has are decoded together, as `Cells`. The optional ones are read
 // after them, by `OptionalColumn.cell`, since the library can't tell if their headings are
-// repeated.
-// That's quicker too: decoding them for every row makes reading about a quarter slower.
+// repeated. That's quicker too: decoding them for every row makes reading about a quarter slower.
 import csv
 import ./design { Length, Margin }
 import ./grid { BadSheet, Grid, OptionalColumn, is_empty_in }

@@ -22,7 +22,7 @@ pub data Rounding {
   fixed_lines: List<Size>,
   free_lines: List<Size>,
 
-  free_by_name: List<Size>,  // The free lines again, in an order that the rows' can't change.
+  free_by_name: List<Size>,  // The free lines again, whatever the order of the rows.
 }
 
 pub spec fn Rounding.lists_every_line(self) -> Bool {
