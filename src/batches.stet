@@ -28,21 +28,23 @@ pub spec fn batch_keys(materials: [Size], picks: [Int]) -> [Int] {
 // The keys of all the batches, and of just the free ones. Each list is in rising order.
 pub data Batches { all: List<Int>, free: List<Int> }
 
-// Adds the batches that hold any of these lines, keeping the keys in rising order.
-fn add_batches(edit keys: List<Int>, lines: [Size], materials: [Size], picks: [Int]) {
-  proved require keys.all_distinct(key => key)
+// The `known` keys, and those of the batches that hold any of these lines, in rising order.
+fn with_batches(known: [Int], lines: [Size], materials: [Size], picks: [Int]) -> List<Int> {
+  proved require known.all_distinct(key => key)
   proved require every at in lines { at < min(materials.size, picks.size) }
-  claim keys.all_distinct(key => key)
+  claim result.all_distinct(key => key)
   claim every key: Int {
-    keys.has(key)
-      == ((old keys).has(key) or any at in lines { key == batch_keys(materials, picks)[at] })
+    result.has(key)
+      == (known.has(key) or any at in lines { key == batch_keys(materials, picks)[at] })
   }
 
-  if lines.is_empty() { return }
+  if lines.is_empty() { return known }
 
-  keys.append(lines.map(at => batch_key(materials[at], picks[at])))
+  var keys = lines.map(at => batch_key(materials[at], picks[at]))
+  keys.extend(known)
   keys.sort()
   keys.dedup()
+  keys
 }
 
 pub fn Batches.new(rounding: Rounding, picks: [Int]) -> Batches {
@@ -50,10 +52,8 @@ pub fn Batches.new(rounding: Rounding, picks: [Int]) -> Batches {
   proved require rounding.lists_every_line()
   claim result.all.size == distinct(batch_keys(rounding.materials, picks)).size
 
-  var free = List<Int>()
-  add_batches(edit free, rounding.free_lines, rounding.materials, picks)
-  var all = copy free
-  add_batches(edit all, rounding.fixed_lines, rounding.materials, picks)
+  free = with_batches([], rounding.free_lines, rounding.materials, picks)
+  all = with_batches(free, rounding.fixed_lines, rounding.materials, picks)
   proof pigeonhole(all, key => key, distinct(batch_keys(rounding.materials, picks)))
   proof pigeonhole(distinct(batch_keys(rounding.materials, picks)), key => key, all)
 
