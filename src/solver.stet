@@ -71,9 +71,13 @@ pub spec fn Problem.is_reach(self, reach: [Span]) -> Bool {
 pub fn Problem.reachable_sums(self) -> List<Span> {
   claim @is_reach(result)
 
-  lows = @tree.path_sums(@choices.map(span => span.low))
-  highs = @tree.path_sums(@choices.map(span => span.high))
-  List.filled_by(lows.size, node => Span { low: lows[node], high: highs[node] })
+  var reach = List<Span>()
+  for node, choice in @choices {
+    below = if @tree.parents[node] is some(parent) { reach[parent] } else { Span.only(0) }
+    reach.push(Span { low: below.low + choice.low, high: below.high + choice.high })
+  }
+
+  reach
 }
 
 // Each of these sums meets the node's target, and can be reached from each of its parent's.
